@@ -1,0 +1,126 @@
+// All of the world's grains, and where each one is. Other modules can move a grain only through
+// these methods, so the rules here hold however the pan is handled.
+import ./grain { Grain, Mineral }
+import ./stack { Stack }
+
+// `stacks` has a stack for each cell of the pan. `heap` runs from the bottom up. `placed` records
+// the grains that there were at the start.
+pub type Gravel {
+  pub readonly stacks: List<Stack>,
+  pub readonly heap: List<Grain>,
+  pub readonly placed: List<Grain>,
+}
+  // Every grain that was placed is in the pan or the heap, and no grain is ever made or doubled.
+  claim every grain: Grain {
+    @stacks.sum(stack => stack.grains.count_of(grain)) + @heap.count_of(grain)
+      == @placed.count_of(grain)
+  }
+
+// The grains begin in the heap, ready to be scooped.
+pub fn Gravel.new(placed: [Grain], cell_count: Size) -> Gravel {
+  claim result.placed == placed and result.heap == placed
+  claim result.stacks.size == cell_count
+
+  Gravel { stacks: List.filled(cell_count, Stack()), heap: placed, placed }
+}
+
+spec fn differs_only_at(after: Gravel, before: Gravel, first: Int, second: Int) -> Bool {
+  after.placed == before.placed
+    and after.stacks.size == before.stacks.size
+    and every cell in 0..after.stacks.size {
+      cell == first or cell == second or identical(after.stacks[cell], before.stacks[cell])
+    }
+}
+
+// ## Shaking
+
+pub fn Gravel.loosen(edit self, cell: Size) {
+  require cell < @stacks.size
+  claim @stacks[cell].grains == old @stacks[cell].grains
+  claim differs_only_at(self, old self, cell, cell) and @heap == old @heap
+
+  @stacks[cell].loosen()
+}
+
+pub fn Gravel.pack(edit self, cell: Size) {
+  require cell < @stacks.size
+  claim @stacks[cell].grains == old @stacks[cell].grains
+  claim differs_only_at(self, old self, cell, cell) and @heap == old @heap
+
+  @stacks[cell].pack()
+}
+
+pub fn Gravel.sink(edit self, cell: Size, level: Size) {
+  require cell < @stacks.size
+  claim differs_only_at(self, old self, cell, cell) and @heap == old @heap
+
+  @stacks[cell].sink(level)
+}
+
+// ## Washing
+
+// Water carries the top grain of one stack to the top of another, if that has room.
+pub fn Gravel.carry(edit self, from: Size, to: Size) {
+  require from < @stacks.size, to < @stacks.size, from != to
+  spec source = old @stacks[from].grains
+  spec target = old @stacks[to].grains
+
+  claim if source.last() is some(top) and target.size < stack.capacity {
+    @stacks[from].grains + [top] == source and @stacks[to].grains == target + [top]
+  } else {
+    @stacks[from].grains == source and @stacks[to].grains == target
+  }
+
+  claim differs_only_at(self, old self, from, to) and @heap == old @heap
+
+  if @stacks[to].is_full() { return }
+  top = @stacks[from].take_top() else return
+  @stacks[to].put_on_top(top)
+}
+
+// Water carries the top grain of a stack over the lip, and onto the heap.
+pub fn Gravel.discard(edit self, from: Size) {
+  require from < @stacks.size
+  spec source = old @stacks[from].grains
+
+  claim if source.last() is some(top) {
+    @stacks[from].grains + [top] == source and @heap == old @heap + [top]
+  } else {
+    @stacks[from].grains == source and @heap == old @heap
+  }
+
+  claim differs_only_at(self, old self, from, from)
+
+  top = @stacks[from].take_top() else return
+  @heap.push(top)
+}
+
+// ## Scooping
+
+// Moves the heap's top grain to the top of a stack, if that has room.
+pub fn Gravel.scoop(edit self, to: Size) {
+  require to < @stacks.size
+  spec target = old @stacks[to].grains
+
+  claim if (old @heap).last() is some(top) and target.size < stack.capacity {
+    @heap + [top] == old @heap and @stacks[to].grains == target + [top]
+  } else {
+    @heap == old @heap and @stacks[to].grains == target
+  }
+
+  claim differs_only_at(self, old self, to, to)
+
+  if @stacks[to].is_full() { return }
+  top = @heap.pop() else return
+  @stacks[to].put_on_top(top)
+}
+
+// ## Counting
+
+pub fn Gravel.count_in_pan(self, mineral: Mineral) -> Int {
+  @stacks.sum(stack => stack.grains.count(grain => grain.mineral == mineral))
+}
+
+pub fn Gravel.count_in_heap(self, mineral: Mineral) -> Int {
+  @heap.count(grain => grain.mineral == mineral)
+}
