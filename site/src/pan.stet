@@ -46,7 +46,7 @@ fn Pan.pour_or_fill(edit self, seconds: F32) {
 
   // The water leaves in waves, and runs thin before it runs out.
   wave = 0.85 + 0.15 * sin(@water * 45)
-  @pouring = steepness * wave * smoothstep(0, 0.2, @water)
+  @pouring = steepness.sqrt() * wave * smoothstep(0, 0.2, @water)
   change = if @is_tilted() { -@pouring / seconds_to_empty } else { 1 / seconds_to_fill }
   @water = saturate(@water + change * seconds)
 }

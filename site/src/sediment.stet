@@ -1,0 +1,83 @@
+// Decides which grains loosen, sink and wash away. Nothing here knows about crescents. They form
+// because the water can push a light grain farther up the pan's wall than a heavy one.
+import shading { Vec2, mix, saturate, smoothstep }
+import ./dice { Dice }
+import ./dish { Cell }
+import ./grain { Grain, Mineral }
+import ./gravel { Gravel }
+import ./pan { Pan }
+
+// Cells are visited at random, since any fixed order would favor one direction.
+const visits_per_step = 3000
+
+pub type Sediment { pub readonly gravel: Gravel, pub readonly cells: List<Cell>, dice: Dice }
+
+pub fn Sediment.new(grains: [Grain], seed: Int) -> Sediment {
+  cells = dish.cells()
+  Sediment { gravel: Gravel(grains, cells.size), cells, dice: Dice(seed) }
+}
+
+// How readily the water moves a grain, compared with quartz.
+table mobility(mineral: Mineral) -> F32 {
+  :quartz     => 1.0
+  :slate      => 0.95
+  :garnet     => 0.8
+  :black_sand => 0.7
+  :ring       => 0.52
+  :gold       => 0.55
+}
+
+pub fn Sediment.step(edit self, pan: Pan) {
+  for _ in 0..visits_per_step {
+    cell = @dice.below(@cells.size)
+    top = @gravel.stacks[cell].grains.last() else continue
+    if @dice.chance(0.25) { @shake(cell, pan) } else { @wash(cell, top.mineral, pan) }
+  }
+}
+
+// Shaking loosens wet gravel from the top down, and stillness packs it again from the bottom up.
+fn Sediment.shake(edit self, cell: Size, pan: Pan) {
+  if @dice.chance(pan.shaking * pan.water * 0.6) {
+    @gravel.loosen(cell)
+    @gravel.sink(cell, @dice.below(@gravel.stacks[cell].height()))
+  } else if @dice.chance(0.25) {
+    @gravel.pack(cell)
+  }
+}
+
+// Tries the top grain against one side of its cell. It crosses if the current and the slope
+// together overcome its friction.
+fn Sediment.wash(edit self, from: Size, mineral: Mineral, pan: Pan) {
+  current = pan.current(@cells[from].at)
+  side = @pick_side(current)
+  (heading, neighbor) = (dish.heading(side), @cells[from].neighbors[side])
+
+  // Beyond the lip, the wall is taken to go on rising, so that a grain has to be pushed over it.
+  beyond = if neighbor is some(to) { @surface(to) } else { @cells[from].floor + 0.05 }
+  drop = @surface(from) - dish.grain_height - beyond
+  slope = drop / dish.cell_width + pan.tilt.dot(heading) * 0.7
+  drag = current.dot(heading) * mobility(mineral) * 1.6
+  friction: F32 = if @gravel.stacks[from].loose > 0 { 0.35 } else { 0.5 }
+  if not @dice.chance((drag + slope - friction) * mobility(mineral) * 0.7) { return }
+
+  if neighbor is some(to) { @gravel.carry(from, to) } else { @gravel.discard(from) }
+}
+
+// The stronger the current, the likelier a side that's downstream.
+fn Sediment.pick_side(edit self, current: Vec2) -> dish.Side {
+  side = @dice.below(6)
+  if @dice.chance(-current.dot(dish.heading(side)) * 1.5) { (side + 3) % 6 } else { side }
+}
+
+// The height of the top of a cell's stack.
+pub fn Sediment.surface(self, cell: Size) -> F32 {
+  @cells[cell].floor + F32(@gravel.stacks[cell].height()) * dish.grain_height
+}
+
+// Drops the heap's top grain into the pan. The load spreads out from the middle as it grows, and
+// each grain rolls to the lower of two places.
+pub fn Sediment.scoop_grain(edit self) {
+  covered = min(900 + (@gravel.placed.size - @gravel.heap.size) / 6, @cells.size * 3 / 4)
+  (first, second) = (@dice.below(covered), @dice.below(covered))
+  @gravel.scoop(if @surface(first) < @surface(second) { first } else { second })
+}
