@@ -1,0 +1,37 @@
+import test_tabs { BrowserTab, TestColor, css, open_blank_tab, open_tab, wait }
+
+with test_tabs
+
+// In a window of this size the pan's radius is 100 pixels, and its middle is at (204, 131.5).
+fn open_river() -> BrowserTab {
+  tab = open_blank_tab()
+  tab.add_gpu()
+  tab.resize(440, 275)
+  tab.set_frame_rate(10)
+  tab.visit("/")
+  wait(300ms)
+  tab
+}
+
+// The color at a place that's given in pan radii.
+fn color_at(tab: BrowserTab, x: F64, y: F64) -> TestColor {
+  tab.color_at(css("canvas"), 204 + x * 100, 131.5 + y * 100)
+}
+
+fn is_river(color: TestColor) -> Bool { color.g > color.r and color.g > 30 }
+
+fn is_sand(color: TestColor) -> Bool { color.r > color.g > color.b + 15 }
+
+test "the river runs past a sandbar, and is drawn again after the GPU is lost" {
+  set_time_limit(120s)
+  tab = open_river()
+  expect is_river(color_at(tab, -1.5, 0.5)) and is_sand(color_at(tab, 2.25, 0.5))
+  tab.lose_gpu(missing_for: 1s)
+  wait(2500ms)
+  expect is_river(color_at(tab, -1.5, 0.5)) and is_sand(color_at(tab, 2.25, 0.5))
+}
+
+test "a browser without WebGPU is told so" {
+  tab = open_tab("/")
+  expect tab.is_visible("This page needs WebGPU.")
+}
