@@ -2,6 +2,7 @@
 import browser
 import gpu
 import graphics
+import ./input
 import ./scene/painter { Painter }
 import ./world { World, step_seconds }
 
@@ -40,7 +41,7 @@ task play {
     // Steps are all the same length. A hidden tab gets no frames, so the gap is limited.
     unspent = min(unspent + elapsed, 6.25 * step_seconds)
     while unspent >= step_seconds {
-      world.step()
+      world.step(input.hands_in(world.layout))
       unspent -= step_seconds
     }
 
@@ -50,11 +51,15 @@ task play {
 }
 
 view Page() {
-  <main>
+  <main on.keydown={input.press_key(event)} on.keyup={input.release_key(event)}>
     <canvas
       role="img"
       aria-label="A pan of gravel over a shallow river, with a discard heap on a sandbar."
       on.mount={@screen = element}
+      on.pointerdown={input.press(event)}
+      on.pointermove={input.drag(event)}
+      on.pointerup={input.release()}
+      on.pointercancel={input.release()}
     ></canvas>
     if @has_gpu == false { <p role="alert">"This page needs WebGPU."</p> }
   </main>

@@ -31,6 +31,32 @@ test "the river runs past a sandbar, and is drawn again after the GPU is lost" {
   expect is_river(color_at(tab, -1.5, 0.5)) and is_sand(color_at(tab, 2.25, 0.5))
 }
 
+fn is_enamel(color: TestColor) -> Bool { color.b > color.g + 15 and color.g > color.r }
+
+fn is_copper(color: TestColor) -> Bool { color.r > color.g + 25 and color.g > color.b }
+
+fn press_at(tab: BrowserTab, x: F64, y: F64) {
+  tab.point_at(css("canvas"), 204 + x * 100, 131.5 + y * 100)
+  tab.pointer_down()
+}
+
+// Lets time pass without drawing, which is slow in a test, and then draws.
+fn pass_time(tab: BrowserTab, time: Duration) {
+  tab.set_gpu_drawing(false)
+  wait(time)
+  tab.set_gpu_drawing(true)
+  wait(200ms)
+}
+
+test "the pan has a blue wall and a copper rim, and follows the pointer" {
+  set_time_limit(120s)
+  tab = open_river()
+  expect is_enamel(color_at(tab, 0, 0.96)) and is_copper(color_at(tab, -1.04, 0))
+  press_at(tab, 1.3, 0)
+  pass_time(tab, 1s)
+  expect is_river(color_at(tab, -1.04, 0)) and is_copper(color_at(tab, -0.82, 0))
+}
+
 test "a browser without WebGPU is told so" {
   tab = open_tab("/")
   expect tab.is_visible("This page needs WebGPU.")
