@@ -22,31 +22,37 @@ task find_gpu {
   }
 }
 
+fn aspect_of(canvas: HTMLCanvasElement) -> F32 {
+  F32(max(canvas.client_width, 1)) / F32(max(canvas.client_height, 1))
+}
+
 task play {
   run while @screen is some(canvas)
 
-  var world = World(), painter: Painter? = none
+  var world = World(Random.below(1_000_000), aspect_of(canvas)), painter: Painter? = none
   var last_frame = await Window.next_frame(), unspent = step_seconds / 4
   loop {
     now = await Window.next_frame()
-    elapsed = F32((now - replace(edit last_frame, now)) / 1000.0)
+
+    // A hidden tab gets no frames, so the gap is limited.
+    elapsed = F32(min(now - replace(edit last_frame, now), 100.0) / 1000.0)
     if @has_gpu != true {
       painter = none
       continue
     }
 
     graphics.resize_to_display(canvas)
-    world.resize(F32(max(canvas.width, 1)) / F32(max(canvas.height, 1)))
+    world.resize(aspect_of(canvas))
 
-    // Steps are all the same length. A hidden tab gets no frames, so the gap is limited.
-    unspent = min(unspent + elapsed, 6.25 * step_seconds)
+    unspent += elapsed
     while unspent >= step_seconds {
       world.step(input.hands_in(world.layout))
       unspent -= step_seconds
     }
 
+    world.glide(elapsed)
     if painter is none { painter = Painter() }
-    if painter is some(ready) { ready.draw(world, canvas) }
+    if edit painter is some(ready) { ready.draw(world, canvas) }
   }
 }
 

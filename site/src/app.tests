@@ -57,6 +57,29 @@ test "the pan has a blue wall and a copper rim, and follows the pointer" {
   expect is_river(color_at(tab, -1.04, 0)) and is_copper(color_at(tab, -0.82, 0))
 }
 
+fn is_quartz(color: TestColor) -> Bool { min(color.r, color.g) > 140 and color.b > 130 }
+
+// How many of 25 pixels around a place have a kind of color.
+fn count_near(tab: BrowserTab, x: F64, y: F64, matches: fn(TestColor) -> Bool) -> Int {
+  var count = 0
+  for k in 0..25 {
+    if matches(color_at(tab, x + F64(k % 5 - 2) * 0.03, y + F64(k / 5 - 2) * 0.03)) { count += 1 }
+  }
+
+  count
+}
+
+test "tilting moves gravel from the pan to the sandbar" {
+  set_time_limit(120s)
+  tab = open_river()
+  pass_time(tab, 3s)
+  expect count_near(tab, 0, 0, is_quartz) >= 5
+  expect count_near(tab, 1.74, 0.3, is_quartz) == 0
+  tab.key_down("right")
+  pass_time(tab, 6s)
+  expect count_near(tab, 1.74, 0.3, is_quartz) >= 5
+}
+
 test "a browser without WebGPU is told so" {
   tab = open_tab("/")
   expect tab.is_visible("This page needs WebGPU.")

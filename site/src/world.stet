@@ -1,22 +1,64 @@
 // The world as a whole. It uses no GPU, and scene/painter.stet draws it.
+import ./deposit
 import ./hands { Hands }
 import ./layout { Layout }
 import ./pan { Pan }
+import ./pose { Pose }
+import ./sediment { Sediment }
+import ./tracks { Track }
 
 pub const step_seconds: F32 = 1.0 / 60.0
+const scoopful = deposit.grain_count / 4
+const scooped_per_step = 36
 
+// `to_scoop` is how many more grains are to be thrown from the heap into the pan.
 pub type World {
+  pub readonly sediment: Sediment,
+  pub readonly tracks: List<Track>,
   pub readonly pan: Pan = Pan {},
-  pub readonly layout: Layout = Layout(1.6),
+  pub readonly layout: Layout,
   pub readonly time: F32 = 0.0,
+  pub readonly to_scoop: Size = 0,
 }
 
-pub fn World.new() -> World { World {} }
+// The world opens as the last scoopful goes into the pan. `aspect` is the window's width over its
+// height.
+pub fn World.new(seed: Int, aspect: F32) -> World {
+  var sediment = Sediment(deposit.lay_down(seed), seed)
+  while sediment.gravel.heap.size > scoopful { sediment.scoop_grain() }
 
-// `aspect` is the window's width over its height.
+  var world = World { sediment, tracks: tracks.new(deposit.grain_count), layout: Layout(aspect) }
+
+  // This is long enough for every grain to reach its place.
+  world.glide(10)
+  world.scoop()
+  world
+}
+
 pub fn World.resize(edit self, aspect: F32) { @layout = Layout(aspect) }
+
+// Starts to throw a scoopful from the top of the heap into the pan.
+pub fn World.scoop(edit self) {
+  @to_scoop = min(@to_scoop + scoopful, @sediment.gravel.heap.size)
+}
 
 pub fn World.step(edit self, hands: Hands) {
   @time += step_seconds
   @pan.step(hands.grip(@time), step_seconds)
+  @throw_grains()
+  @sediment.step(@pan)
+}
+
+// A grain that's aimed at a full stack stays on the heap, and doesn't count as thrown.
+fn World.throw_grains(edit self) {
+  before = @sediment.gravel.heap.size
+  for _ in 0..min(@to_scoop, scooped_per_step) { @sediment.scoop_grain() }
+
+  @to_scoop -= before - @sediment.gravel.heap.size
+}
+
+// Moves each grain's picture toward where the grain is. Once for each frame is enough.
+pub fn World.glide(edit self, seconds: F32) {
+  tracks.follow_heap(edit @tracks, @sediment, @layout, seconds)
+  tracks.follow_pan(edit @tracks, @sediment, Pose(@pan), seconds)
 }

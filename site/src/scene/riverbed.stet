@@ -1,19 +1,23 @@
 // The cobbles under the river. They never move, so they're drawn once, on a tile that repeats.
 import gpu
-import graphics { Texture }
+import graphics { Extent, Texture }
 import shading { Camera2d, Rgb, Vec2, srgb, vec2 }
 import ../dice { Dice }
 import ./pebble { Pebble }
 
 pub const tile_size: F32 = 4.5
-const tile_pixels = 2048
 
 const stone_colors: [Rgb; 7] = [
   srgb(0xa39c8c), srgb(0x7d858a), srgb(0xb99c72), srgb(0x9c6a4c), srgb(0x66716a), srgb(0xcfc4ac),
   srgb(0x8c7f6c),
 ]
 
-pub fn draw_tile() -> Texture {
+// How wide the tile has to be to look sharp, in steps of 512 pixels.
+pub fn pixels_for(pixel_size: F32) -> Extent {
+  (tile_size / pixel_size / 512).ceil().to_int_clamped(1, 5) * 512
+}
+
+pub fn draw_tile(tile_pixels: Extent) -> Texture {
   stones = gpu.Buffer.of(scatter().flat_map(with_wrapped_copies))
   graphics.create_texture_by_drawing(
     tile_pixels,
@@ -26,7 +30,8 @@ pub fn draw_tile() -> Texture {
         stones,
         :premultiplied,
         stone => stone.quad(),
-        (pixel, stone) => stone.weathered_at(pixel.uv).color_at(pixel.uv, tile_size / tile_pixels),
+        (pixel, stone) => stone.weathered_at(pixel.uv)
+          .color_at(pixel.uv, tile_size / F32(tile_pixels)),
       )
     },
   )

@@ -1,7 +1,7 @@
 // Where the parts of a moving, tilted pan appear from above.
 import shading { Vec2, Vec3, cos, sin }
-import ../dish
-import ../pan { Pan }
+import ./dish
+import ./pan { Pan }
 
 const steepest_angle: F32 = 0.42
 
