@@ -50,9 +50,8 @@ task play {
       unspent -= step_seconds
     }
 
-    world.glide(elapsed)
-    if painter is none { painter = Painter() }
-    if edit painter is some(ready) { ready.draw(world, canvas) }
+    if painter is none { painter = Painter(world) }
+    if edit painter is some(ready) { ready.draw(world, canvas, elapsed) }
   }
 }
 

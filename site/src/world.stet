@@ -3,9 +3,7 @@ import ./deposit
 import ./hands { Hands }
 import ./layout { Layout }
 import ./pan { Pan }
-import ./pose { Pose }
 import ./sediment { Sediment }
-import ./tracks { Track }
 
 pub const step_seconds: F32 = 1.0 / 60.0
 const scoopful = deposit.grain_count / 4
@@ -14,7 +12,6 @@ const scooped_per_step = 36
 // `to_scoop` is how many more grains are to be thrown from the heap into the pan.
 pub type World {
   pub readonly sediment: Sediment,
-  pub readonly tracks: List<Track>,
   pub readonly pan: Pan = Pan {},
   pub readonly layout: Layout,
   pub readonly time: F32 = 0.0,
@@ -27,12 +24,7 @@ pub fn World.new(seed: Int, aspect: F32) -> World {
   var sediment = Sediment(deposit.lay_down(seed), seed)
   while sediment.gravel.heap.size > scoopful { sediment.scoop_grain() }
 
-  var world = World { sediment, tracks: tracks.new(deposit.grain_count), layout: Layout(aspect) }
-
-  // This is long enough for every grain to reach its place.
-  world.glide(10)
-  world.scoop()
-  world
+  World { sediment, layout: Layout(aspect), to_scoop: scoopful }
 }
 
 pub fn World.resize(edit self, aspect: F32) { @layout = Layout(aspect) }
@@ -55,10 +47,4 @@ fn World.throw_grains(edit self) {
   for _ in 0..min(@to_scoop, scooped_per_step) { @sediment.scoop_grain() }
 
   @to_scoop -= before - @sediment.gravel.heap.size
-}
-
-// Moves each grain's picture toward where the grain is. Once for each frame is enough.
-pub fn World.glide(edit self, seconds: F32) {
-  tracks.follow_heap(edit @tracks, @sediment, @layout, seconds)
-  tracks.follow_pan(edit @tracks, @sediment, Pose(@pan), seconds)
 }

@@ -2,7 +2,7 @@
 import shading { Quad, Rgb, Rgba, Vec2, black, direction, noise, rgb, sin, smoothstep, white }
 import ../dish
 import ./light
-import ../pose { Pose }
+import ./pose { Pose }
 
 const rim_middle: F32 = 1.04
 const rim_half_width: F32 = 0.03

@@ -1,10 +1,10 @@
-// How the grains look, and the order in which they're drawn.
-import shading { Rgb, Vec2, random, rgb, srgb }
-import ../grain { Grain, Mineral }
-import ../stack
-import ../tracks { Track }
-import ../world { World }
+// How the grains look.
+import gpu
+import graphics { RenderPass }
+import shading { Quad, Rgb, Vec2, fract, rgb, srgb, vec2 }
+import ../grain { Mineral }
 import ./pebble { Pebble }
+import ./tracks { Stage, Track, Tracks }
 
 // A grain's color is somewhere between the two.
 data Finish { color: Rgb, stain: Rgb, radius: F32, gloss: F32, metal: F32 = 0.0 }
@@ -36,35 +36,44 @@ table finish_of(mineral: Mineral) -> Finish {
   :gold or :ring => gold
 }
 
-// Each list runs from the lowest grain to the highest.
-pub data Layers {
-  discarded: List<Pebble> = [],
-  in_pan: List<Pebble> = [],
-  airborne: List<Pebble> = [],
+// Each grain is a square of two triangles.
+const corners: [Vec2; 6] = [vec2(0, 0), vec2(1, 0), vec2(0, 1), vec2(0, 1), vec2(1, 0), vec2(1, 1)]
+
+pub type Layer = under_pan | in_pan | over_pan
+
+table layer_of(stage: Stage) -> Layer {
+  :adrift or :on_heap => :under_pan
+  :in_pan             => :in_pan
+  :airborne           => :over_pan
 }
 
-pub fn layers(world: World) -> Layers {
-  var all = Layers {}
-  gravel = world.sediment.gravel
-  for grain in gravel.heap {
-    all.discarded.push(pebble_for(grain, world.tracks[grain.id]))
-  }
-
-  for level in 0..stack.capacity {
-    for pile in gravel.stacks {
-      grain = pile.grains.get(level) else continue
-      track = world.tracks[grain.id]
-      edit layer = if track.stage == :in_pan { all.in_pan } else { all.airborne }
-      layer.push(pebble_for(grain, track))
-    }
-  }
-
-  all
+// Draws the grains of one layer. `order` has the ids of all grains, from the lowest to the highest.
+pub fn draw(
+  edit pass: RenderPass,
+  layer: Layer,
+  tracks: Tracks,
+  order: gpu.Buffer<u32>,
+  pixel_size: F32,
+) {
+  camera = pass.camera
+  pass.draw(
+    :triangles,
+    order.size * corners.size,
+    1,
+    :premultiplied,
+    (vertex, _) => {
+      track = tracks.all.items()[order.items()[u32.wrap(vertex) / 6]]
+      if layer_of(track.stage) != layer { return none }
+      (pebble, uv) = (pebble_for(track), corners[u32.wrap(vertex) % 6])
+      some((camera.project(pebble.place_of(uv)), (pebble, uv)))
+    },
+    (_, (pebble, uv), _) => pebble.color_at(uv, pixel_size),
+  )
 }
 
-fn pebble_for(grain: Grain, track: Track) -> Pebble {
-  finish = finish_of(grain.mineral)
-  (seed, size) = (random(grain.id + 50_000), random(grain.id + 100_000))
+fn pebble_for(track: Track) -> Pebble {
+  finish = finish_of(track.mineral)
+  (seed, size) = (fract(track.scatter.x * 97), fract(track.scatter.y * 89))
 
   // Gold is bright enough to shine from the shade.
   light = track.light + (1 - track.light) * finish.metal * 0.6

@@ -4,7 +4,7 @@ import shading { Camera2d, Rgba, Vec2, exp, fract, mix, noise, rgb, saturate, si
 import ../dish
 import ../pan { Pan }
 import ./light
-import ../pose { Pose }
+import ./pose { Pose }
 
 const foam = rgb(0.75, 0.86, 0.9)
 const absorption = rgb(1.1, 0.35, 0.3)

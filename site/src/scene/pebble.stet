@@ -22,6 +22,9 @@ pub data Pebble {
 
 pub fn Pebble.quad(self) -> Quad { Quad.square(@at, @radius * margin) }
 
+// The place of a point on that quad.
+pub fn Pebble.place_of(self, uv: Vec2) -> Vec2 { @at + (uv * 2 - 1) * (@radius * margin) }
+
 // The color is premultiplied. `pixel_size` is in the same units as the radius.
 pub fn Pebble.color_at(self, uv: Vec2, pixel_size: F32) -> Rgba {
   offset = (uv * 2 - 1) * margin

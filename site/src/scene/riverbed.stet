@@ -68,5 +68,9 @@ fn random_stone(edit dice: Dice, radius: F32) -> Pebble {
 fn with_wrapped_copies(stone: Pebble) -> List<Pebble> {
   across = stone.at.map(x => if x < tile_size / 2 { tile_size } else { -tile_size })
   shifts = [Vec2.zero(), vec2(across.x, 0), vec2(0, across.y), across]
-  shifts.map(shift => Pebble { ..stone, at: stone.at + shift })
+  shifts
+    .map(shift => Pebble { ..stone, at: stone.at + shift })
+    .filter(
+      moved => (moved.at - tile_size / 2).max_abs_component() < tile_size / 2 + moved.radius * 2
+    )
 }

@@ -1,7 +1,7 @@
 // Where the parts of a moving, tilted pan appear from above.
 import shading { Vec2, Vec3, cos, sin }
-import ./dish
-import ./pan { Pan }
+import ../dish
+import ../pan { Pan }
 
 const steepest_angle: F32 = 0.42
 
@@ -15,8 +15,9 @@ pub fn Pose.new(pan: Pan) -> Pose {
   }
 }
 
-// Where a point appears, given its place in the pan and its height above the floor.
-pub fn Pose.project(self, at: Vec2, height: F32) -> Vec2 {
+// Where a place on the pan's surface appears.
+pub fn Pose.project(self, at: Vec2) -> Vec2 {
+  height = dish.floor_height(at.length())
   shift = at.dot(@downhill) * (cos(@angle) - 1) + (height - dish.rim_height) * sin(@angle)
   @center + at + @downhill * shift
 }
@@ -25,7 +26,7 @@ pub fn Pose.project(self, at: Vec2, height: F32) -> Vec2 {
 // on the place, so this homes in on it.
 pub fn Pose.surface_at(self, seen: Vec2) -> Vec2 {
   var at = seen - @center
-  for _ in 0..5 { at += seen - @project(at, dish.floor_height(at.length())) }
+  for _ in 0..5 { at += seen - @project(at) }
 
   at
 }

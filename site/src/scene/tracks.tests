@@ -1,0 +1,35 @@
+import ../hands { Hands }
+
+fn play(edit world: World, edit tracks: Tracks, seconds: Int, hands: Hands = Hands {}) {
+  for _ in 0..seconds * 10 {
+    for _ in 0..6 { world.step(hands) }
+    tracks.follow(world, Census(world.sediment.gravel), 0.1)
+  }
+}
+
+test "scooped grains fly to the pan, and all of them land" {
+  var world = World(1, 1.6)
+  var tracks = Tracks(world)
+  play(edit world, edit tracks, 1)
+  expect tracks.all.read().any(track => track.stage == :airborne)
+  play(edit world, edit tracks, 3)
+  expect tracks.all.read().all(track => track.stage == :in_pan)
+}
+
+test "whichever way it's poured, each grain ends up shown where the rules have it" {
+  var world = World(1, each(0.5, 1.6))
+  var tracks = Tracks(world)
+  play(edit world, edit tracks, 6, Hands { keys: [each(:left, :right)] })
+  play(edit world, edit tracks, 8)
+  (gravel, shown) = (world.sediment.gravel, tracks.all.read())
+  expect gravel.heap.size > 300
+  for grain in gravel.heap {
+    expect shown[grain.id].stage == :on_heap
+    expect (shown[grain.id].seen - world.layout.heap).length() < heap_radius
+  }
+
+  for cell, stack in gravel.stacks {
+    at = world.sediment.cells[cell].at
+    expect stack.grains.all(grain => (shown[grain.id].seen - at).length() < dish.cell_width * 2)
+  }
+}
