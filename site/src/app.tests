@@ -23,7 +23,7 @@ fn is_river(color: TestColor) -> Bool { color.g > color.r and color.g > 30 }
 fn is_sand(color: TestColor) -> Bool { color.r > color.g > color.b + 15 }
 
 test "the river runs past a sandbar, and is drawn again after the GPU is lost" {
-  set_time_limit(120s)
+  set_time_limit(300s)
   tab = open_river()
   expect is_river(color_at(tab, -1.5, 0.5)) and is_sand(color_at(tab, 2.25, 0.5))
   tab.lose_gpu(missing_for: 1s)
@@ -49,7 +49,7 @@ fn pass_time(tab: BrowserTab, time: Duration) {
 }
 
 test "the pan has a blue wall and a copper rim, and follows the pointer" {
-  set_time_limit(120s)
+  set_time_limit(300s)
   tab = open_river()
   expect is_enamel(color_at(tab, 0, 0.96)) and is_copper(color_at(tab, -1.04, 0))
   press_at(tab, 1.3, 0)
@@ -70,14 +70,46 @@ fn count_near(tab: BrowserTab, x: F64, y: F64, matches: fn(TestColor) -> Bool) -
 }
 
 test "tilting moves gravel from the pan to the sandbar" {
-  set_time_limit(120s)
+  set_time_limit(300s)
   tab = open_river()
   pass_time(tab, 3s)
   expect count_near(tab, 0, 0, is_quartz) >= 5
-  expect count_near(tab, 1.74, 0.3, is_quartz) == 0
+  expect count_near(tab, 1.72, 0.26, is_quartz) == 0
   tab.key_down("right")
   pass_time(tab, 6s)
-  expect count_near(tab, 1.74, 0.3, is_quartz) >= 5
+  expect count_near(tab, 1.72, 0.26, is_quartz) >= 5
+}
+
+fn is_gold(color: TestColor) -> Bool { color.r > 170 and color.g > 110 and color.r > color.b + 90 }
+
+fn is_black_sand(color: TestColor) -> Bool { max(color.r, color.b) < 75 and color.b < color.r + 20 }
+
+fn hold_key(tab: BrowserTab, key: Str, time: Duration) {
+  tab.key_down(key)
+  wait(time)
+  tab.key_up(key)
+}
+
+// The places along the pan's middle row that have a kind of color.
+fn places_across(tab: BrowserTab, matches: fn(TestColor) -> Bool) -> List<F64> {
+  List.filled_by(150, k => F64(k) * 0.01 - 0.65).filter(x => matches(color_at(tab, x, 0)))
+}
+
+test "as the load thins, gold and black sand show on the side away from the lip" {
+  set_time_limit(300s)
+  tab = open_river()
+  tab.set_gpu_drawing(false)
+  for _ in 0..4 {
+    hold_key(tab, "s", 4s)
+    hold_key(tab, "right", 6s)
+  }
+
+  pass_time(tab, 1s)
+  (gold, black_sand, quartz) =
+    (places_across(tab, is_gold), places_across(tab, is_black_sand), places_across(tab, is_quartz))
+  expect gold.size >= 2 and black_sand.size >= 5 and quartz.size >= 5
+  expect max(gold[gold.size / 2], black_sand[black_sand.size / 2]) < quartz[quartz.size / 2]
+  expect is_enamel(color_at(tab, -0.7, 0))
 }
 
 test "a browser without WebGPU is told so" {

@@ -2,7 +2,7 @@
 import shading { Camera2d, Vec2, vec2 }
 
 // The heap is this wide when it holds every grain.
-pub const heap_radius: F32 = 0.5
+pub const heap_radius: F32 = 0.56
 
 pub data Layout { camera: Camera2d, heap: Vec2 }
 
@@ -11,10 +11,10 @@ pub fn Layout.new(aspect: F32) -> Layout {
   if aspect >= 1 {
     Layout {
       camera: camera_around(vec2(0.16, 0.06), vec2(4.4, 2.65), aspect),
-      heap: vec2(1.74, 0.3),
+      heap: vec2(1.76, 0.3),
     }
   } else {
-    Layout { camera: camera_around(vec2(0, 0.5), vec2(2.4, 5.0), aspect), heap: vec2(0.35, 1.66) }
+    Layout { camera: camera_around(vec2(0, 0.5), vec2(2.4, 5.0), aspect), heap: vec2(0.35, 1.68) }
   }
 }
 

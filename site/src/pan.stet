@@ -58,7 +58,7 @@ pub fn Pan.is_dry(self) -> Bool { @water < 0.1 }
 // How the water moves at a place in the pan. A swirl sweeps the floor around and a little inward,
 // as it does the leaves in a teacup. A pour gathers toward the lip, and quickens there.
 pub fn Pan.current(self, at: Vec2) -> Vec2 {
-  swirl = at.perpendicular() * (@spin * 1.1) - at * (@spin.abs() * 0.3)
+  swirl = at.perpendicular() * (@spin * 1.9) - at * (@spin.abs() * 0.25)
   downhill = @tilt.normalize_or_zero()
   toward_lip = (downhill * 1.7 - at).normalize_or_zero()
   swirl + toward_lip * (@pouring * (1 + 0.5 * at.dot(downhill)))

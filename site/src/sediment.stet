@@ -57,7 +57,7 @@ fn Sediment.wash(edit self, from: Size, mineral: Mineral, pan: Pan) {
   drop = @surface(from) - dish.grain_height - beyond
   slope = drop / dish.cell_width + pan.tilt.dot(heading) * 0.7
   drag = current.dot(heading) * mobility(mineral) * 1.6
-  friction: F32 = if @gravel.stacks[from].loose > 0 { 0.35 } else { 0.5 }
+  friction: F32 = if @gravel.stacks[from].loose > 0 { 0.35 - pan.shaking * 0.15 } else { 0.5 }
   if not @dice.chance((drag + slope - friction) * mobility(mineral) * 0.7) { return }
 
   if neighbor is some(to) { @gravel.carry(from, to) } else { @gravel.discard(from) }

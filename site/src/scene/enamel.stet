@@ -8,8 +8,8 @@ const rim_middle: F32 = 1.04
 const rim_half_width: F32 = 0.03
 const outer_radius = rim_middle + rim_half_width
 
-const blue = rgb(0.022, 0.095, 0.25)
-const copper = rgb(0.62, 0.26, 0.11)
+const blue = rgb(0.014, 0.085, 0.2)
+const copper = rgb(0.42, 0.15, 0.055)
 const iron = rgb(0.03, 0.025, 0.03)
 
 pub fn quad(pose: Pose) -> Quad { Quad.square(pose.center, outer_radius + 0.02) }
@@ -42,9 +42,9 @@ fn bowl_at(at: Vec2, pose: Pose) -> Rgb {
 
 fn rim_at(at: Vec2, pose: Pose) -> Rgb {
   across = ((at.length() - rim_middle) / rim_half_width).clamp(-1, 1)
-  normal = pose.normal(at.normalize_or_zero() * (across * -1.3 + (noise(at * 16) - 0.5) * 0.3))
+  normal = pose.normal(at.normalize_or_zero() * (across * -1.9 + (noise(at * 16) - 0.5) * 0.3))
   tarnished = copper.mix(rgb(0.13, 0.12, 0.07), smoothstep(0.45, 1, noise(at * 9)) * 0.6)
-  tarnished * light.falling_on(normal) + rgb(1, 0.7, 0.45) * (light.gleam(normal, 40) * 0.7)
+  tarnished * light.falling_on(normal) + rgb(1, 0.7, 0.45) * (light.gleam(normal, 60) * 0.9)
 }
 
 // The shadow that the pan casts on the river.

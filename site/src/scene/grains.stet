@@ -1,7 +1,7 @@
 // How the grains look.
 import gpu
 import graphics { RenderPass }
-import shading { Quad, Rgb, Vec2, fract, rgb, srgb, vec2 }
+import shading { Quad, Rgb, Rgba, Vec2, fract, exp, rgb, saturate, sin, srgb, vec2 }
 import ../grain { Mineral }
 import ./pebble { Pebble }
 import ./tracks { Stage, Track, Tracks }
@@ -11,20 +11,20 @@ data Finish { color: Rgb, stain: Rgb, radius: F32, gloss: F32, metal: F32 = 0.0 
 
 const quartz = Finish { color: srgb(0xe9e1d0), stain: srgb(0xb9814e), radius: 0.018, gloss: 0.2 }
 const slate = Finish { color: srgb(0x8e9695), stain: srgb(0x75705c), radius: 0.018, gloss: 0.1 }
-const garnet = Finish { color: srgb(0xa82338), stain: srgb(0xc9523f), radius: 0.0145, gloss: 0.5 }
+const garnet = Finish { color: srgb(0x8c1a30), stain: srgb(0xa8402f), radius: 0.0145, gloss: 0.5 }
 
 const black_sand = Finish {
   color: srgb(0x17161b),
   stain: srgb(0x322e33),
   radius: 0.015,
-  gloss: 0.16,
+  gloss: 0.1,
 }
 
 const gold = Finish {
-  color: rgb(1, 0.56, 0.04),
-  stain: rgb(1, 0.42, 0.02),
+  color: rgb(1, 0.6, 0.09),
+  stain: rgb(1, 0.48, 0.05),
   radius: 0.0165,
-  gloss: 0.6,
+  gloss: 0.7,
   metal: 1.0,
 }
 
@@ -69,6 +69,35 @@ pub fn draw(
     },
     (_, (pebble, uv), _) => pebble.color_at(uv, pixel_size),
   )
+}
+
+// Gold that lies in the open flashes now and then, and more often while it rolls.
+pub fn draw_glints(edit pass: RenderPass, tracks: Tracks, time: F32) {
+  camera = pass.camera
+  pass.draw(
+    :triangles,
+    tracks.all.size * corners.size,
+    1,
+    :add,
+    (vertex, _) => {
+      track = tracks.all.items()[u32.wrap(vertex) / 6]
+      (pebble, uv) = (pebble_for(track), corners[u32.wrap(vertex) % 6])
+      if pebble.metal == 0 or track.cover >= 1 or track.stage == :adrift { return none }
+      flash = saturate(sin(time * (0.7 + pebble.seed) + pebble.angle)).powi(30)
+      some((camera.project(pebble.at + (uv - 0.5) * 0.15), (uv, flash)))
+    },
+    (_, (uv, flash), _) => glint_at(uv * 2 - 1, flash),
+  )
+}
+
+// A steady glow, and a star with four points.
+fn glint_at(offset: Vec2, flash: F32) -> Rgba {
+  fade = saturate(1 - offset.length())
+  rays = exp(min(offset.x.abs(), offset.y.abs()) * -38) * fade * fade
+  (
+    rgb(1, 0.5, 0.05) * (fade.powi(3) * 0.07)
+      + rgb(1, 0.85, 0.5) * ((rays * 1.6 + fade.powi(10)) * flash)
+  ).opaque()
 }
 
 fn pebble_for(track: Track) -> Pebble {

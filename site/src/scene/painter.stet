@@ -55,6 +55,7 @@ pub fn Painter.draw(edit self, world: World, canvas: HTMLCanvasElement, seconds:
       (pixel, _) => pan_water.color_at(pixel.position_2d(), contents, camera, pan, time),
     )
     grains.draw(edit pass, :over_pan, @tracks, order, pixel_size)
+    grains.draw_glints(edit pass, @tracks, time)
   })
 }
 

@@ -6,7 +6,7 @@ import ../pan { Pan }
 import ./light
 import ./pose { Pose }
 
-const foam = rgb(0.75, 0.86, 0.9)
+const foam = rgb(0.6, 0.85, 0.95)
 const absorption = rgb(1.1, 0.35, 0.3)
 
 // `contents` is a picture of the dry pan, taken by `camera`. Both it and the result are
@@ -18,19 +18,21 @@ pub fn color_at(seen: Vec2, contents: Texture, camera: Camera2d, pan: Pan, time:
   stirring = saturate(pan.shaking + pan.pouring)
   slope = light.ripples(at * 1.3, time * 1.6) * (0.25 + stirring * 0.6)
     + at * (sin(at.length() * 34 + time * 9) * pan.shaking * 0.35)
-  above_floor = pan.water_level(at) + slope.x * 0.006 - dish.floor_height(at.length())
+  above_floor = pan.water_level(at) + slope.x * 0.014 - dish.floor_height(at.length())
   depth = max(above_floor, 0) * inside
   wet = smoothstep(0, 0.03, depth)
 
   under = contents.sample((seen + slope * (depth * 0.03) - camera.top_left) / camera.size)
-  shimmer = light.caustics(at * 4.5 + slope * 0.3 + pan.slosh * 6, time * 1.4) * wet
+  shimmer =
+    light.caustics(at * 4.5 + light.ripples(at, time) * 0.3 + pan.slosh * 6, time * 1.4) * wet
   color = under.rgb() * (absorption * -depth).map(exp) * (1 + shimmer * 0.55)
     + rgb(0.01, 0.05, 0.06) * depth
 
-  waterline = smoothstep(0.007, 0, above_floor.abs()) * (0.16 + stirring * 0.3)
+  waterline = smoothstep(-0.002, 0.001, above_floor) * exp(depth * -170) * noise(at * 14 + slope)
+    * (0.2 + stirring * 0.3)
   reflection =
     light.gleam(pose.normal(slope * 0.5 + pose.downhill * pose.angle + pan.slosh * 2), 260) * 0.25
-  froth = streaks(at, pan.current(at), time) * max(wet, pan.pouring * 0.5) * 0.22
+  froth = streaks(at, pan.current(at), time) * max(wet, pan.pouring * 0.5) * 0.15
   color.mix(foam, saturate(waterline + reflection * wet + froth) * inside).with_alpha(under.a)
 }
 

@@ -33,11 +33,22 @@ pub fn Pebble.color_at(self, uv: Vec2, pixel_size: F32) -> Rgba {
   coverage = smoothstep(1 + blur, 1 - blur, outward)
   shadow = smoothstep(1.35, 0.7, (offset + light.sun.xy() * 0.45).length()) * 0.55
 
-  steepness = saturate(outward * outward) * 0.9
-  normal = Vec3.of(offset.normalize_or_zero() * steepness, sqrt(1 - steepness * steepness))
-  shine = white.mix(@color + 0.15, @metal) * (light.gleam(normal, mix(36, 7, @metal)) * @gloss)
-  lit = @color * (light.falling_on(normal) + @metal * 0.15) + shine
+  normal = @normal_at(offset)
+  shine = white.mix(@color + 0.25, @metal) * (light.gleam(normal, mix(36, 16, @metal)) * @gloss)
+
+  // Metal reflects itself where it turns from the sun, which deepens its color.
+  deepened =
+    @color.mix(@color * @color * 0.5, @metal * smoothstep(0.95, 0.35, normal.dot(light.sun)))
+  lit = deepened * (light.falling_on(normal) + @metal * 0.1) + shine
   (lit * coverage).with_alpha(mix(shadow, 1, coverage))
+}
+
+// A stone is worn round, but gold is beaten into dented flakes.
+fn Pebble.normal_at(self, offset: Vec2) -> Vec3 {
+  steepness = saturate(@outward(offset)).pow(2 + @metal * 2)
+  dents = vec2(sin(offset.y * 4.5 + @angle), sin(offset.x * 4 + offset.y * 2 + @seed * 30))
+  slope = offset.normalize_or_zero() * steepness + dents * (0.05 + @metal * 0.22)
+  Vec3.of(slope, 1 - steepness * 0.5).normalize_or_zero()
 }
 
 // This is 0.0 in the middle of the stone, and 1.0 all around its outline.

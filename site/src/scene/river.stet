@@ -7,26 +7,26 @@ import ./riverbed
 
 const sand = rgb(0.44, 0.34, 0.2)
 const foam = rgb(0.8, 0.88, 0.86)
-const deep_water = rgb(0.008, 0.085, 0.085)
+const deep_water = rgb(0.002, 0.05, 0.056)
 
 // Water absorbs red light soonest.
-const absorption = rgb(1.25, 0.42, 0.5)
+const absorption = rgb(1.35, 0.56, 0.6)
 
 pub fn color_at(at: Vec2, bed: Texture, layout: Layout, time: F32) -> Rgb {
   drifted = at - layout.downstream() * (time * 0.16)
   slope = light.ripples(drifted, time)
   offshore = distance_from_bar(at, layout) + slope.x * 0.012
-  depth = smoothstep(0, 0.75, offshore) * (0.55 + noise(at * 0.6 + 3) * 0.8)
+  depth = (1 - exp(max(offshore, 0) * -2.4)) * (0.8 + noise(at * 0.6 + 3) * 1.0)
 
-  seen = at + slope * (depth * 0.014)
+  seen = at + slope * (depth * 0.012)
   stones = bed.sample(seen / riverbed.tile_size, 0.4).rgb()
-  sandiness = smoothstep(0.26, 0.02, offshore + stones.g * 0.35 - 0.04)
+  sandiness = smoothstep(0.24, 0.1, offshore + min(stones.g, 0.3) * 0.3)
   ground = stones.mix(sand_at(seen, offshore), sandiness)
 
-  shimmer = light.caustics(drifted * 3.4 + slope * 0.22, time) * smoothstep(0, 0.2, offshore)
+  shimmer = light.caustics(drifted * 3.4 + slope * 0.33, time) * smoothstep(0, 0.2, offshore)
   through_water =
     ground * (0.78 + shimmer * 1.5) * (absorption * -depth).map(exp) + deep_water * (depth * 0.5)
-  sky = rgb(0.1, 0.16, 0.18) * smoothstep(0.25, 0.75, slope.dot(vec2(0.7, 0.7)))
+  sky = rgb(0.04, 0.09, 0.1) * smoothstep(0.25, 0.75, slope.dot(vec2(0.7, 0.7)))
     * saturate(depth * 2)
   (through_water + sky).mix(foam, foam_at(at, offshore, time)) * light.dapple(at, time)
 }

@@ -2,7 +2,7 @@
 // glides after it, on the GPU. Nothing here changes where a grain really is.
 import gpu
 import math { tau }
-import shading { Vec2, direction, exp, mix, random, sqrt, vec2 }
+import shading { Vec2, direction, exp, mix, noise, random, sqrt, vec2 }
 import ../dish
 import ../grain { Grain, Mineral }
 import ../layout { heap_radius }
@@ -18,8 +18,8 @@ const sunward_side: dish.Side = 4
 pub type Stage = in_pan | adrift | on_heap | airborne
 
 // `seen` is a place in the scene. While the grain is in the pan, `at` is its place there. `light`
-// is about 1.0 for a grain that lies in the open. `scatter` is the grain's own fixed point of the
-// unit disk, which keeps grains from lining up.
+// is about 1.0 for a grain that lies in the open, and `cover` is how many grains lie over it.
+// `scatter` is the grain's own fixed point of the unit disk, which keeps grains from lining up.
 pub data Track {
   mineral: Mineral,
   scatter: Vec2,
@@ -28,6 +28,7 @@ pub data Track {
   at: Vec2 = Vec2.zero(),
   velocity: Vec2 = Vec2.zero(),
   light: F32 = 1.0,
+  cover: F32 = 0.0,
 }
 
 // What a track needs to know about a cell. `sunward` is the neighbor that may shade it.
@@ -64,18 +65,24 @@ fn track_for(grain: Grain) -> Track {
 pub fn Tracks.follow(edit self, world: World, census: Census, seconds: F32) {
   (slots, heights) = (gpu.Buffer.of(census.slots), gpu.Buffer.of(census.heights))
   (pan_slots, grain_count) = (u32(census.heights.size * capacity), F32(census.slots.size))
-  (pose, heap) = (Pose(world.pan), world.layout.heap)
+  (pose, slosh) = (Pose(world.pan), world.pan.slosh * world.pan.shaking)
+  (heap, heap_size) = (world.layout.heap, F32(world.sediment.gravel.heap.size))
   @all.each((id, edit track) => {
     slot = slots.items()[id]
     if slot >= pan_slots {
-      track.follow_heap(heap, F32(slot - pan_slots) / grain_count, seconds)
+      beneath = F32(slot - pan_slots)
+      track.cover = (heap_size - 1 - beneath) / (40 + heap_size * 0.05)
+      track.follow_heap(heap, beneath / grain_count, seconds)
     } else {
       (site, height) = (@sites.items()[slot / capacity], F32(heights.items()[slot / capacity]))
-      cover = height - 1 - F32(slot % capacity)
+      track.cover = height - 1 - F32(slot % capacity)
       rise = site.floor
         - @sites.items()[site.sunward].floor
         + (height - F32(heights.items()[site.sunward])) * dish.grain_height
-      track.follow_pan(site.at, light_on(cover, rise), pose, seconds)
+
+      // The top of a shaken load rocks with the water.
+      rocked = site.at + slosh * ((1 - site.at.length_squared()) * 1.2 / (1 + track.cover * 0.5))
+      track.follow_pan(rocked, light_on(track.cover, rise), pose, seconds)
     }
   })
 }
@@ -105,11 +112,11 @@ fn Track.fly(edit self, goal: Vec2, pose: Pose, seconds: F32) {
 // A grain lands somewhere on the cone that's made by the share of the gravel beneath it. A few roll
 // on past its foot.
 fn Track.follow_heap(edit self, heap: Vec2, share_beneath: F32, seconds: F32) {
-  roll = 0.85 + @scatter.length().powi(60) * 0.15
+  roll = 0.7 + noise(@scatter * 2.5) * 0.12 + @scatter.length().powi(150) * 0.18
   goal = heap + @scatter * (heap_radius * sqrt(share_beneath * 0.95 + 0.04) * roll)
   if @stage == :on_heap { @seen = goal } else { @drift(goal, seconds) }
 
-  @light = 0.75 + @scatter.dot(sunward) / (@scatter.length() + 0.12) * 0.5
+  @light = 0.72 + @scatter.dot(sunward) / (@scatter.length() + 0.1) * 0.56
 }
 
 // The grain is thrown clear of the lip, and then an eddy bears it to the sandbar.
