@@ -1,8 +1,10 @@
 // The world as a whole. It uses no GPU, and scene/painter.stet draws it.
 import ./deposit
 import ./hands { Hands }
+import ./keepsake { Keepsake }
 import ./layout { Layout }
 import ./pan { Pan }
+import ./search { Search }
 import ./sediment { Sediment }
 
 pub const step_seconds: F32 = 1.0 / 60.0
@@ -12,6 +14,8 @@ const scooped_per_step = 36
 // `to_scoop` is how many more grains are to be thrown from the heap into the pan.
 pub type World {
   pub readonly sediment: Sediment,
+  pub readonly keepsake: Keepsake,
+  pub readonly search: Search = Search(),
   pub readonly pan: Pan = Pan {},
   pub readonly layout: Layout,
   pub readonly time: F32 = 0.0,
@@ -24,7 +28,7 @@ pub fn World.new(seed: Int, aspect: F32) -> World {
   var sediment = Sediment(deposit.lay_down(seed), seed)
   while sediment.gravel.heap.size > scoopful { sediment.scoop_grain() }
 
-  World { sediment, layout: Layout(aspect), to_scoop: scoopful }
+  World { sediment, keepsake: keepsake.hidden_in(seed), layout: Layout(aspect), to_scoop: scoopful }
 }
 
 pub fn World.resize(edit self, aspect: F32) { @layout = Layout(aspect) }
@@ -39,6 +43,7 @@ pub fn World.step(edit self, hands: Hands) {
   @pan.step(hands.grip(@time), step_seconds)
   @throw_grains()
   @sediment.step(@pan)
+  @search.step(search.look_for_ring(@sediment), step_seconds)
 }
 
 // A grain that's aimed at a full stack stays on the heap, and doesn't count as thrown.

@@ -4,6 +4,7 @@ import graphics { RenderPass }
 import shading { Quad, Rgb, Rgba, Vec2, fract, exp, rgb, saturate, sin, srgb, vec2 }
 import ../grain { Mineral }
 import ./pebble { Pebble }
+import ./ring
 import ./tracks { Stage, Track, Tracks }
 
 // A grain's color is somewhere between the two.
@@ -29,11 +30,12 @@ const gold = Finish {
 }
 
 table finish_of(mineral: Mineral) -> Finish {
-  :quartz        => quartz
-  :slate         => slate
-  :garnet        => garnet
-  :black_sand    => black_sand
-  :gold or :ring => gold
+  :quartz     => quartz
+  :slate      => slate
+  :garnet     => garnet
+  :black_sand => black_sand
+  :gold       => gold
+  :ring       => Finish { ..gold, radius: ring.radius }
 }
 
 // Each grain is a square of two triangles.
@@ -55,7 +57,7 @@ pub fn draw(
   order: gpu.Buffer<u32>,
   pixel_size: F32,
 ) {
-  camera = pass.camera
+  (camera, stone_color) = (pass.camera, tracks.stone_color)
   pass.draw(
     :triangles,
     order.size * corners.size,
@@ -65,9 +67,13 @@ pub fn draw(
       track = tracks.all.items()[order.items()[u32.wrap(vertex) / 6]]
       if layer_of(track.stage) != layer { return none }
       (pebble, uv) = (pebble_for(track), corners[u32.wrap(vertex) % 6])
-      some((camera.project(pebble.place_of(uv)), (pebble, uv)))
+      some((camera.project(pebble.place_of(uv)), (pebble, uv, track.mineral == :ring)))
     },
-    (_, (pebble, uv), _) => pebble.color_at(uv, pixel_size),
+    (_, (pebble, uv, is_ring), _) => {
+      if not is_ring { return pebble.color_at(uv, pixel_size) }
+      offset = (pebble.place_of(uv) - pebble.at) / pebble.radius
+      ring.color_at(offset, pebble.angle * 0.3, stone_color, pixel_size / pebble.radius)
+    },
   )
 }
 
@@ -103,12 +109,13 @@ fn glint_at(offset: Vec2, flash: F32) -> Rgba {
 fn pebble_for(track: Track) -> Pebble {
   finish = finish_of(track.mineral)
   (seed, size) = (fract(track.scatter.x * 97), fract(track.scatter.y * 89))
+  scale = if track.mineral == :ring { 1 } else { 0.72 + size * size * size * 0.8 }
 
   // Gold is bright enough to shine from the shade.
   light = track.light + (1 - track.light) * finish.metal * 0.6
   Pebble {
     at: track.seen,
-    radius: finish.radius * (0.72 + size * size * size * 0.8),
+    radius: finish.radius * scale,
     // A grain rolls as it travels.
     angle: seed * 50 + (track.at.x + track.at.y) * 14,
     seed,

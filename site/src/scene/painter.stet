@@ -2,14 +2,16 @@
 // is lost, a new Painter carries on with the same world.
 import browser
 import gpu
-import graphics { Frame, Texture }
+import graphics { Frame, RenderPass, Texture }
 import shading { black, transparent }
+import ../deposit
 import ../world { World }
 import ./census { Census }
 import ./enamel
 import ./grains
 import ./pan_water
 import ./pose { Pose }
+import ./ring { Celebration }
 import ./river
 import ./riverbed
 import ./tracks { Tracks }
@@ -56,7 +58,19 @@ pub fn Painter.draw(edit self, world: World, canvas: HTMLCanvasElement, seconds:
     )
     grains.draw(edit pass, :over_pan, @tracks, order, pixel_size)
     grains.draw_glints(edit pass, @tracks, time)
+    if world.search.found_for is some(age) { @celebrate(edit pass, age, pixel_size) }
   })
+}
+
+fn Painter.celebrate(self, edit pass: RenderPass, age: F32, pixel_size: F32) {
+  (tracks, stone_color) = (@tracks.all, @tracks.stone_color)
+  pass.draw_quads(
+    gpu.Buffer.of([u32(deposit.ring_id)]),
+    :premultiplied,
+    id => Celebration(tracks.items()[id].seen, age).quad(),
+    (pixel, id) => Celebration(tracks.items()[id].seen, age)
+      .color_at(pixel.position_2d(), stone_color, pixel_size),
+  )
 }
 
 // The bed is drawn again whenever the window outgrows it.

@@ -2,7 +2,7 @@
 // glides after it, on the GPU. Nothing here changes where a grain really is.
 import gpu
 import math { tau }
-import shading { Vec2, direction, exp, mix, noise, random, sqrt, vec2 }
+import shading { Rgb, Vec2, direction, exp, mix, noise, random, sqrt, srgb, vec2 }
 import ../dish
 import ../grain { Grain, Mineral }
 import ../layout { heap_radius }
@@ -34,8 +34,12 @@ pub data Track {
 // What a track needs to know about a cell. `sunward` is the neighbor that may shade it.
 data Site { at: Vec2, floor: F32, sunward: u32 }
 
-// `all` has a track for each grain, by its id.
-pub type Tracks { pub readonly all: gpu.Buffer<Track>, sites: gpu.Buffer<Site> }
+// `all` has a track for each grain, by its id. `stone_color` is that of the ring's gem.
+pub type Tracks {
+  pub readonly all: gpu.Buffer<Track>,
+  pub readonly stone_color: Rgb,
+  sites: gpu.Buffer<Site>,
+}
 
 pub fn Tracks.new(world: World) -> Tracks {
   var sites = List<Site>()
@@ -49,6 +53,7 @@ pub fn Tracks.new(world: World) -> Tracks {
 
   var tracks = Tracks {
     all: gpu.Buffer.of(world.sediment.gravel.placed.map(track_for)),
+    stone_color: srgb(world.keepsake.color),
     sites: gpu.Buffer.of(sites),
   }
 

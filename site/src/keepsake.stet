@@ -1,0 +1,11 @@
+// The rings that the river has taken. Each deposit hides one of them.
+
+pub table Keepsake | stone: Str    | color: u32 | inscription: Str {
+  emerald          | "an emerald"  | 0x10c878   | "Wait for me at the ford"
+  ruby             | "a ruby"      | 0xf01848   | "E. to M., June 1849"
+  sapphire         | "a sapphire"  | 0x2870ff   | "Till the river runs dry"
+  amethyst         | "an amethyst" | 0xa848f0   | "Worth more than the claim"
+  diamond          | "a diamond"   | 0xd8f0ff   | "Don’t lose this one, Albert"
+}
+
+pub fn hidden_in(seed: Int) -> Keepsake { Keepsake.all[seed.floor_mod(Keepsake.all.size)] }
