@@ -112,6 +112,52 @@ test "as the load thins, gold and black sand show on the side away from the lip"
   expect is_enamel(color_at(tab, -0.7, 0))
 }
 
+// The gold in the pan and in the heap, and then the grains in each.
+fn ledger(tab: BrowserTab) -> List<Int> {
+  tab.texts(css("dd")).map(text => text.replace(",", "").to_int() else panic("not a count"))
+}
+
+test "the ledger follows a pour, a scoop and new gravel" {
+  set_time_limit(300s)
+  tab = open_river()
+  tab.set_gpu_drawing(false)
+  hold_key(tab, "s", 4s)
+  expect tab.texts(css("dt"))
+    == ["Gold in the pan", "Gold in the heap", "Grains in the pan", "Grains in the heap"]
+  expect tab.texts(css("dd")) == ["300", "0", "14,000", "0"]
+  expect tab.is_visible("It’s loose. Drag past the rim and hold, to pour off the top.")
+  expect tab.is_disabled("Scoop the heap")
+
+  hold_key(tab, "down", 5s)
+  wait(2s)
+  poured = ledger(tab)
+  expect 200 < poured[3] < 2000 and poured[2] + poured[3] == 14_000
+  tab.click("Scoop the heap")
+  wait(2s)
+  expect ledger(tab) == [300, 0, 14_000, 0]
+
+  tab.click("New gravel")
+  wait(200ms)
+  expect ledger(tab)[3] > 2000
+  expect tab.is_visible("Gravel from the river. Somewhere in it is a lost ring.")
+}
+
+test "patient panning finds the ring, which is shown large with its inscription" {
+  set_time_limit(400s)
+  tab = open_river()
+  tab.set_gpu_drawing(false)
+  expect tab.is_visible("The ring is still lost.")
+  for second in 0..150 {
+    if tab.is_visible("There it is!") { break }
+    hold_key(tab, if second % 10 < 4 { "s" } else { "right" }, 1s)
+  }
+
+  pass_time(tab, 2s)
+  expect tab.texts(css(".ring")) == ["Found: a ruby ring, engraved E. to M., June 1849"]
+  expect is_gold(color_at(tab, -0.33, 0)) and is_gold(color_at(tab, 0, 0.29))
+  expect not is_gold(color_at(tab, 0, 0))
+}
+
 test "a browser without WebGPU is told so" {
   tab = open_tab("/")
   expect tab.is_visible("This page needs WebGPU.")

@@ -15,6 +15,11 @@ pub type Gravel {
     @stacks.sum(stack => stack.grains.count_of(grain)) + @heap.count_of(grain)
       == @placed.count_of(grain)
   }
+  // So there's always as much gold, and as many rings, as there were at the start.
+  claim every mineral: Mineral {
+    @stacks.sum(stack => count_in(stack.grains, mineral)) + count_in(@heap, mineral)
+      == count_in(@placed, mineral)
+  }
 
 // The grains begin in the heap, ready to be scooped.
 pub fn Gravel.new(placed: [Grain], cell_count: Size) -> Gravel {
@@ -117,10 +122,15 @@ pub fn Gravel.scoop(edit self, to: Size) {
 
 // ## Counting
 
+// How many grains are in the pan.
+pub fn Gravel.load(self) -> Int { @placed.size - @heap.size }
+
 pub fn Gravel.count_in_pan(self, mineral: Mineral) -> Int {
-  @stacks.sum(stack => stack.grains.count(grain => grain.mineral == mineral))
+  @stacks.sum(stack => count_in(stack.grains, mineral))
 }
 
-pub fn Gravel.count_in_heap(self, mineral: Mineral) -> Int {
-  @heap.count(grain => grain.mineral == mineral)
+pub fn Gravel.count_in_heap(self, mineral: Mineral) -> Int { count_in(@heap, mineral) }
+
+fn count_in(grains: [Grain], mineral: Mineral) -> Int {
+  grains.count(grain => grain.mineral == mineral)
 }

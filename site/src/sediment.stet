@@ -77,7 +77,7 @@ pub fn Sediment.surface(self, cell: Size) -> F32 {
 // Drops the heap's top grain into the pan. The load spreads out from the middle as it grows, and
 // each grain rolls to the lower of two places.
 pub fn Sediment.scoop_grain(edit self) {
-  covered = min(150 + (@gravel.placed.size - @gravel.heap.size) / 4, @cells.size * 3 / 4)
+  covered = min(150 + @gravel.load() / 4, @cells.size * 3 / 4)
   (first, second) = (@dice.below(covered), @dice.below(covered))
   @gravel.scoop(if @surface(first) < @surface(second) { first } else { second })
 }

@@ -1,0 +1,61 @@
+// What the page says about the world: a few counts, and what to try next.
+import ./keepsake { Keepsake }
+import ./world { World }
+
+// With fewer grains than this in the pan, most of what's left is heavy.
+const thin_load = 2200
+const seconds_to_admire: F32 = 7.0
+
+pub table Advice | words: Str {
+  wait           | "Gravel from the river. Somewhere in it is a lost ring."
+  swirl          | "Drag in circles inside the pan, so that the heavy grains sink."
+  tilt           | "It’s loose. Drag past the rim and hold, to pour off the top."
+  pour           | "The water takes whatever is on top. Ease off if you see gold at the lip."
+  refill         | "The pan is dry. Level it to take on water, and swirl again."
+  fan_out        | "Mostly heavy grains now. Swirl to fan them out, and pour gently."
+  rescoop        | "The ring went over the lip. Scoop the heap and pan it again."
+  admire         | "There it is!"
+  glean          | "A good pan. Scoop the heap for what you missed, or try new gravel."
+}
+
+// `ring` is none until it has been found.
+pub data Report {
+  in_pan: Int,
+  in_heap: Int,
+  gold_in_pan: Int,
+  gold_in_heap: Int,
+  ring: Keepsake?,
+  advice: Advice,
+}
+
+pub fn Report.new(world: World) -> Report {
+  spec placed = world.sediment.gravel.placed
+  claim result.gold_in_pan + result.gold_in_heap == placed.count(grain => grain.mineral == :gold)
+
+  gravel = world.sediment.gravel
+  Report {
+    in_pan: gravel.load(),
+    in_heap: gravel.heap.size,
+    gold_in_pan: gravel.count_in_pan(:gold),
+    gold_in_heap: gravel.count_in_heap(:gold),
+    ring: if world.search.is_found() { world.keepsake } else { none },
+    advice: advice_for(world),
+  }
+}
+
+pub fn advice_for(world: World) -> Advice {
+  (gravel, search) = (world.sediment.gravel, world.search)
+  if search.found_for is some(age) and age < seconds_to_admire { return :admire }
+  if world.to_scoop > 0 { return :wait }
+  if world.pan.is_tilted() {
+    return if world.pan.is_dry() { :refill } else { :pour }
+  }
+
+  if search.ring == :discarded { return :rescoop }
+  if gravel.load() < thin_load {
+    return if search.is_found() { :glean } else { :fan_out }
+  }
+
+  loose = gravel.stacks.sum(stack => stack.loose)
+  if loose * 10 > gravel.load() * 7 { :tilt } else { :swirl }
+}
