@@ -15,7 +15,7 @@ canvas { position: fixed; inset: 0; width: 100%; height: 100%; touch-action: non
 canvas:active { cursor: grabbing; }
 
 /* A drag passes through the panels to the pan, unless it begins on a control. */
-.summary, .controls, .advice { position: fixed; pointer-events: none; }
+.summary, .controls, .advice, .caption { position: fixed; pointer-events: none; }
 .controls button { pointer-events: auto; }
 .summary, .advice {
   background: var(--glass);
@@ -40,6 +40,8 @@ h1 { color: var(--gold); font: italic 1.7rem/1.1 var(--font-heading); }
 .controls { bottom: 1.25rem; gap: 0.45rem; }
 .controls button:not(.primary) { background: var(--glass); }
 .keys { font-size: 0.78rem; text-align: center; text-shadow: 0 1px 4px black; }
+.keys kbd { background: var(--glass); color: inherit; }
+.caption { translate: -50% 0.3em; color: #b5c8c2; font: italic clamp(0.7rem, 1.1vw, 1rem) var(--font-heading); white-space: nowrap; }
 
 .advice {
   inset: auto 21vw 1.25rem;

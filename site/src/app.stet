@@ -4,7 +4,8 @@ import gpu
 import graphics
 import icons { Icon }
 import ./input
-import ./panel { KeyHelp, Ledger }
+import ./layout { Layout }
+import ./panel { CutawayCaption, KeyHelp, Ledger }
 import ./report { Report }
 import ./scene/painter { Painter }
 import ./world { World, step_seconds }
@@ -13,6 +14,7 @@ type Request = scoop | new_gravel
 
 var screen: HTMLCanvasElement? = none
 var has_gpu: Bool? = none
+var aspect: F32 = 1.0
 var latest: Report? = none
 
 // The world belongs to the task that plays it, so the buttons leave their requests here.
@@ -62,7 +64,8 @@ task play {
     }
 
     graphics.resize_to_display(canvas)
-    world.resize(aspect_of(canvas))
+    @aspect = aspect_of(canvas)
+    world.resize(@aspect)
 
     unspent += elapsed
     while unspent >= step_seconds {
@@ -95,6 +98,7 @@ view Page() {
       <p class="advice" role="alert">"This page needs WebGPU."</p>
     } else if @latest is some(report) {
       <p class="advice" role="status">{report.advice.words}</p>
+      <CutawayCaption layout={Layout(@aspect)}/>
       <Controls can_scoop={report.in_heap > 0}/>
     }
   </main>

@@ -112,6 +112,15 @@ test "as the load thins, gold and black sand show on the side away from the lip"
   expect is_enamel(color_at(tab, -0.7, 0))
 }
 
+test "the side view shows water over gravel" {
+  set_time_limit(300s)
+  tab = open_river()
+  expect tab.is_visible("From the side")
+  water = color_at(tab, 2.1, -0.95)
+  expect water.b > 120 and water.r < 80
+  expect count_near(tab, 1.72, -0.84, color => color.r > 90) >= 10
+}
+
 // The gold in the pan and in the heap, and then the grains in each.
 fn ledger(tab: BrowserTab) -> List<Int> {
   tab.texts(css("dd")).map(text => text.replace(",", "").to_int() else panic("not a count"))

@@ -1,5 +1,5 @@
 // How the pan follows the hands that hold it, and what that does to the water inside.
-import shading { Vec2, mix, saturate, sin, smoothstep }
+import shading { Vec2, mix, saturate, sin, smoothstep, vec2 }
 import ./dish
 
 // With less tilt than this, the pan takes water from the river. With more, it pours.
@@ -12,11 +12,13 @@ const seconds_to_fill: F32 = 1.4
 pub data Grip { offset: Vec2 = Vec2.zero(), tilt: Vec2 = Vec2.zero() }
 
 // `shaking`, `water` and `pouring` run from 0.0 to 1.0. `spin` is how fast the water circles, from
-// -1.0 to 1.0, and is positive when it's clockwise. `slosh` points to where the water is piled up.
+// -1.0 to 1.0, and is positive when it's clockwise. `slosh` points to where the water is piled up,
+// and `lip` to the side that was last poured from.
 pub data Pan {
   offset: Vec2 = Vec2.zero(),
   velocity: Vec2 = Vec2.zero(),
   tilt: Vec2 = Vec2.zero(),
+  lip: Vec2 = vec2(1, 0),
   shaking: F32 = 0.0,
   water: F32 = 1.0,
   pouring: F32 = 0.0,
@@ -30,6 +32,7 @@ pub fn Pan.step(edit self, grip: Grip, seconds: F32) {
   @velocity += acceleration * seconds
   @offset += @velocity * seconds
   @tilt = @tilt.mix(grip.tilt / max(grip.tilt.length(), 1), seconds * 4)
+  if @is_tilted() { @lip = @tilt.normalize_or_zero() }
 
   // Only a pan that moves in circles sets the water spinning.
   circling = (@velocity.cross(acceleration) * 1.5).clamp(-1, 1)
@@ -59,9 +62,8 @@ pub fn Pan.is_dry(self) -> Bool { @water < 0.1 }
 // as it does the leaves in a teacup. A pour gathers toward the lip, and quickens there.
 pub fn Pan.current(self, at: Vec2) -> Vec2 {
   swirl = at.perpendicular() * (@spin * 1.9) - at * (@spin.abs() * 0.25)
-  downhill = @tilt.normalize_or_zero()
-  toward_lip = (downhill * 1.7 - at).normalize_or_zero()
-  swirl + toward_lip * (@pouring * (1 + 0.5 * at.dot(downhill)))
+  toward_lip = (@lip * 1.7 - at).normalize_or_zero()
+  swirl + toward_lip * (@pouring * (1 + 0.5 * at.dot(@lip)))
 }
 
 // The height of the water's surface above the pan's floor. It never stands higher than the lip,

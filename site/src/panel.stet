@@ -1,4 +1,5 @@
 // The words and numbers that lie over the scene.
+import ./layout { Layout, cutaway_size }
 import ./report { Report }
 
 pub view Ledger(report: Report) {
@@ -19,6 +20,13 @@ pub view Ledger(report: Report) {
 
 view Count(label: Str, count: Int, ...div) {
   <div ...><dt>{label}</dt><dd>{count.with_commas()}</dd></div>
+}
+
+pub view CutawayCaption(layout: Layout) {
+  left = layout.window_point(layout.cutaway).x * 100
+  top = layout.window_point(layout.cutaway - cutaway_size / 2).y * 100
+
+  <p class="caption" style.left="{left}%" style.top="{top}%">"From the side"</p>
 }
 
 pub view KeyHelp() {

@@ -106,21 +106,31 @@ fn glint_at(offset: Vec2, flash: F32) -> Rgba {
   ).opaque()
 }
 
-fn pebble_for(track: Track) -> Pebble {
-  finish = finish_of(track.mineral)
-  (seed, size) = (fract(track.scatter.x * 97), fract(track.scatter.y * 89))
-  scale = if track.mineral == :ring { 1 } else { 0.72 + size * size * size * 0.8 }
+// A typical grain of a mineral. `seed` picks its outline and its tint.
+pub fn pebble_of(mineral: Mineral, seed: F32, light: F32) -> Pebble {
+  finish = finish_of(mineral)
 
   // Gold is bright enough to shine from the shade.
-  light = track.light + (1 - track.light) * finish.metal * 0.6
+  brightness = light + (1 - light) * finish.metal * 0.6
   Pebble {
-    at: track.seen,
-    radius: finish.radius * scale,
-    // A grain rolls as it travels.
-    angle: seed * 50 + (track.at.x + track.at.y) * 14,
+    at: Vec2.zero(),
+    radius: finish.radius,
+    angle: seed * 50,
     seed,
-    color: finish.color.mix(finish.stain, seed * seed) * light,
-    gloss: finish.gloss * light,
+    color: finish.color.mix(finish.stain, seed * seed) * brightness,
+    gloss: finish.gloss * brightness,
     metal: finish.metal,
   }
+}
+
+// Grains vary in size, and roll as they travel.
+fn pebble_for(track: Track) -> Pebble {
+  var pebble = pebble_of(track.mineral, fract(track.scatter.x * 97), track.light)
+  pebble.at = track.seen
+  pebble.angle += (track.at.x + track.at.y) * 14
+  if track.mineral != :ring {
+    pebble.radius *= 0.72 + fract(track.scatter.y * 89).powi(3) * 0.8
+  }
+
+  pebble
 }

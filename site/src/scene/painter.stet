@@ -7,6 +7,7 @@ import shading { black, transparent }
 import ../deposit
 import ../world { World }
 import ./census { Census }
+import ./cutaway { Cutaway }
 import ./enamel
 import ./grains
 import ./pan_water
@@ -58,6 +59,7 @@ pub fn Painter.draw(edit self, world: World, canvas: HTMLCanvasElement, seconds:
     )
     grains.draw(edit pass, :over_pan, @tracks, order, pixel_size)
     grains.draw_glints(edit pass, @tracks, time)
+    Cutaway(layout.cutaway, pan).draw(edit pass, world.sediment, pixel_size)
     if world.search.found_for is some(age) { @celebrate(edit pass, age, pixel_size) }
   })
 }
