@@ -43,6 +43,18 @@ h1 { color: var(--gold); font: italic 1.7rem/1.1 var(--font-heading); }
 .keys kbd { background: var(--glass); color: inherit; }
 .caption { translate: -50% 0.3em; color: #b5c8c2; font: italic clamp(0.7rem, 1.1vw, 1rem) var(--font-heading); white-space: nowrap; }
 
+.fingertip {
+  position: fixed;
+  width: 1.9rem;
+  height: 1.9rem;
+  translate: -50% -50%;
+  border: 2px solid rgb(255 255 255 / 0.85);
+  border-radius: 50%;
+  background: rgb(255 255 255 / 0.22);
+  box-shadow: 0 2px 10px rgb(0 0 0 / 0.6);
+  pointer-events: none;
+}
+
 .advice {
   inset: auto 21vw 1.25rem;
   width: fit-content;

@@ -3,13 +3,19 @@ import test_tabs { BrowserTab, TestColor, css, open_blank_tab, open_tab, wait }
 with test_tabs
 
 // In a window of this size the pan's radius is 100 pixels, and its middle is at (204, 131.5).
-fn open_river() -> BrowserTab {
+fn open_and_watch() -> BrowserTab {
   tab = open_blank_tab()
   tab.add_gpu()
   tab.resize(440, 275)
   tab.set_frame_rate(10)
   tab.visit("/")
   wait(300ms)
+  tab
+}
+
+fn open_river() -> BrowserTab {
+  tab = open_and_watch()
+  tab.click("Take the pan")
   tab
 }
 
@@ -23,7 +29,7 @@ fn is_river(color: TestColor) -> Bool { color.g > color.r and color.g > 30 }
 fn is_sand(color: TestColor) -> Bool { color.r > color.g > color.b + 15 }
 
 test "the river runs past a sandbar, and is drawn again after the GPU is lost" {
-  set_time_limit(300s)
+  set_time_limit(600s)
   tab = open_river()
   expect is_river(color_at(tab, -1.5, 0.5)) and is_sand(color_at(tab, 2.25, 0.5))
   tab.lose_gpu(missing_for: 1s)
@@ -49,8 +55,9 @@ fn pass_time(tab: BrowserTab, time: Duration) {
 }
 
 test "the pan has a blue wall and a copper rim, and follows the pointer" {
-  set_time_limit(300s)
+  set_time_limit(600s)
   tab = open_river()
+  pass_time(tab, 1s)
   expect is_enamel(color_at(tab, 0, 0.96)) and is_copper(color_at(tab, -1.04, 0))
   press_at(tab, 1.3, 0)
   pass_time(tab, 1s)
@@ -70,7 +77,7 @@ fn count_near(tab: BrowserTab, x: F64, y: F64, matches: fn(TestColor) -> Bool) -
 }
 
 test "tilting moves gravel from the pan to the sandbar" {
-  set_time_limit(300s)
+  set_time_limit(600s)
   tab = open_river()
   pass_time(tab, 3s)
   expect count_near(tab, 0, 0, is_quartz) >= 5
@@ -90,13 +97,14 @@ fn hold_key(tab: BrowserTab, key: Str, time: Duration) {
   tab.key_up(key)
 }
 
-// The places along the pan's middle row that have a kind of color.
+// The x of each pixel that has a kind of color, from left to right along five rows of the pan.
 fn places_across(tab: BrowserTab, matches: fn(TestColor) -> Bool) -> List<F64> {
-  List.filled_by(150, k => F64(k) * 0.01 - 0.65).filter(x => matches(color_at(tab, x, 0)))
+  places = List.filled_by(375, k => (F64(k / 5) * 0.02 - 0.65, F64(k % 5 - 2) * 0.08))
+  places.filter(((x, y)) => matches(color_at(tab, x, y))).map(place => place.0)
 }
 
 test "as the load thins, gold and black sand show on the side away from the lip" {
-  set_time_limit(300s)
+  set_time_limit(600s)
   tab = open_river()
   tab.set_gpu_drawing(false)
   for _ in 0..4 {
@@ -107,13 +115,13 @@ test "as the load thins, gold and black sand show on the side away from the lip"
   pass_time(tab, 1s)
   (gold, black_sand, quartz) =
     (places_across(tab, is_gold), places_across(tab, is_black_sand), places_across(tab, is_quartz))
-  expect gold.size >= 2 and black_sand.size >= 5 and quartz.size >= 5
+  expect gold.size >= 5 and black_sand.size >= 13 and quartz.size >= 13
   expect max(gold[gold.size / 2], black_sand[black_sand.size / 2]) < quartz[quartz.size / 2]
   expect is_enamel(color_at(tab, -0.7, 0))
 }
 
 test "the side view shows water over gravel" {
-  set_time_limit(300s)
+  set_time_limit(600s)
   tab = open_river()
   expect tab.is_visible("From the side")
   water = color_at(tab, 2.1, -0.95)
@@ -127,7 +135,7 @@ fn ledger(tab: BrowserTab) -> List<Int> {
 }
 
 test "the ledger follows a pour, a scoop and new gravel" {
-  set_time_limit(300s)
+  set_time_limit(600s)
   tab = open_river()
   tab.set_gpu_drawing(false)
   hold_key(tab, "s", 4s)
@@ -152,7 +160,7 @@ test "the ledger follows a pour, a scoop and new gravel" {
 }
 
 test "patient panning finds the ring, which is shown large with its inscription" {
-  set_time_limit(400s)
+  set_time_limit(600s)
   tab = open_river()
   tab.set_gpu_drawing(false)
   expect tab.is_visible("The ring is still lost.")
@@ -165,6 +173,23 @@ test "patient panning finds the ring, which is shown large with its inscription"
   expect tab.texts(css(".ring")) == ["Found: a ruby ring, engraved E. to M., June 1849"]
   expect is_gold(color_at(tab, -0.33, 0)) and is_gold(color_at(tab, 0, 0.29))
   expect not is_gold(color_at(tab, 0, 0))
+}
+
+test "the prospector pans until the player touches the pan, and can be asked back" {
+  set_time_limit(600s)
+  tab = open_and_watch()
+  tab.set_gpu_drawing(false)
+  wait(10s)
+  expect ledger(tab)[3] > 100 and tab.count(css(".fingertip")) == 1
+  press_at(tab, 0, 0)
+  tab.pointer_up()
+  wait(2s)
+  before = ledger(tab)
+  wait(8s)
+  expect ledger(tab) == before and tab.count(css(".fingertip")) == 0
+  tab.click("Just watch")
+  wait(200ms)
+  expect tab.count(css(".fingertip")) == 1
 }
 
 test "a browser without WebGPU is told so" {

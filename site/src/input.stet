@@ -1,11 +1,17 @@
-// What the player is pressing at the moment.
+// What the player is pressing, and has asked for.
 import shading { Vec2, vec2 }
+import ./game { Input }
 import ./hands { Hands, Key }
 import ./layout { Layout }
+import ./world { Request }
 
 // This runs from (0, 0) to (1, 1) across the window.
 var pressed_at: Vec2? = none
 var keys: List<Key> = []
+var requests: List<Request> = []
+
+// The prospector has the pan until the player reaches for it.
+pub var is_watching = true
 
 table key_named(name: Str) -> Key? {
   "ArrowLeft"  => :left
@@ -16,12 +22,22 @@ table key_named(name: Str) -> Key? {
   else         => none
 }
 
-pub fn hands_in(layout: Layout) -> Hands {
-  Hands { pointer: @pressed_at.map(uv => layout.place_at(uv)), keys: @keys }
+// Hands over the requests that have been made since the last call.
+pub fn collect(aspect: F32) -> Input {
+  Input {
+    hands: Hands { pointer: @pressed_at.map(uv => Layout(aspect).place_at(uv)), keys: @keys },
+    requests: replace(edit @requests, []),
+    is_watching: @is_watching,
+    aspect,
+  }
 }
 
+pub fn ask_for(request: Request) { @requests.push(request) }
+
+pub fn toggle_watching() { @is_watching = not @is_watching }
+
 pub fn press(event: PointerEvent) {
-  if event.button == 0 { @pressed_at = place_of(event) }
+  if event.button == 0 { (@pressed_at, @is_watching) = (place_of(event), false) }
 }
 
 pub fn drag(event: PointerEvent) {
@@ -38,6 +54,7 @@ pub fn press_key(event: KeyEvent) {
   key = key_named(event.key) else return
   if event.ctrl or event.meta or event.alt { return }
   event.prevent_default()
+  @is_watching = false
   if not @keys.has(key) { @keys.push(key) }
 }
 

@@ -1,4 +1,7 @@
-// The words and numbers that lie over the scene.
+// The words, numbers and buttons that lie over the scene.
+import icons { Icon }
+import shading { Vec2 }
+import ./input
 import ./layout { Layout, cutaway_size }
 import ./report { Report }
 
@@ -29,6 +32,24 @@ pub view CutawayCaption(layout: Layout) {
   <p class="caption" style.left="{left}%" style.top="{top}%">"From the side"</p>
 }
 
-pub view KeyHelp() {
-  <p class="keys">"Hold " <kbd>"S"</kbd> " to swirl, arrows to tilt."</p>
+// This shows the player the gestures to copy.
+pub view Fingertip(at: Vec2) {
+  <div class="fingertip" style.left="{at.x * 100}%" style.top="{at.y * 100}%"></div>
+}
+
+pub view Controls(can_scoop: Bool) {
+  <div class="controls">
+    <button class.primary={input.is_watching} on.click={input.toggle_watching()}>
+      if input.is_watching {
+        <Icon name={icons.hand}/>"Take the pan"
+      } else {
+        <Icon name={icons.eye}/>"Just watch"
+      }
+    </button>
+    <button disabled={not can_scoop} on.click={input.ask_for(:scoop)}>
+      <Icon name={icons.shovel}/>"Scoop the heap"
+    </button>
+    <button on.click={input.ask_for(:new_gravel)}><Icon name={icons.waves}/>"New gravel"</button>
+    <p class="keys">"Hold " <kbd>"S"</kbd> " to swirl, arrows to tilt."</p>
+  </div>
 }

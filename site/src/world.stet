@@ -11,8 +11,12 @@ pub const step_seconds: F32 = 1.0 / 60.0
 const scoopful = deposit.grain_count / 4
 const scooped_per_step = 36
 
+// What the buttons ask for.
+pub type Request = scoop | new_gravel
+
 // `to_scoop` is how many more grains are to be thrown from the heap into the pan.
 pub type World {
+  pub readonly seed: Int,
   pub readonly sediment: Sediment,
   pub readonly keepsake: Keepsake,
   pub readonly search: Search = Search(),
@@ -28,7 +32,13 @@ pub fn World.new(seed: Int, aspect: F32) -> World {
   var sediment = Sediment(deposit.lay_down(seed), seed)
   while sediment.gravel.heap.size > scoopful { sediment.scoop_grain() }
 
-  World { sediment, keepsake: keepsake.hidden_in(seed), layout: Layout(aspect), to_scoop: scoopful }
+  World {
+    seed,
+    sediment,
+    keepsake: keepsake.hidden_in(seed),
+    layout: Layout(aspect),
+    to_scoop: scoopful,
+  }
 }
 
 pub fn World.resize(edit self, aspect: F32) { @layout = Layout(aspect) }

@@ -17,14 +17,17 @@ import ./river
 import ./riverbed
 import ./tracks { Tracks }
 
-pub type Painter { bed: Texture, tracks: Tracks }
+// `seed` is that of the world whose grains `tracks` follows.
+pub type Painter { bed: Texture, tracks: Tracks, seed: Int }
 
 pub fn Painter.new(world: World) -> Painter {
-  Painter { bed: riverbed.draw_tile(1), tracks: Tracks(world) }
+  Painter { bed: riverbed.draw_tile(1), tracks: Tracks(world), seed: world.seed }
 }
 
 // `seconds` is the time since the last frame.
 pub fn Painter.draw(edit self, world: World, canvas: HTMLCanvasElement, seconds: F32) {
+  if world.seed != @seed { (@tracks, @seed) = (Tracks(world), world.seed) }
+
   (layout, pan, time) = (world.layout, world.pan, world.time)
   var frame = Frame(canvas)
   camera = layout.camera

@@ -1,0 +1,52 @@
+// A visit to the river: one deposit after another, panned by the player or by the prospector.
+import ./hands { Hands }
+import ./prospector { Prospector }
+import ./world { Request, World, step_seconds }
+
+// `prospector` is none while the player has the pan. `unspent` is time that's too short for a step.
+// It starts between two steps, so that a steady frame rate gives a steady number of them.
+pub type Game {
+  pub readonly world: World,
+  pub readonly prospector: Prospector? = none,
+  unspent: F32 = step_seconds / 4,
+}
+
+// All that the page has to tell the game on one frame.
+pub data Input {
+  hands: Hands = Hands {},
+  requests: List<Request> = [],
+  is_watching: Bool = false,
+  aspect: F32,
+}
+
+pub fn Game.new(seed: Int, aspect: F32) -> Game { Game { world: World(seed, aspect) } }
+
+pub fn Game.advance(edit self, input: Input, seconds: F32) {
+  @world.resize(input.aspect)
+  @prospector = if input.is_watching { @prospector else Prospector() } else { none }
+  for request in input.requests { @grant(request, input.aspect) }
+
+  @unspent += seconds
+  while @unspent >= step_seconds {
+    @step(input)
+    @unspent -= step_seconds
+  }
+}
+
+fn Game.step(edit self, input: Input) {
+  var hands = input.hands, request: Request? = none
+  if edit @prospector is some(prospector) {
+    request = prospector.step(@world)
+    hands = Hands { pointer: prospector.pointer }
+  }
+
+  @world.step(hands)
+  if request is some(wanted) { @grant(wanted, input.aspect) }
+}
+
+fn Game.grant(edit self, request: Request, aspect: F32) {
+  match request {
+    :scoop => @world.scoop()
+    :new_gravel => @world = World(@world.seed + 1, aspect)
+  }
+}

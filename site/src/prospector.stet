@@ -1,0 +1,52 @@
+// An old hand, who pans while the player watches. They have only what the player has: a pointer,
+// and the same two buttons.
+import shading { Vec2, direction, sin }
+import ./world { Request, World, step_seconds }
+
+const seconds_to_swirl: F32 = 5.0
+const seconds_to_admire: F32 = 9.0
+
+// The prospector is content once the pan is down to this many grains.
+const clean_load = 1100
+
+type Stroke = swirl | pour | admire
+
+pub type Prospector {
+  pub readonly pointer: Vec2 = Vec2.zero(),
+  stroke: Stroke = :swirl,
+  elapsed: F32 = 0.0,
+}
+
+pub fn Prospector.new() -> Prospector { Prospector {} }
+
+pub fn Prospector.step(edit self, world: World) -> Request? {
+  @elapsed += step_seconds
+  @pointer = @pointer.mix(@aim(world), step_seconds * 8)
+  match @stroke {
+    :swirl if @elapsed > seconds_to_swirl => {
+      is_done = world.search.is_found() and world.sediment.gravel.load() < clean_load
+      @begin(if is_done { :admire } else { :pour })
+    }
+    :pour if world.pan.water < 0.15 => {
+      @begin(:swirl)
+      if world.search.ring == :discarded { return :scoop }
+    }
+    :admire if @elapsed > seconds_to_admire => {
+      @begin(:swirl)
+      return :new_gravel
+    }
+    else => {}
+  }
+
+  none
+}
+
+fn Prospector.begin(edit self, stroke: Stroke) { (@stroke, @elapsed) = (stroke, 0) }
+
+fn Prospector.aim(self, world: World) -> Vec2 {
+  match @stroke {
+    :swirl => direction(@elapsed * 6.5) * 0.6
+    :pour => world.layout.downstream().rotate(direction(sin(@elapsed * 1.3) * 0.15)) * 1.2
+    :admire => Vec2.zero()
+  }
+}
