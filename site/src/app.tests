@@ -41,6 +41,8 @@ fn is_enamel(color: TestColor) -> Bool { color.b > color.g + 15 and color.g > co
 
 fn is_copper(color: TestColor) -> Bool { color.r > color.g + 25 and color.g > color.b }
 
+fn is_spray(color: TestColor) -> Bool { color.b > 110 and color.b > color.r }
+
 fn press_at(tab: BrowserTab, x: F64, y: F64) {
   tab.point_at(css("canvas"), 204 + x * 100, 131.5 + y * 100)
   tab.pointer_down()
@@ -54,14 +56,16 @@ fn pass_time(tab: BrowserTab, time: Duration) {
   wait(200ms)
 }
 
-test "the pan has a blue wall and a copper rim, and follows the pointer" {
+test "the pan has a blue wall and a copper rim, follows the pointer and spills toward it" {
   set_time_limit(600s)
   tab = open_river()
   pass_time(tab, 1s)
   expect is_enamel(color_at(tab, 0, 0.96)) and is_copper(color_at(tab, -1.04, 0))
+  expect count_near(tab, 1.1, 0, is_spray) < 5
   press_at(tab, 1.3, 0)
   pass_time(tab, 1s)
   expect is_river(color_at(tab, -1.04, 0)) and is_copper(color_at(tab, -0.82, 0))
+  expect count_near(tab, 1.1, 0, is_spray) >= 12
 }
 
 fn is_quartz(color: TestColor) -> Bool { min(color.r, color.g) > 140 and color.b > 130 }

@@ -44,9 +44,9 @@ const corners: [Vec2; 6] = [vec2(0, 0), vec2(1, 0), vec2(0, 1), vec2(0, 1), vec2
 pub type Layer = under_pan | in_pan | over_pan
 
 table layer_of(stage: Stage) -> Layer {
-  :adrift or :on_heap => :under_pan
-  :in_pan             => :in_pan
-  :airborne           => :over_pan
+  :adrift or :on_heap    => :under_pan
+  :in_pan                => :in_pan
+  :spilling or :airborne => :over_pan
 }
 
 // Draws the grains of one layer. `order` has the ids of all grains, from the lowest to the highest.

@@ -15,6 +15,7 @@ import ./pose { Pose }
 import ./ring { Celebration }
 import ./river
 import ./riverbed
+import ./spill
 import ./tracks { Tracks }
 
 // `seed` is that of the world whose grains `tracks` follows.
@@ -59,6 +60,12 @@ pub fn Painter.draw(edit self, world: World, canvas: HTMLCanvasElement, seconds:
       :premultiplied,
       enamel.quad,
       (pixel, _) => pan_water.color_at(pixel.position_2d(), contents, camera, pan, time),
+    )
+    pass.draw_quads(
+      gpu.Buffer.of([pan]),
+      :alpha,
+      spill.quad,
+      (pixel, _) => spill.color_at(pixel.position_2d(), pan, time),
     )
     grains.draw(edit pass, :over_pan, @tracks, order, pixel_size)
     grains.draw_glints(edit pass, @tracks, time)

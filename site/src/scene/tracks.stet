@@ -14,8 +14,9 @@ import ./pose { Pose }
 const sunward = vec2(-0.63, -0.78)
 const sunward_side: dish.Side = 4
 
-// A grain that's adrift already belongs to the heap, and one that's airborne to the pan.
-pub type Stage = in_pan | adrift | on_heap | airborne
+// A grain that's spilling or adrift already belongs to the heap, and one that's airborne to the
+// pan.
+pub type Stage = in_pan | spilling | adrift | on_heap | airborne
 
 // `seen` is a place in the scene. While the grain is in the pan, `at` is its place there. `light`
 // is about 1.0 for a grain that lies in the open, and `cover` is how many grains lie over it.
@@ -77,7 +78,7 @@ pub fn Tracks.follow(edit self, world: World, census: Census, seconds: F32) {
     if slot >= pan_slots {
       beneath = F32(slot - pan_slots)
       track.cover = (heap_size - 1 - beneath) / (40 + heap_size * 0.05)
-      track.follow_heap(heap, beneath / grain_count, seconds)
+      track.follow_heap(heap, beneath / grain_count, pose.center, seconds)
     } else {
       (site, height) = (@sites.items()[slot / capacity], F32(heights.items()[slot / capacity]))
       track.cover = height - 1 - F32(slot % capacity)
@@ -116,17 +117,21 @@ fn Track.fly(edit self, goal: Vec2, pose: Pose, seconds: F32) {
 
 // A grain lands somewhere on the cone that's made by the share of the gravel beneath it. A few roll
 // on past its foot.
-fn Track.follow_heap(edit self, heap: Vec2, share_beneath: F32, seconds: F32) {
+fn Track.follow_heap(edit self, heap: Vec2, share_beneath: F32, pan_center: Vec2, seconds: F32) {
   roll = 0.7 + noise(@scatter * 2.5) * 0.12 + @scatter.length().powi(150) * 0.18
   goal = heap + @scatter * (heap_radius * sqrt(share_beneath * 0.95 + 0.04) * roll)
-  if @stage == :on_heap { @seen = goal } else { @drift(goal, seconds) }
+  if @stage == :on_heap { @seen = goal } else { @drift(goal, pan_center, seconds) }
 
   @light = 0.72 + @scatter.dot(sunward) / (@scatter.length() + 0.1) * 0.56
 }
 
 // The grain is thrown clear of the lip, and then an eddy bears it to the sandbar.
-fn Track.drift(edit self, goal: Vec2, seconds: F32) {
-  if @stage != :adrift { (@stage, @velocity) = (:adrift, @at * 0.9 + @scatter * 0.25) }
+fn Track.drift(edit self, goal: Vec2, pan_center: Vec2, seconds: F32) {
+  if @stage is :in_pan | :airborne {
+    (@stage, @velocity) = (:spilling, @at * 1.1 + @scatter * 0.25)
+  }
+
+  if (@seen - pan_center).length() > 1.08 { @stage = :adrift }
 
   gap = goal - @seen
   wanted = gap.normalize_or_zero() * min(gap.length() * 3 + 0.1, 0.9)
