@@ -1,4 +1,6 @@
 // The pan itself, which is speckled blue enamel with a rolled copper rim.
+import gpu
+import graphics { RenderPass }
 import shading { Quad, Rgb, Rgba, Vec2, black, direction, noise, rgb, sin, smoothstep, white }
 import ../dish
 import ./light
@@ -14,7 +16,16 @@ const iron = rgb(0.03, 0.025, 0.03)
 
 pub fn quad(pose: Pose) -> Quad { Quad.square(pose.center, outer_radius + 0.02) }
 
-pub fn color_at(seen: Vec2, pose: Pose, pixel_size: F32) -> Rgba {
+pub fn draw(edit pass: RenderPass, pose: Pose, pixel_size: F32) {
+  pass.draw_quads(
+    gpu.Buffer.of([pose]),
+    :alpha,
+    quad,
+    (pixel, _) => color_at(pixel.position_2d(), pose, pixel_size),
+  )
+}
+
+fn color_at(seen: Vec2, pose: Pose, pixel_size: F32) -> Rgba {
   at = pose.surface_at(seen)
   on_rim = smoothstep(-pixel_size, pixel_size, at.length() - rim_middle + rim_half_width)
   coverage = smoothstep(pixel_size, -pixel_size, at.length() - outer_radius)
@@ -48,8 +59,11 @@ fn rim_at(at: Vec2, pose: Pose) -> Rgb {
 }
 
 // The shadow that the pan casts on the river.
-pub fn shadow_quad(pose: Pose) -> Quad { Quad.square(pose.center - light.sun.xy() * 0.2, 1.25) }
-
-pub fn shadow_at(uv: Vec2) -> Rgba {
-  black.with_alpha(smoothstep(0.5, 0.38, (uv - 0.5).length()) * 0.72)
+pub fn draw_shadow(edit pass: RenderPass, pose: Pose) {
+  pass.draw_quads(
+    gpu.Buffer.of([pose.center - light.sun.xy() * 0.2]),
+    :alpha,
+    center => Quad.square(center, 1.25),
+    (pixel, _) => black.with_alpha(smoothstep(0.5, 0.4, (pixel.uv - 0.5).length()) * 0.8),
+  )
 }

@@ -27,51 +27,39 @@ pub fn Painter.new(world: World) -> Painter {
 
 // `seconds` is the time since the last frame.
 pub fn Painter.draw(edit self, world: World, canvas: HTMLCanvasElement, seconds: F32) {
-  if world.seed != @seed { (@tracks, @seed) = (Tracks(world), world.seed) }
-
-  (layout, pan, time) = (world.layout, world.pan, world.time)
   var frame = Frame(canvas)
-  camera = layout.camera
-  pixel_size = camera.size.y / F32(frame.height)
-  poses = gpu.Buffer.of([Pose(pan)])
-  census = Census(world.sediment.gravel)
-  order = gpu.Buffer.of(census.order)
-  @tracks.follow(world, census, seconds)
+  (layout, pan, time) = (world.layout, world.pan, world.time)
+  pixel_size = layout.camera.size.y / F32(frame.height)
+  order = @follow_grains(world, seconds)
   @sharpen_bed(pixel_size)
 
   contents = frame.render_to_texture(frame.width, frame.height, transparent, (edit pass) => {
-    pass.camera = camera
-    pass.draw_quads(
-      poses,
-      :alpha,
-      enamel.quad,
-      (pixel, pose) => enamel.color_at(pixel.position_2d(), pose, pixel_size),
-    )
+    pass.camera = layout.camera
+    enamel.draw(edit pass, Pose(pan), pixel_size)
     grains.draw(edit pass, :in_pan, @tracks, order, pixel_size)
   })
 
   frame.render_to_screen(black, (edit pass) => {
-    pass.camera = camera
+    pass.camera = layout.camera
     pass.fill(pixel => river.color_at(pixel.position_2d(), @bed, layout, time))
     grains.draw(edit pass, :under_pan, @tracks, order, pixel_size)
-    pass.draw_quads(poses, :alpha, enamel.shadow_quad, (pixel, _) => enamel.shadow_at(pixel.uv))
-    pass.draw_quads(
-      poses,
-      :premultiplied,
-      enamel.quad,
-      (pixel, _) => pan_water.color_at(pixel.position_2d(), contents, camera, pan, time),
-    )
-    pass.draw_quads(
-      gpu.Buffer.of([pan]),
-      :alpha,
-      spill.quad,
-      (pixel, _) => spill.color_at(pixel.position_2d(), pan, time),
-    )
+    enamel.draw_shadow(edit pass, Pose(pan))
+    pan_water.draw(edit pass, contents, pan, time)
+    spill.draw(edit pass, pan, time)
     grains.draw(edit pass, :over_pan, @tracks, order, pixel_size)
     grains.draw_glints(edit pass, @tracks, time)
     Cutaway(layout.cutaway, pan).draw(edit pass, world.sediment, pixel_size)
     if world.search.found_for is some(age) { @celebrate(edit pass, age, pixel_size) }
   })
+}
+
+// Moves the grains' pictures, and returns the order in which to draw them.
+fn Painter.follow_grains(edit self, world: World, seconds: F32) -> gpu.Buffer<u32> {
+  if world.seed != @seed { (@tracks, @seed) = (Tracks(world), world.seed) }
+
+  census = Census(world.sediment.gravel)
+  @tracks.follow(world, census, seconds)
+  gpu.Buffer.of(census.order)
 }
 
 fn Painter.celebrate(self, edit pass: RenderPass, age: F32, pixel_size: F32) {

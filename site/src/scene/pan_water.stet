@@ -1,17 +1,28 @@
 // The water in the pan, through which everything in it is seen.
-import graphics { Texture }
+import gpu
+import graphics { RenderPass, Texture }
 import shading { Camera2d, Rgba, Vec2, exp, fract, mix, noise, rgb, saturate, sin, smoothstep }
 import ../dish
 import ../pan { Pan }
+import ./enamel
 import ./light
 import ./pose { Pose }
 
 const foam = rgb(0.6, 0.85, 0.95)
 const absorption = rgb(1.1, 0.35, 0.3)
 
-// `contents` is a picture of the dry pan, taken by `camera`. Both it and the result are
-// premultiplied.
-pub fn color_at(seen: Vec2, contents: Texture, camera: Camera2d, pan: Pan, time: F32) -> Rgba {
+// `contents` is a premultiplied picture of the dry pan, which was taken by this pass's camera.
+pub fn draw(edit pass: RenderPass, contents: Texture, pan: Pan, time: F32) {
+  camera = pass.camera
+  pass.draw_quads(
+    gpu.Buffer.of([Pose(pan)]),
+    :premultiplied,
+    enamel.quad,
+    (pixel, _) => color_at(pixel.position_2d(), contents, camera, pan, time),
+  )
+}
+
+fn color_at(seen: Vec2, contents: Texture, camera: Camera2d, pan: Pan, time: F32) -> Rgba {
   pose = Pose(pan)
   at = pose.surface_at(seen)
   inside = smoothstep(1.015, 0.995, at.length())

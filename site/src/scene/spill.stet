@@ -1,4 +1,6 @@
 // The sheet of water that runs over the lip, and the foam and ripples where it meets the river.
+import gpu
+import graphics { RenderPass }
 import shading { Quad, Rgba, Vec2, direction, noise, rgb, saturate, sin, smoothstep, vec2 }
 import ../pan { Pan }
 import ./pose { Pose }
@@ -6,9 +8,18 @@ import ./pose { Pose }
 const sheet_color = rgb(0.16, 0.42, 0.52)
 const foam = rgb(0.8, 0.93, 0.96)
 
-pub fn quad(pan: Pan) -> Quad { Quad.square(pan.offset + pan.lip * 1.1, 0.95) }
+pub fn draw(edit pass: RenderPass, pan: Pan, time: F32) {
+  pass.draw_quads(
+    gpu.Buffer.of([pan]),
+    :alpha,
+    quad,
+    (pixel, _) => color_at(pixel.position_2d(), pan, time),
+  )
+}
 
-pub fn color_at(seen: Vec2, pan: Pan, time: F32) -> Rgba {
+fn quad(pan: Pan) -> Quad { Quad.square(pan.offset + pan.lip * 1.1, 0.95) }
+
+fn color_at(seen: Vec2, pan: Pan, time: F32) -> Rgba {
   at = Pose(pan).surface_at(seen)
   past_lip = at.length() - 1
   aside = at.cross(pan.lip).atan2(at.dot(pan.lip) + 0.00001)
