@@ -1,4 +1,7 @@
 import test_tabs { BrowserTab, TestColor, css, open_blank_tab, open_tab, wait }
+import ./layout { Layout }
+import ./scene/leaves
+import ./scene/trout
 
 with test_tabs
 
@@ -35,6 +38,22 @@ test "the river runs past a sandbar, and is drawn again after the GPU is lost" {
   tab.lose_gpu(missing_for: 1s)
   wait(2500ms)
   expect is_river(color_at(tab, -1.5, 0.5)) and is_sand(color_at(tab, 2.25, 0.5))
+}
+
+fn is_leaf(color: TestColor) -> Bool { color.r >= color.g and color.r > color.b + 25 }
+
+// Even in the shade, a trout is less green than the river.
+fn is_trout(color: TestColor) -> Bool { color.r >= color.g and color.r > 70 }
+
+test "a trout and a leaf are in the water upstream" {
+  set_time_limit(600s)
+  tab = open_river()
+  (fish, leaf) = (trout.place_of(0, Layout(1.6), 0.3), leaves.place_of(6, Layout(1.6), 0.3))
+  expect count_near(tab, F64(fish.x), F64(fish.y), is_trout) >= 3
+  expect count_near(tab, F64(leaf.x), F64(leaf.y), is_leaf) >= 8
+  pass_time(tab, 4s)
+  expect count_near(tab, F64(fish.x), F64(fish.y), is_trout) < 3
+  expect count_near(tab, F64(leaf.x), F64(leaf.y), is_leaf) < 3
 }
 
 fn is_enamel(color: TestColor) -> Bool { color.b > color.g + 15 and color.g > color.r }

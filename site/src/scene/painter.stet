@@ -10,6 +10,7 @@ import ./census { Census }
 import ./cutaway { Cutaway }
 import ./enamel
 import ./grains
+import ./leaves
 import ./pan_water
 import ./pose { Pose }
 import ./ring { Celebration }
@@ -17,6 +18,7 @@ import ./river
 import ./riverbed
 import ./spill
 import ./tracks { Tracks }
+import ./trout
 
 // `seed` is that of the world whose grains `tracks` follows.
 pub type Painter { bed: Texture, tracks: Tracks, seed: Int }
@@ -42,7 +44,9 @@ pub fn Painter.draw(edit self, world: World, canvas: HTMLCanvasElement, seconds:
   frame.render_to_screen(black, (edit pass) => {
     pass.camera = layout.camera
     pass.fill(pixel => river.color_at(pixel.position_2d(), @bed, layout, time))
+    trout.draw(edit pass, layout, time)
     grains.draw(edit pass, :under_pan, @tracks, order, pixel_size)
+    leaves.draw(edit pass, layout, time)
     enamel.draw_shadow(edit pass, Pose(pan))
     pan_water.draw(edit pass, contents, pan, time)
     spill.draw(edit pass, pan, time)
