@@ -23,7 +23,7 @@ canvas:active { cursor: grabbing; }
   border-radius: 14px;
 }
 
-.summary, .controls { left: 1.25rem; width: clamp(9rem, 18vw, 16rem); display: grid; }
+.summary, .controls { left: 1.25rem; width: clamp(10rem, 18vw, 16rem); display: grid; }
 .summary { top: 1.25rem; gap: 0.8rem; padding: 1rem 1.1rem; font-size: 0.85rem; }
 h1 { color: var(--gold); font: italic 1.7rem/1.1 var(--font-heading); }
 
@@ -50,7 +50,7 @@ h1 { color: var(--gold); font: italic 1.7rem/1.1 var(--font-heading); }
   translate: -50% -50%;
   border: 2px solid rgb(255 255 255 / 0.85);
   border-radius: 50%;
-  background: rgb(255 255 255 / 0.22);
+  background: rgb(5 22 24 / 0.55);
   box-shadow: 0 2px 10px rgb(0 0 0 / 0.6);
   pointer-events: none;
 }

@@ -6,11 +6,11 @@ import shading {
 }
 import ./light
 
-pub const radius: F32 = 0.06
+pub const radius: F32 = 0.072
 const band_radius: F32 = 0.86
 const band_half_width: F32 = 0.14
 const stone_radius: F32 = 0.36
-const gold = rgb(1, 0.62, 0.16)
+const gold = rgb(1, 0.54, 0.09)
 
 // `offset` and `blur` are in the ring's radii, and the color is premultiplied.
 pub fn color_at(offset: Vec2, angle: F32, stone_color: Rgb, blur: F32) -> Rgba {
@@ -34,7 +34,7 @@ fn hoop_at(offset: Vec2, middle: F32, half_width: F32) -> Rgb {
   across = ((offset.length() - middle) / half_width).clamp(-0.99, 0.99)
   normal = Vec3.of(offset.normalize_or_zero() * across, sqrt(1 - across * across))
   facing = normal.dot(light.sun)
-  mirrored = smoothstep(0.1, 0.9, facing + sin(facing * 11) * 0.17)
+  mirrored = smoothstep(0.25, 1, facing + sin(facing * 13) * 0.2)
   (gold * gold * 0.16).mix(gold, mirrored) + rgb(1, 0.9, 0.7) * light.gleam(normal, 60)
 }
 
@@ -64,10 +64,10 @@ pub fn Celebration.quad(self) -> Quad { Quad.square(@center, @size() * 3.5) }
 pub fn Celebration.color_at(self, at: Vec2, stone_color: Rgb, pixel_size: F32) -> Rgba {
   offset = (at - @center) / @size()
   (distance, around) = (offset.length(), offset.y.atan2(offset.x + 0.00001))
-  rays = saturate(sin(around * 9 + @age * 0.7) * sin(around * 14 - @age * 0.4))
+  rays = saturate(sin(around * 17 + @age * 0.7) * sin(around * 26 - @age * 0.4))
   fade = smoothstep(3.5, 0.5, distance)
-  halo = exp((distance - 1.9 - sin(@age * 2.5) * 0.08).abs() * -16) * (1 - @swell) * 0.4
-  glow = gold * (fade * fade * (0.06 + rays * smoothstep(0.6, 1.3, distance) * 0.5) * @swell + halo)
+  halo = exp((distance - 1.9 - sin(@age * 2.5) * 0.08).abs() * -16) * (1 - @swell) * 0.7
+  glow = gold * (fade * fade * (fade.powi(6) * 0.25 + rays * rays * 0.8) * smoothstep(0.9, 1.2, distance) * @swell + halo)
 
   picture = color_at(offset, sin(@age * 0.9) * 0.5 - tau / 4, stone_color, pixel_size / @size())
     * saturate(@swell * 8)
