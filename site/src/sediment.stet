@@ -74,6 +74,14 @@ pub fn Sediment.surface(self, cell: Size) -> F32 {
   @cells[cell].floor + F32(@gravel.stacks[cell].height()) * dish.grain_height
 }
 
+// The average place of the grains in the pan.
+pub fn Sediment.load_center(self) -> Vec2 {
+  var total = Vec2.zero()
+  for index, cell in @cells { total += cell.at * F32(@gravel.stacks[index].height()) }
+
+  total / F32(max(@gravel.load(), 1))
+}
+
 // Drops the heap's top grain into the pan. The load spreads out from the middle as it grows, and
 // each grain rolls to the lower of two places.
 pub fn Sediment.scoop_grain(edit self) {

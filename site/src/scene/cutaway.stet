@@ -21,9 +21,11 @@ const metal = rgb(0.6, 0.24, 0.09)
 // The slice runs along `axis`, and `turn` tips the picture as the pan is tipped.
 pub data Cutaway { center: Vec2, axis: Vec2, turn: Vec2, pan: Pan }
 
-// The slice passes through the lip that was last poured from.
-pub fn Cutaway.new(center: Vec2, pan: Pan) -> Cutaway {
-  axis = if pan.lip.x < 0 { pan.lip * -1 } else { pan.lip }
+// The slice turns to follow the load. While that's spread evenly, it passes through the lip that
+// was last poured from.
+pub fn Cutaway.new(center: Vec2, pan: Pan, load_center: Vec2) -> Cutaway {
+  toward_load = (load_center + pan.lip * 0.1).normalize() else pan.lip
+  axis = if pan.lip.x < 0 { toward_load * -1 } else { toward_load }
   Cutaway { center, axis, turn: direction(pan.tilt.dot(axis) * 0.24), pan }
 }
 

@@ -52,7 +52,8 @@ pub fn Painter.draw(edit self, world: World, canvas: HTMLCanvasElement, seconds:
     spill.draw(edit pass, pan, time)
     grains.draw(edit pass, :over_pan, @tracks, order, pixel_size)
     grains.draw_glints(edit pass, @tracks, time)
-    Cutaway(layout.cutaway, pan).draw(edit pass, world.sediment, pixel_size)
+    Cutaway(layout.cutaway, pan, world.sediment.load_center())
+      .draw(edit pass, world.sediment, pixel_size)
     if world.search.found_for is some(age) { @celebrate(edit pass, age, pixel_size) }
   })
 }

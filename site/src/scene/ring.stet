@@ -67,7 +67,11 @@ pub fn Celebration.color_at(self, at: Vec2, stone_color: Rgb, pixel_size: F32) -
   rays = saturate(sin(around * 17 + @age * 0.7) * sin(around * 26 - @age * 0.4))
   fade = smoothstep(3.5, 0.5, distance)
   halo = exp((distance - 1.9 - sin(@age * 2.5) * 0.08).abs() * -16) * (1 - @swell) * 0.7
-  glow = gold * (fade * fade * (fade.powi(6) * 0.25 + rays * rays * 0.8) * smoothstep(0.9, 1.2, distance) * @swell + halo)
+  glow = gold * (
+    fade * fade * (fade.powi(6) * 0.25 + rays * rays * 0.8) * smoothstep(0.9, 1.2, distance)
+        * @swell
+      + halo
+  )
 
   picture = color_at(offset, sin(@age * 0.9) * 0.5 - tau / 4, stone_color, pixel_size / @size())
     * saturate(@swell * 8)
