@@ -71,8 +71,8 @@ view Page() {
       on.mount={@screen = element}
       on.pointerdown={input.press(event)}
       on.pointermove={input.drag(event)}
-      on.pointerup={input.release()}
-      on.pointercancel={input.release()}
+      on.pointerup={input.release(event)}
+      on.pointercancel={input.release(event)}
     ></canvas>
     <section class="summary">
       <h1>"Panning for the Ring"</h1>

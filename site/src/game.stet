@@ -23,8 +23,14 @@ pub fn Game.new(seed: Int, aspect: F32) -> Game { Game { world: World(seed, aspe
 
 pub fn Game.advance(edit self, input: Input, seconds: F32) {
   @world.resize(input.aspect)
+  for request in input.requests {
+    @grant(request, input.aspect)
+
+    // A prospector who had finished would otherwise throw out the gravel that has just come.
+    @prospector = none
+  }
+
   @prospector = if input.is_watching { @prospector else Prospector() } else { none }
-  for request in input.requests { @grant(request, input.aspect) }
 
   @unspent += seconds
   while @unspent >= step_seconds {

@@ -14,3 +14,17 @@ test "new gravel has other grains, and another ring" {
   expect game.world.keepsake != first.keepsake
   expect game.world.sediment.gravel.placed != first.sediment.gravel.placed
 }
+
+test "a scoop sets a prospector who had finished back to work" {
+  set_time_limit(300s)
+  var game = Game(1, 1.6)
+  watching = Input { is_watching: true, aspect: 1.6 }
+  while game.world.time < 1 or game.world.pan.shaking > 0.001 {
+    expect game.world.time < 400
+    game.advance(watching, 0.1)
+  }
+
+  expect game.world.sediment.gravel.load() < 1100
+  game.advance(Input { ..watching, requests: [:scoop] }, 15)
+  expect game.world.seed == 1
+}

@@ -7,6 +7,10 @@ import ./world { Request }
 
 // This runs from (0, 0) to (1, 1) across the window.
 var pressed_at: Vec2? = none
+
+// Of several fingers, the last to come down holds the pan.
+var pointer_id = 0
+
 var keys: List<Key> = []
 var requests: List<Request> = []
 
@@ -37,14 +41,17 @@ pub fn ask_for(request: Request) { @requests.push(request) }
 pub fn toggle_watching() { @is_watching = not @is_watching }
 
 pub fn press(event: PointerEvent) {
-  if event.button == 0 { (@pressed_at, @is_watching) = (place_of(event), false) }
+  if event.button != 0 { return }
+  (@pressed_at, @pointer_id, @is_watching) = (place_of(event), event.id, false)
 }
 
 pub fn drag(event: PointerEvent) {
-  if @pressed_at is not none { @pressed_at = place_of(event) }
+  if @pressed_at is not none and event.id == @pointer_id { @pressed_at = place_of(event) }
 }
 
-pub fn release() { @pressed_at = none }
+pub fn release(event: PointerEvent) {
+  if event.id == @pointer_id { @pressed_at = none }
+}
 
 fn place_of(event: PointerEvent) -> Vec2 {
   vec2(F32(event.x / max(event.width, 1.0)), F32(event.y / max(event.height, 1.0)))
