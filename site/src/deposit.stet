@@ -8,24 +8,39 @@ pub const gold_count = 300
 // The ring is among the first grains to be scooped, so that the rest bury it.
 pub const ring_id = grain_count - 1
 
-// Each mineral's share of the grains, before they're shuffled.
-table mineral_for(rank: Int) -> Mineral {
-  0..=299     => :gold
-  300..=1699  => :black_sand
-  1700..=2299 => :garnet
-  2300..=5299 => :slate
-  else        => :quartz
-}
+const black_sand_count = 1400
+const garnet_count = 600
+const slate_count = 3000
+const quartz_count = grain_count - 1 - gold_count - black_sand_count - garnet_count - slate_count
 
 // A grain's id is its position in the result.
 pub fn lay_down(seed: Int) -> List<Grain> {
   claim result.size == grain_count
   claim every id in 0..grain_count { result[id].id == id }
   claim every id in 0..grain_count { (result[id].mineral == :ring) == (id == ring_id) }
+  claim result.count(grain => grain.mineral == :gold) == gold_count
 
-  var minerals = List.filled_by(grain_count - 1, rank => mineral_for(rank))
+  var minerals = List.filled(gold_count, Mineral.gold)
+    + List.filled(black_sand_count, Mineral.black_sand)
+    + List.filled(garnet_count, Mineral.garnet)
+    + List.filled(slate_count, Mineral.slate)
+    + List.filled(quartz_count, Mineral.quartz)
+  prove minerals.count_of(:gold) == gold_count
   var dice = random.new(seed)
   dice.shuffle(edit minerals)
+  prove minerals.count_of(:gold) == gold_count
   minerals.push(:ring)
-  List.filled_by(grain_count, id => Grain { id, mineral: minerals[id] })
+  prove minerals.count_of(:gold) == gold_count
+  numbered(minerals)
+}
+
+fn numbered(minerals: [Mineral]) -> List<Grain> {
+  claim result.size == minerals.size
+  claim every id in 0..result.size { result[id].id == id and result[id].mineral == minerals[id] }
+  claim result.count(grain => grain.mineral == :gold) == minerals.count_of(:gold)
+
+  var grains = List<Grain>()
+  for id, mineral in minerals { grains.push(Grain { id, mineral }) }
+
+  grains
 }

@@ -15,6 +15,7 @@ pub type Gravel {
     @stacks.sum(stack => stack.grains.count_of(grain)) + @heap.count_of(grain)
       == @placed.count_of(grain)
   }
+  claim @stacks.sum(stack => stack.grains.size) + @heap.size == @placed.size
   // So there's always as much gold, and as many rings, as there were at the start.
   claim every mineral: Mineral {
     @stacks.sum(stack => count_in(stack.grains, mineral)) + count_in(@heap, mineral)
@@ -57,6 +58,20 @@ pub fn Gravel.pack(edit self, cell: Size) {
 
 pub fn Gravel.sink(edit self, cell: Size, level: Size) {
   require cell < @stacks.size
+  spec before = old @stacks[cell].grains
+  spec packed = before.size - old @stacks[cell].loose
+
+  // A grain moves only if it's loose, and then only to trade places with a loose neighbor so that
+  // the denser of the two is lower.
+  claim @stacks[cell].grains.size == before.size
+  claim every k in 0..before.size {
+    if @stacks[cell].grains[k] != before[k] {
+      packed < level < before.size
+        and (k == level or k == level - 1)
+        and before[level].mineral.density > before[level - 1].mineral.density
+    }
+  }
+
   claim differs_only_at(self, old self, cell, cell) and @heap == old @heap
 
   @stacks[cell].sink(level)
@@ -123,7 +138,11 @@ pub fn Gravel.scoop(edit self, to: Size) {
 // ## Counting
 
 // How many grains are in the pan.
-pub fn Gravel.load(self) -> Int { @placed.size - @heap.size }
+pub fn Gravel.load(self) -> Int {
+  claim result == @stacks.sum(stack => stack.grains.size)
+
+  @placed.size - @heap.size
+}
 
 pub fn Gravel.count_in_pan(self, mineral: Mineral) -> Int {
   @stacks.sum(stack => count_in(stack.grains, mineral))

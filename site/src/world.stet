@@ -49,6 +49,9 @@ pub fn World.scoop(edit self) {
 }
 
 pub fn World.step(edit self, hands: Hands) {
+  // Gravel accounts for the grains that were placed, and no step changes which those were.
+  claim @sediment.gravel.placed == old @sediment.gravel.placed
+
   @time += step_seconds
   @pan.step(hands.grip(@time), step_seconds)
   @throw_grains()
