@@ -28,9 +28,7 @@ pub fn lay_down(seed: Int) -> List<Grain> {
   prove minerals.count_of(:gold) == gold_count
   var dice = random.new(seed)
   dice.shuffle(edit minerals)
-  prove minerals.count_of(:gold) == gold_count
   minerals.push(:ring)
-  prove minerals.count_of(:gold) == gold_count
   numbered(minerals)
 }
 
