@@ -120,6 +120,13 @@ fn hold_key(tab: BrowserTab, key: Str, time: Duration) {
   tab.key_up(key)
 }
 
+fn pan_patiently(tab: BrowserTab, rounds: Int) {
+  for _ in 0..rounds {
+    hold_key(tab, "s", 4s)
+    hold_key(tab, "right", 6s)
+  }
+}
+
 // The x of each pixel that has a kind of color, from left to right along five rows of the pan.
 fn places_across(tab: BrowserTab, matches: fn(TestColor) -> Bool) -> List<F64> {
   places = List.filled_by(375, k => (F64(k / 5) * 0.02 - 0.65, F64(k % 5 - 2) * 0.08))
@@ -130,11 +137,7 @@ test "as the load thins, gold and black sand show on the side away from the lip"
   set_time_limit(600s)
   tab = open_river()
   tab.set_gpu_drawing(false)
-  for _ in 0..4 {
-    hold_key(tab, "s", 4s)
-    hold_key(tab, "right", 6s)
-  }
-
+  pan_patiently(tab, 4)
   pass_time(tab, 1s)
   (gold, black_sand, quartz) =
     (places_across(tab, is_gold), places_across(tab, is_black_sand), places_across(tab, is_quartz))
@@ -182,15 +185,26 @@ test "the ledger follows a pour, a scoop and new gravel" {
   expect tab.is_visible("Gravel from the river. Somewhere in it is a lost ring.")
 }
 
+fn is_ruby(color: TestColor) -> Bool {
+  color.r > 140 and color.r > color.g + 70 and color.b > color.g - 15
+}
+
 test "patient panning finds the ring, which is shown large with its inscription" {
   set_time_limit(600s)
   tab = open_river()
   tab.set_gpu_drawing(false)
+  pan_patiently(tab, 6)
   expect tab.is_visible("The ring is still lost.")
-  for second in 0..150 {
+  for _ in 0..60 {
     if tab.is_visible("There it is!") { break }
-    hold_key(tab, if second % 10 < 4 { "s" } else { "right" }, 1s)
+    hold_key(tab, "s", 100ms)
   }
+
+  // The first frame comes before the enlarged picture has begun to swell. A test's random numbers
+  // are always the same, so the ring always turns up in this place.
+  tab.set_gpu_drawing(true)
+  wait(100ms)
+  expect is_ruby(color_at(tab, 0.27, 0.005))
 
   pass_time(tab, 2s)
   expect tab.texts(css(".ring")) == ["Found: a ruby ring, engraved E. to M., June 1849"]
