@@ -39,6 +39,9 @@ fn aspect_of(canvas: HTMLCanvasElement) -> F32 {
 task play {
   run while @screen is some(canvas)
 
+  // So losing the GPU loses no grain.
+  claim Game.new.calls.size <= 1
+
   var game = Game(Random.below(1_000_000), aspect_of(canvas)), painter: Painter? = none
   var last_frame = await Window.next_frame()
   loop {

@@ -13,12 +13,19 @@ const garnet_count = 600
 const slate_count = 3000
 const quartz_count = grain_count - 1 - gold_count - black_sand_count - garnet_count - slate_count
 
-// A grain's id is its position in the result.
+// What every deposit has. A grain's id is its position, so no two grains are the same. The numbers
+// are written out, so that a slip in a constant is noticed.
+pub spec fn is_whole(grains: [Grain]) -> Bool {
+  grains.size == 14_000
+    and grains.count(grain => grain.mineral == :gold) == 300
+    and grains.count(grain => grain.mineral == :ring) == 1
+    and every id in 0..grains.size {
+      grains[id].id == id and (grains[id].mineral == :ring) == (id == ring_id)
+    }
+}
+
 pub fn lay_down(seed: Int) -> List<Grain> {
-  claim result.size == grain_count
-  claim every id in 0..grain_count { result[id].id == id }
-  claim every id in 0..grain_count { (result[id].mineral == :ring) == (id == ring_id) }
-  claim result.count(grain => grain.mineral == :gold) == gold_count
+  claim is_whole(result)
 
   var minerals = List.filled(gold_count, Mineral.gold)
     + List.filled(black_sand_count, Mineral.black_sand)
@@ -36,6 +43,7 @@ fn numbered(minerals: [Mineral]) -> List<Grain> {
   claim result.size == minerals.size
   claim every id in 0..result.size { result[id].id == id and result[id].mineral == minerals[id] }
   claim result.count(grain => grain.mineral == :gold) == minerals.count_of(:gold)
+  claim result.count(grain => grain.mineral == :ring) == minerals.count_of(:ring)
 
   var grains = List<Grain>()
   for id, mineral in minerals { grains.push(Grain { id, mineral }) }

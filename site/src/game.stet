@@ -19,9 +19,27 @@ pub data Input {
   aspect: F32,
 }
 
-pub fn Game.new(seed: Int, aspect: F32) -> Game { Game { world: World(seed, aspect) } }
+pub fn Game.new(seed: Int, aspect: F32) -> Game {
+  claim result.world.seed == seed
+
+  Game { world: World(seed, aspect) }
+}
 
 pub fn Game.advance(edit self, input: Input, seconds: F32) {
+  spec was = old @world
+
+  // The placed grains change only with new gravel, which comes only when it's asked for.
+  claim if @world.seed == was.seed { @world.sediment.gravel.placed == was.sediment.gravel.placed }
+
+  claim if not input.is_watching {
+    @world.seed == was.seed + input.requests.count_of(:new_gravel)
+  }
+
+  claim before World.new(_, _) {
+    input.requests.has(:new_gravel)
+      or (input.is_watching and Prospector.step returned some(:new_gravel))
+  }
+
   @world.resize(input.aspect)
   for request in input.requests {
     @grant(request, input.aspect)
@@ -34,6 +52,8 @@ pub fn Game.advance(edit self, input: Input, seconds: F32) {
 
   @unspent += seconds
   while @unspent >= step_seconds {
+    invariant input.is_watching or @prospector is none
+
     @step(input)
     @unspent -= step_seconds
   }

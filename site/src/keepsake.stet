@@ -9,3 +9,8 @@ pub table Keepsake | stone: Str    | color: u32 | inscription: Str {
 }
 
 pub fn hidden_in(seed: Int) -> Keepsake { Keepsake.all[seed.floor_mod(Keepsake.all.size)] }
+
+pub proof fn the_next_deposit_has_another_ring(seed: Int) {
+  require seed < Int.max_value()
+  claim hidden_in(seed + 1) != hidden_in(seed)
+}

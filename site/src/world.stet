@@ -25,10 +25,19 @@ pub type World {
   pub readonly time: F32 = 0.0,
   pub readonly to_scoop: Size = 0,
 }
+  // Every world has all of its gold and its one ring, and Gravel accounts for where they are.
+  claim deposit.is_whole(@sediment.gravel.placed)
+  claim @keepsake == keepsake.hidden_in(@seed)
+  // Nothing that's done to a world changes which grains were placed.
+  claim every method {
+    @seed == old @seed and @sediment.gravel.placed == old @sediment.gravel.placed
+  }
 
 // The world opens as the last scoopful goes into the pan. `aspect` is the window's width over its
 // height.
 pub fn World.new(seed: Int, aspect: F32) -> World {
+  claim result.seed == seed and result.sediment.gravel.placed == deposit.lay_down(seed)
+
   var sediment = Sediment(deposit.lay_down(seed), seed)
   while sediment.gravel.heap.size > scoopful { sediment.scoop_grain() }
 
@@ -41,17 +50,20 @@ pub fn World.new(seed: Int, aspect: F32) -> World {
   }
 }
 
-pub fn World.resize(edit self, aspect: F32) { @layout = Layout(aspect) }
+pub fn World.resize(edit self, aspect: F32) {
+  claim identical(self, World { ..old self, layout: @layout })
+
+  @layout = Layout(aspect)
+}
 
 // Starts to throw a scoopful from the top of the heap into the pan.
 pub fn World.scoop(edit self) {
+  claim identical(self, World { ..old self, to_scoop: @to_scoop })
+
   @to_scoop = min(@to_scoop + scoopful, @sediment.gravel.heap.size)
 }
 
 pub fn World.step(edit self, hands: Hands) {
-  // Gravel accounts for the grains that were placed, and no step changes which those were.
-  claim @sediment.gravel.placed == old @sediment.gravel.placed
-
   @time += step_seconds
   @pan.step(hands.grip(@time), step_seconds)
   @throw_grains()

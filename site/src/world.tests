@@ -8,6 +8,14 @@ test "the opening scoop puts every grain in the pan" {
   expect world.sediment.gravel.heap.is_empty()
 }
 
+test "whatever the seed, the world opens with its ring buried in the pan" (seed: i32) {
+  set_time_limit(120s)
+  var world = World(seed, 1.6)
+  world.step(Hands {})
+  expect world.sediment.gravel.count_in_pan(:ring) == 1
+  expect world.search.ring == :buried
+}
+
 test "a scoop brings the discards back, and one from an empty heap does nothing" {
   var world = World(1, 1.6)
   world.play(6, Hands { keys: [:up] })
