@@ -4,11 +4,15 @@ import gpu
 import graphics
 import shading { Vec2 }
 import ./game { Game }
+import ./gravel { Gravel }
 import ./input
 import ./layout { Layout }
 import ./panel { Controls, CutawayCaption, Fingertip, Ledger }
 import ./report { Report }
 import ./scene/painter { Painter }
+
+// Only the game lays down gravel: at the start, and when new gravel is asked for.
+claim never uses Gravel.new except [Game.new, Game.advance]
 
 var screen: HTMLCanvasElement? = none
 var has_gpu: Bool? = none

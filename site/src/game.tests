@@ -4,7 +4,10 @@ test "the same time gives the same gravel, at any frame rate" {
   for _ in 0..60 { slow.advance(input, 1.0 / 30.0) }
   for _ in 0..288 { fast.advance(input, 1.0 / 144.0) }
   expect slow.world.pan.shaking > 0.5
-  expect slow.world.sediment.gravel == fast.world.sediment.gravel
+  (first, second) = (slow.world.sediment.gravel, fast.world.sediment.gravel)
+  expect first.stacks == second.stacks
+    and first.heap == second.heap
+    and first.placed == second.placed
 }
 
 test "new gravel has other grains, and another ring" {

@@ -4,8 +4,8 @@ import ./grain { Grain, Mineral }
 import ./stack { Stack }
 
 // `stacks` has a stack for each cell of the pan. `heap` runs from the bottom up. `placed` records
-// the grains that there were at the start.
-pub type Gravel {
+// the grains that there were at the start. It's unique, so nobody can put an earlier copy back.
+pub unique type Gravel {
   pub readonly stacks: List<Stack>,
   pub readonly heap: List<Grain>,
   pub readonly placed: List<Grain>,
@@ -21,6 +21,8 @@ pub type Gravel {
     @stacks.sum(stack => count_in(stack.grains, mineral)) + count_in(@heap, mineral)
       == count_in(@placed, mineral)
   }
+  // A method that's added later has to be one of the spec's moves too.
+  claim every method { is_one_move(self, old self) }
 
 // The grains begin in the heap, ready to be scooped.
 pub fn Gravel.new(placed: [Grain], cell_count: Size) -> Gravel {
@@ -38,11 +40,44 @@ spec fn differs_only_at(after: Gravel, before: Gravel, first: Int, second: Int) 
     }
 }
 
+// The spec allows these four moves, and each leaves everything else where it was.
+spec fn is_one_move(after: Gravel, before: Gravel) -> Bool {
+  after.stacks.size == before.stacks.size and any cell in 0..before.stacks.size {
+    (was, now) = (before.stacks[cell], after.stacks[cell])
+    is_alone = differs_only_at(after, before, cell, cell)
+    is_shaken = is_alone and after.heap == before.heap and only_loose_grains_sink(was, now)
+    is_discarded = is_alone and top_moves((was.grains, now.grains), (before.heap, after.heap))
+    is_scooped = is_alone and top_moves((before.heap, after.heap), (was.grains, now.grains))
+    is_carried = after.heap == before.heap and any other in 0..before.stacks.size {
+      target = (before.stacks[other].grains, after.stacks[other].grains)
+      differs_only_at(after, before, cell, other) and top_moves((was.grains, now.grains), target)
+    }
+
+    is_shaken or is_discarded or is_scooped or is_carried
+  }
+}
+
+// Either no grain moves, or a loose one trades places with a lighter, loose one beneath it.
+spec fn only_loose_grains_sink(was: Stack, now: Stack) -> Bool {
+  grains = was.grains
+  now.grains == grains or any level in grains.size - was.loose + 1..grains.size {
+    grains[level].mineral.density > grains[level - 1].mineral.density
+      and now.grains
+        == grains[..level - 1] + [grains[level], grains[level - 1]] + grains[level + 1..]
+  }
+}
+
+// Each pair is a pile before the move, and the same pile after it.
+spec fn top_moves(from: ([Grain], [Grain]), to: ([Grain], [Grain])) -> Bool {
+  from.0.last() is some(top) and from.1 + [top] == from.0 and to.1 == to.0 + [top]
+}
+
 // ## Shaking
 
 pub fn Gravel.loosen(edit self, cell: Size) {
   require cell < @stacks.size
   claim @stacks[cell].grains == old @stacks[cell].grains
+  claim @stacks[cell].loose == min(old @stacks[cell].loose + 1, @stacks[cell].grains.size)
   claim differs_only_at(self, old self, cell, cell) and @heap == old @heap
 
   @stacks[cell].loosen()
@@ -51,6 +86,7 @@ pub fn Gravel.loosen(edit self, cell: Size) {
 pub fn Gravel.pack(edit self, cell: Size) {
   require cell < @stacks.size
   claim @stacks[cell].grains == old @stacks[cell].grains
+  claim @stacks[cell].loose == max(old @stacks[cell].loose - 1, 0)
   claim differs_only_at(self, old self, cell, cell) and @heap == old @heap
 
   @stacks[cell].pack()
@@ -60,18 +96,20 @@ pub fn Gravel.sink(edit self, cell: Size, level: Size) {
   require cell < @stacks.size
   spec before = old @stacks[cell].grains
   spec packed = before.size - old @stacks[cell].loose
+  spec may_sink = packed < level < before.size
+    and before[level].mineral.density > before[level - 1].mineral.density
 
   // A grain moves only if it's loose, and then only to trade places with a loose neighbor so that
   // the denser of the two is lower.
   claim @stacks[cell].grains.size == before.size
   claim every k in 0..before.size {
-    if @stacks[cell].grains[k] != before[k] {
-      packed < level < before.size
-        and (k == level or k == level - 1)
-        and before[level].mineral.density > before[level - 1].mineral.density
-    }
+    if @stacks[cell].grains[k] != before[k] { may_sink and (k == level or k == level - 1) }
   }
 
+  // And if it may, it does.
+  claim if may_sink { @stacks[cell].grains[level - 1] == before[level] }
+
+  claim @stacks[cell].loose == old @stacks[cell].loose
   claim differs_only_at(self, old self, cell, cell) and @heap == old @heap
 
   @stacks[cell].sink(level)

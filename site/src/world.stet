@@ -1,5 +1,6 @@
 // The world as a whole. It uses no GPU, and scene/painter.stet draws it.
 import ./deposit
+import ./gravel { Gravel }
 import ./hands { Hands }
 import ./keepsake { Keepsake }
 import ./layout { Layout }
@@ -32,6 +33,8 @@ pub type World {
   claim every method {
     @seed == old @seed and @sediment.gravel.placed == old @sediment.gravel.placed
   }
+  // Nor does it swap its gravel for another, so its grains move only by Gravel's methods.
+  claim every method { Gravel.new never called }
 
 // The world opens as the last scoopful goes into the pan. `aspect` is the window's width over its
 // height.
