@@ -1,3 +1,6 @@
+import math { tau }
+import shading { direction }
+
 test "each neighbor is one cell away on its side, and is missing only over the lip" {
   all = cells()
   for cell in all {
@@ -7,6 +10,23 @@ test "each neighbor is one cell away on its side, and is missing only over the l
         some(neighbor) => expect (all[neighbor].at - beyond).length() < 0.0001
         none => expect beyond.length() > 0.9999
       }
+    }
+  }
+}
+
+// The test above takes its directions from `heading`, and this one checks those.
+test "the six sides are a sixth of a turn apart, and each is one cell away" {
+  side = each(0..6)
+  expect (heading(side) - direction(F32(side) * tau / 6)).length() < 0.0001
+}
+
+test "the cells lie inside the rim, and each is its neighbors' neighbor" {
+  all = cells()
+  expect all[0].at == Vec2.zero()
+  for index, cell in all {
+    expect cell.at.length() < 1
+    for side, neighbor in cell.neighbors {
+      if neighbor is some(other) { expect all[other].neighbors[(side + 3) % 6] == index }
     }
   }
 }

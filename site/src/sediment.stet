@@ -11,6 +11,18 @@ import ./pan { Pan }
 const visits_per_step = 3000
 
 pub type Sediment { pub readonly gravel: Gravel, pub readonly cells: List<Cell>, dice: Dice }
+  claim identical(@cells, dish.cells()) and @gravel.stacks.size == @cells.size
+  // Water carries a grain only to a neighboring cell, and discards one only at the lip.
+  claim every pub method {
+    before Gravel.carry(_, from, to) {
+      from < old @cells.size and old @cells[from].neighbors.has(some(to))
+    }
+  }
+  claim every pub method {
+    before Gravel.discard(_, from) {
+      from < old @cells.size and old @cells[from].neighbors.has(none)
+    }
+  }
 
 pub fn Sediment.new(grains: [Grain], seed: Int) -> Sediment {
   cells = dish.cells()
@@ -28,6 +40,10 @@ table mobility(mineral: Mineral) -> F32 {
 }
 
 pub fn Sediment.step(edit self, pan: Pan) {
+  // The heap grows only by what goes over the lip, and water never takes from it.
+  claim @gravel.heap.starts_with(old @gravel.heap)
+  claim @gravel.heap.size == old @gravel.heap.size + Gravel.discard.calls.size
+
   for _ in 0..visits_per_step {
     cell = @dice.below(@cells.size)
     top = @gravel.stacks[cell].grains.last() else continue
