@@ -101,6 +101,9 @@ pub fn Sediment.load_center(self) -> Vec2 {
 // Drops the heap's top grain into the pan. The load spreads out from the middle as it grows, and
 // each grain rolls to the lower of two places.
 pub fn Sediment.scoop_grain(edit self) {
+  claim (old @gravel.heap).starts_with(@gravel.heap)
+  claim @gravel.heap.size >= old @gravel.heap.size - 1
+
   covered = min(150 + @gravel.load() / 4, @cells.size * 3 / 4)
   (first, second) = (@dice.below(covered), @dice.below(covered))
   @gravel.scoop(if @surface(first) < @surface(second) { first } else { second })

@@ -29,6 +29,8 @@ pub type World {
   // Every world has all of its gold and its one ring, and Gravel accounts for where they are.
   claim deposit.is_whole(@sediment.gravel.placed)
   claim @keepsake == keepsake.hidden_in(@seed)
+  // A scoop never waits for grains that the heap doesn't have.
+  claim @to_scoop <= @sediment.gravel.heap.size
   // Nothing that's done to a world changes which grains were placed.
   claim every method {
     @seed == old @seed and @sediment.gravel.placed == old @sediment.gravel.placed
@@ -62,11 +64,21 @@ pub fn World.resize(edit self, aspect: F32) {
 // Starts to throw a scoopful from the top of the heap into the pan.
 pub fn World.scoop(edit self) {
   claim identical(self, World { ..old self, to_scoop: @to_scoop })
+  claim @to_scoop
+    == min(old @to_scoop + @sediment.gravel.placed.size / 4, @sediment.gravel.heap.size)
 
   @to_scoop = min(@to_scoop + scoopful, @sediment.gravel.heap.size)
 }
 
 pub fn World.step(edit self, hands: Hands) {
+  spec heap = old @sediment.gravel.heap
+  spec unasked = heap.size - old @to_scoop
+
+  // The heap loses only what a scoop has asked for, from its top, and gains only what's discarded.
+  claim @to_scoop <= old @to_scoop
+    and @sediment.gravel.heap.starts_with(heap[..unasked + @to_scoop])
+  claim @sediment.gravel.heap.size == unasked + @to_scoop + Gravel.discard.calls.size
+
   @time += step_seconds
   @pan.step(hands.grip(@time), step_seconds)
   @throw_grains()
