@@ -29,8 +29,14 @@ pub data Report {
 }
 
 pub fn Report.new(world: World) -> Report {
-  spec placed = world.sediment.gravel.placed
-  claim result.gold_in_pan + result.gold_in_heap == placed.count(grain => grain.mineral == :gold)
+  spec heap = world.sediment.gravel.heap
+  claim result.in_heap == heap.size and result.in_pan + result.in_heap == 14_000
+  claim result.gold_in_heap == heap.count(grain => grain.mineral == :gold)
+  claim result.gold_in_pan + result.gold_in_heap == 300
+  claim result.ring == if world.search.is_found() { some(world.keepsake) } else { none }
+
+  // Nobody is sent to look in the heap for a ring that isn't there.
+  claim if result.advice == :rescoop { heap.any(grain => grain.mineral == :ring) }
 
   gravel = world.sediment.gravel
   Report {

@@ -1,4 +1,5 @@
 // The search for the ring.
+import ./deposit
 import ./sediment { Sediment }
 
 // A glimpse isn't enough. The ring has to lie clear for this long.
@@ -20,6 +21,11 @@ pub type Search {
 pub fn Search.new() -> Search { Search {} }
 
 pub fn Search.step(edit self, ring: Whereabouts, seconds: F32) {
+  claim @ring == ring
+
+  // A find is never undone, and the ring is never found while it's hidden.
+  claim if old @is_found() { @is_found() } else { ring == :clear or not @is_found() }
+
   @ring = ring
   @clear_for = if ring == :clear { @clear_for + seconds } else { 0 }
   if @found_for is some(age) {
@@ -33,8 +39,20 @@ pub fn Search.is_found(self) -> Bool { @found_for is not none }
 
 // The ring is wider than a cell, so grains in the stacks around it can hide it too.
 pub fn look_for_ring(sediment: Sediment) -> Whereabouts {
+  claim (result == :discarded) == (sediment.gravel.count_in_pan(:ring) == 0)
+  claim if deposit.is_whole(sediment.gravel.placed) {
+    (result == :discarded) == (sediment.gravel.count_in_heap(:ring) > 0)
+  }
+
+  // The one ring is in one place or the other. Without this step, the proof is slow to find.
+  prove if deposit.is_whole(sediment.gravel.placed) {
+    sediment.gravel.count_in_pan(:ring) + sediment.gravel.count_in_heap(:ring) == 1
+  }
+
   stacks = sediment.gravel.stacks
   for cell, stack in stacks {
+    invariant stacks[..cell].sum(other => other.grains.count(grain => grain.mineral == :ring)) == 0
+
     level = stack.grains.find_where(grain => grain.mineral == :ring) else continue
     var cover = stack.height() - 1 - level
     for neighbor in sediment.cells[cell].neighbors {

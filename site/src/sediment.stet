@@ -12,6 +12,7 @@ const visits_per_step = 3000
 
 pub type Sediment { pub readonly gravel: Gravel, pub readonly cells: List<Cell>, dice: Dice }
   claim identical(@cells, dish.cells()) and @gravel.stacks.size == @cells.size
+  claim every pub method { @gravel.placed == old @gravel.placed }
   // Water carries a grain only to a neighboring cell, and discards one only at the lip.
   claim every pub method {
     before Gravel.carry(_, from, to) {

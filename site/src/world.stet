@@ -29,6 +29,8 @@ pub type World {
   // Every world has all of its gold and its one ring, and Gravel accounts for where they are.
   claim deposit.is_whole(@sediment.gravel.placed)
   claim @keepsake == keepsake.hidden_in(@seed)
+  // The ring is called discarded exactly when it's in the heap.
+  claim (@search.ring == :discarded) == (@sediment.gravel.count_in_heap(:ring) > 0)
   // A scoop never waits for grains that the heap doesn't have.
   claim @to_scoop <= @sediment.gravel.heap.size
   // Nothing that's done to a world changes which grains were placed.
@@ -42,9 +44,17 @@ pub type World {
 // height.
 pub fn World.new(seed: Int, aspect: F32) -> World {
   claim result.seed == seed and result.sediment.gravel.placed == deposit.lay_down(seed)
+  claim result.sediment.gravel.count_in_pan(:ring) == 1 and not result.search.is_found()
 
   var sediment = Sediment(deposit.lay_down(seed), seed)
-  while sediment.gravel.heap.size > scoopful { sediment.scoop_grain() }
+  while sediment.gravel.heap.size > scoopful {
+    invariant sediment.gravel.placed.starts_with(sediment.gravel.heap)
+
+    sediment.scoop_grain()
+  }
+
+  prove every grain in sediment.gravel.heap { grain.mineral != :ring }
+  prove sediment.gravel.count_in_heap(:ring) == 0
 
   World {
     seed,
@@ -79,17 +89,28 @@ pub fn World.step(edit self, hands: Hands) {
     and @sediment.gravel.heap.starts_with(heap[..unasked + @to_scoop])
   claim @sediment.gravel.heap.size == unasked + @to_scoop + Gravel.discard.calls.size
 
+  // A find is never undone, and the ring is found only while it's in the pan.
+  claim if old @search.is_found() {
+    @search.is_found()
+  } else {
+    @search.ring == :clear or not @search.is_found()
+  }
+
   @time += step_seconds
   @pan.step(hands.grip(@time), step_seconds)
-  @throw_grains()
+  throw_grains(edit @sediment, edit @to_scoop)
   @sediment.step(@pan)
   @search.step(search.look_for_ring(@sediment), step_seconds)
 }
 
 // A grain that's aimed at a full stack stays on the heap, and doesn't count as thrown.
-fn World.throw_grains(edit self) {
-  before = @sediment.gravel.heap.size
-  for _ in 0..min(@to_scoop, scooped_per_step) { @sediment.scoop_grain() }
+fn throw_grains(edit sediment: Sediment, edit to_scoop: Size) {
+  claim sediment.gravel.placed == old sediment.gravel.placed
+  claim (old sediment.gravel.heap).starts_with(sediment.gravel.heap)
+  claim old to_scoop - to_scoop == old sediment.gravel.heap.size - sediment.gravel.heap.size
 
-  @to_scoop -= before - @sediment.gravel.heap.size
+  before = sediment.gravel.heap.size
+  for _ in 0..min(to_scoop, scooped_per_step) { sediment.scoop_grain() }
+
+  to_scoop -= before - sediment.gravel.heap.size
 }
