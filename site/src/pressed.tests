@@ -1,0 +1,48 @@
+import shading { vec2 }
+import ./hands { Hands }
+import ./pan { Grip }
+
+fn grip_while_holding(names: [Str]) -> Grip {
+  var pressed = Pressed()
+  for name in names {
+    if key_named(name) is some(key) { pressed.press_key(key) }
+  }
+
+  Hands { keys: pressed.keys }.grip(0)
+}
+
+// In the window, y runs down.
+test "each arrow tilts the pan the way that it points" {
+  expect grip_while_holding(["ArrowLeft"]) == Grip { tilt: vec2(-0.95, 0) }
+  expect grip_while_holding(["ArrowRight"]) == Grip { tilt: vec2(0.95, 0) }
+  expect grip_while_holding(["ArrowUp"]) == Grip { tilt: vec2(0, -0.95) }
+  expect grip_while_holding(["ArrowDown"]) == Grip { tilt: vec2(0, 0.95) }
+}
+
+test "two arrows tilt toward their corner, and no more steeply than one" {
+  tilt = grip_while_holding(["ArrowUp", "ArrowRight"]).tilt
+  expect tilt.x == -tilt.y and tilt.x > 0 and tilt.length().is_near(0.95, 0.0001)
+}
+
+test "S swirls a level pan, with or without Shift" {
+  grip = grip_while_holding([each("s", "S")])
+  expect grip.tilt == Vec2.zero() and grip.offset.length() > 0.05
+}
+
+test "other keys are left to the browser" {
+  expect key_named(each("", "a", "Tab", "Enter", " ", "Shift")) is none
+}
+
+test "the last finger to come down holds the pan, until that one lifts" {
+  var pressed = Pressed()
+  pressed.press(1, vec2(0.1, 0.1))
+  pressed.press(2, vec2(0.2, 0.2))
+  pressed.drag(1, vec2(0.3, 0.3))
+  pressed.release(1)
+  expect pressed.at == vec2(0.2, 0.2)
+  pressed.drag(2, vec2(0.4, 0.4))
+  expect pressed.at == vec2(0.4, 0.4)
+  pressed.release(2)
+  pressed.drag(2, vec2(0.5, 0.5))
+  expect pressed.at is none
+}
