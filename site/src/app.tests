@@ -1,5 +1,6 @@
 import test_tabs { BrowserTab, TestColor, css, open_blank_tab, open_tab, wait }
 import ./layout { Layout }
+import ./report { Advice }
 import ./scene/leaves
 import ./scene/trout
 
@@ -227,6 +228,94 @@ test "the prospector pans until the player touches the pan, and can be asked bac
   tab.click("Just watch")
   wait(200ms)
   expect tab.count(css(".fingertip")) == 1
+}
+
+test "the water spills on the side of the arrow that's held, and no other" {
+  set_time_limit(600s)
+  tab = open_river()
+  pass_time(tab, 2s)
+  arrows = [("left", -1.05, 0.0), ("up", 0.0, -1.05), ("right", 1.05, 0.0), ("down", 0.0, 1.05)]
+  for (held, _, _) in arrows {
+    tab.key_down(held)
+    pass_time(tab, 1500ms)
+    spilling = arrows.filter(((_, x, y)) => count_near(tab, x, y, is_spray) >= 10)
+    expect spilling.map(arrow => arrow.0) == [held]
+    tab.key_up(held)
+    tab.set_gpu_drawing(false)
+    wait(1s)
+  }
+}
+
+// Opens the page without drawing it, and waits for the opening scoop to land.
+fn open_unseen() -> BrowserTab {
+  tab = open_and_watch()
+  tab.set_gpu_drawing(false)
+  wait(2s)
+  tab
+}
+
+// Gives the pan time to follow the hands, and then goes by the advice.
+fn ends_up_tilted(tab: BrowserTab) -> Bool {
+  wait(1s)
+  tab.is_visible(Advice.pour.words) or tab.is_visible(Advice.refill.words)
+}
+
+test "a key takes the pan, and holds it until it's let go or the window loses the focus" {
+  set_time_limit(600s)
+  tab = open_unseen()
+  tab.press("a")
+  for modifier in ["ctrl", "alt", "meta"] { tab.press("{modifier}+s") }
+  expect tab.is_visible("Take the pan")
+
+  tab.key_down("left")
+  expect tab.is_visible("Just watch") and ends_up_tilted(tab)
+  tab.key_repeat("left")
+  tab.press("s")
+  expect ends_up_tilted(tab)
+  tab.key_up("left")
+  expect not ends_up_tilted(tab)
+
+  tab.key_down("left")
+  expect ends_up_tilted(tab)
+  tab.hide()
+  tab.show()
+  expect not ends_up_tilted(tab)
+}
+
+test "of two fingers, only the later one moves the pan or lets it go" {
+  set_time_limit(600s)
+  tab = open_unseen()
+  tab.finger_down(css("canvas"), 204, 100, finger: 1)
+  tab.finger_down(css("canvas"), 204, 160, finger: 2)
+  tab.finger_move(css("canvas"), 334, 100, finger: 1)
+  expect not ends_up_tilted(tab)
+  tab.finger_move(css("canvas"), 334, 160, finger: 2)
+  expect ends_up_tilted(tab)
+  tab.finger_up(finger: 1)
+  expect ends_up_tilted(tab)
+  tab.finger_up(finger: 2)
+  expect not ends_up_tilted(tab)
+
+  // An incoming call lets go too.
+  tab.finger_down(css("canvas"), 334, 160)
+  expect ends_up_tilted(tab)
+  tab.cancel_touch()
+  expect not ends_up_tilted(tab)
+}
+
+test "a mouse holds the pan only by its main button, and can let go over a control" {
+  set_time_limit(600s)
+  tab = open_unseen()
+  tab.right_click(css("canvas"))
+  expect tab.is_visible("Take the pan")
+
+  press_at(tab, 0, 0)
+  expect not ends_up_tilted(tab)
+  tab.point_at("New gravel", 5, 5)
+  expect ends_up_tilted(tab)
+  tab.pointer_up()
+  tab.point_at(css("canvas"), 334, 160)
+  expect not ends_up_tilted(tab)
 }
 
 test "a browser without WebGPU is told so" {
