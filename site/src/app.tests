@@ -186,31 +186,57 @@ test "the ledger follows a pour, a scoop and new gravel" {
   expect tab.is_visible("Gravel from the river. Somewhere in it is a lost ring.")
 }
 
-fn is_ruby(color: TestColor) -> Bool {
-  color.r > 140 and color.r > color.g + 70 and color.b > color.g - 15
+fn is_amethyst(color: TestColor) -> Bool { color.b > color.r + 20 and color.r > color.g + 30 }
+
+// Looks all over the pan, at places that are closer together than the ring's stone is wide.
+fn shows_amethyst(tab: BrowserTab) -> Bool {
+  places = List.filled_by(61 * 61, k => (F64(k / 61 - 30) * 0.03, F64(k % 61 - 30) * 0.03))
+  places.any(((x, y)) => x * x + y * y < 0.81 and is_amethyst(color_at(tab, x, y)))
 }
 
-test "patient panning finds the ring, which is shown large with its inscription" {
-  set_time_limit(600s)
-  tab = open_river()
-  tab.set_gpu_drawing(false)
-  pan_patiently(tab, 6)
-  expect tab.is_visible("The ring is still lost.")
-  for _ in 0..60 {
+fn scoop_if_told_to(tab: BrowserTab) {
+  if tab.is_visible(Advice.rescoop.words) { tab.click("Scoop the heap") }
+}
+
+// Swirls and pours in turn, and stops within half a second of the find.
+fn pan_until_found(tab: BrowserTab) {
+  for tick in 0..600 {
     if tab.is_visible("There it is!") { break }
-    hold_key(tab, "s", 100ms)
+    expect tab.is_visible("The ring is still lost.")
+    scoop_if_told_to(tab)
+    hold_key(tab, if tick % 20 < 8 { "s" } else { "right" }, 500ms)
   }
 
-  // The first frame comes before the enlarged picture has begun to swell. A test's random numbers
-  // are always the same, so the ring always turns up in this place.
-  tab.set_gpu_drawing(true)
-  wait(100ms)
-  expect is_ruby(color_at(tab, 0.27, 0.005))
+  expect tab.is_visible("There it is!")
+}
 
+// This doesn't depend on when or where the ring turns up, so the physics can be retuned.
+test "patient panning finds the ring, which is shown large and then lies in the pan" {
+  set_time_limit(600s)
+  tab = open_river()
+  expect not shows_amethyst(tab)
+
+  // A test's third deposit has the amethyst, whose color can't be mistaken for a garnet's.
+  tab.set_gpu_drawing(false)
+  for _ in 0..2 { tab.click("New gravel") }
+  pan_until_found(tab)
   pass_time(tab, 2s)
-  expect tab.texts(css(".ring")) == ["Found: a ruby ring, engraved E. to M., June 1849"]
+  expect tab.texts(css(".ring")) == ["Found: an amethyst ring, engraved Worth more than the claim"]
   expect is_gold(color_at(tab, -0.33, 0)) and is_gold(color_at(tab, 0, 0.29))
   expect not is_gold(color_at(tab, 0, 0))
+  expect count_near(tab, 0.14, -0.35, is_amethyst) >= 13
+
+  // The large picture is gone within one round, but gravel may hide the stone for a few more.
+  var rounds = 0
+  loop {
+    rounds += 1
+    expect rounds <= 12
+    tab.set_gpu_drawing(false)
+    scoop_if_told_to(tab)
+    pan_patiently(tab, 1)
+    pass_time(tab, 1s)
+    if shows_amethyst(tab) { break }
+  }
 }
 
 test "the prospector pans until the player touches the pan, and can be asked back" {
