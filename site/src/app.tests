@@ -1,4 +1,4 @@
-import test_tabs { BrowserTab, TestColor, css, open_blank_tab, open_tab, wait }
+import test_tabs { BrowserTab, TestColor, becomes_true, css, open_blank_tab, open_tab, wait }
 import ./layout { Layout }
 import ./report { Advice }
 import ./scene/leaves
@@ -306,6 +306,20 @@ test "a key takes the pan, and holds it until it's let go or the window loses th
   tab.hide()
   tab.show()
   expect not ends_up_tilted(tab)
+}
+
+test "losing the GPU loses no grain, and doesn't start the game again" {
+  set_time_limit(600s)
+  tab = open_unseen()
+  hold_key(tab, "right", 5s)
+  wait(2s)
+  before = ledger(tab)
+  expect before[3] > 100
+  tab.lose_gpu(missing_for: 3s)
+  expect becomes_true(3s, () => tab.is_visible("This page needs WebGPU."))
+  expect becomes_true(5s, () => tab.is_visible("Scoop the heap"))
+  wait(1s)
+  expect ledger(tab) == before
 }
 
 test "of two fingers, only the later one moves the pan or lets it go" {

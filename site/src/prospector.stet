@@ -17,9 +17,24 @@ pub type Prospector {
   elapsed: F32 = 0.0,
 }
 
-pub fn Prospector.new() -> Prospector { Prospector {} }
+pub fn Prospector.new() -> Prospector {
+  claim result.stroke == :swirl
+
+  Prospector {}
+}
 
 pub fn Prospector.step(edit self, world: World) -> Request? {
+  spec gravel = world.sediment.gravel
+
+  // They throw the gravel out only after admiring a clean pan whose ring has been found, and scoop
+  // only for a ring that's in the heap.
+  claim if result == some(:new_gravel) { old @stroke == :admire }
+  claim if @stroke == :admire and old @stroke != :admire {
+    world.search.is_found() and gravel.load() < 1100
+  }
+
+  claim if result == some(:scoop) { gravel.count_in_heap(:ring) > 0 }
+
   @elapsed += step_seconds
   @pointer = @pointer.mix(@aim(world), step_seconds * 8)
   match @stroke {

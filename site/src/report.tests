@@ -1,5 +1,6 @@
 import ./deposit
 import ./hands { Hands, Key }
+import ./prospector { Prospector }
 
 fn hold(edit world: World, seconds: Int, keys: [Key]) -> Advice {
   for _ in 0..seconds * 60 { world.step(Hands { keys }) }
@@ -32,4 +33,26 @@ test "a ring that's carelessly poured out can be scooped back, with the gold tha
   expect world.search.ring != :discarded
   expect Report(world).in_pan == lost.in_pan + deposit.grain_count / 4
   expect Report(world).gold_in_heap < lost.gold_in_heap / 2
+}
+
+test "the advice follows a whole deposit, and the ring is named from the moment that it's found" {
+  set_time_limit(300s)
+  var world = World(1, 1.6), prospector = Prospector(), heard = List<Advice>()
+  loop {
+    expect world.time < 400
+    match prospector.step(world) {
+      some(:scoop) => world.scoop()
+      some(:new_gravel) => break
+      none => world.step(Hands { pointer: prospector.pointer })
+    }
+
+    report = Report(world)
+    if heard.last() != report.advice { heard.push(report.advice) }
+    expect (report.ring is not none) == heard.has(:admire)
+    if report.advice is :fan_out | :glean {
+      expect report.in_pan < 2200 and (report.advice == :glean) == heard.has(:admire)
+    }
+  }
+
+  expect heard.count(advice => advice == :admire) == 1 and heard.last() == :glean
 }

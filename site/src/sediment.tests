@@ -1,3 +1,4 @@
+import math { tau }
 import shading { direction, vec2 }
 import ./deposit
 import ./pan { Grip }
@@ -70,6 +71,15 @@ test "pouring leaves gold behind black sand, and black sand behind quartz" {
   }
 
   expect bench.mean_x(:gold) < bench.mean_x(:black_sand) < bench.mean_x(:quartz)
+}
+
+test "whichever way the pan is tipped, the load slides that way and only a little spills at once" {
+  downhill = direction(F32(each(0..8)) * tau / 8)
+  var bench = loaded()
+  bench.hold(6, _ => Grip { tilt: downhill })
+  expect bench.sediment.load_center().dot(downhill) > 0.1
+  expect bench.sediment.load_center().cross(downhill).abs() < 0.05
+  expect 300 < bench.sediment.gravel.heap.size < 3000
 }
 
 test "a steeper pour washes out more" {

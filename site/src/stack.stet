@@ -6,7 +6,7 @@ pub const capacity = 12
 // `grains` runs from the bottom up. Shaking works down from the surface, so the loose grains are
 // always the top `loose` of them, and the rest are packed.
 pub type Stack { pub readonly grains: List<Grain> = [], pub readonly loose: Size = 0 }
-  claim @loose <= @grains.size <= capacity
+  claim @loose <= @grains.size <= capacity <= 12
 
 pub fn Stack.new() -> Stack {
   claim result.grains.is_empty()
