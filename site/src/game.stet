@@ -40,6 +40,11 @@ pub fn Game.advance(edit self, input: Input, seconds: F32) {
       or (input.is_watching and Prospector.step returned some(:new_gravel))
   }
 
+  // The same goes for a scoop.
+  claim before World.scoop(_) {
+    input.requests.has(:scoop) or (input.is_watching and Prospector.step returned some(:scoop))
+  }
+
   @world.resize(input.aspect)
   for request in input.requests {
     @grant(request, input.aspect)
