@@ -54,6 +54,11 @@ pub fn look_for_ring(sediment: Sediment) -> Whereabouts {
     invariant stacks[..cell].sum(other => other.grains.count(grain => grain.mineral == :ring)) == 0
 
     level = stack.grains.find_where(grain => grain.mineral == :ring) else continue
+
+    // This keeps the proof quick.
+    prove stack.grains.count(grain => grain.mineral == :ring) > 0
+    prove sediment.gravel.count_in_pan(:ring) > 0
+
     var cover = stack.height() - 1 - level
     for neighbor in sediment.cells[cell].neighbors {
       if neighbor is some(other) { cover += max(stacks[other].height() - 1 - level, 0) }
