@@ -76,6 +76,8 @@ fn Game.step(edit self, input: Input) {
 }
 
 fn Game.grant(edit self, request: Request, aspect: F32) {
+  claim if request == :new_gravel { @world.keepsake != old @world.keepsake }
+
   match request {
     :scoop => @world.scoop()
     :new_gravel => @world = World(@world.seed + 1, aspect)

@@ -183,6 +183,8 @@ pub fn Gravel.load(self) -> Int {
 }
 
 pub fn Gravel.count_in_pan(self, mineral: Mineral) -> Int {
+  claim result + @count_in_heap(mineral) == @placed.count(grain => grain.mineral == mineral)
+
   @stacks.sum(stack => count_in(stack.grains, mineral))
 }
 

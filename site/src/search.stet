@@ -1,5 +1,4 @@
 // The search for the ring.
-import ./deposit
 import ./sediment { Sediment }
 
 // A glimpse isn't enough. The ring has to lie clear for this long.
@@ -40,13 +39,8 @@ pub fn Search.is_found(self) -> Bool { @found_for is not none }
 // The ring is wider than a cell, so grains in the stacks around it can hide it too.
 pub fn look_for_ring(sediment: Sediment) -> Whereabouts {
   claim (result == :discarded) == (sediment.gravel.count_in_pan(:ring) == 0)
-  claim if deposit.is_whole(sediment.gravel.placed) {
+  claim if sediment.gravel.placed.count(grain => grain.mineral == :ring) == 1 {
     (result == :discarded) == (sediment.gravel.count_in_heap(:ring) > 0)
-  }
-
-  // The one ring is in one place or the other. Without this step, the proof is slow to find.
-  prove if deposit.is_whole(sediment.gravel.placed) {
-    sediment.gravel.count_in_pan(:ring) + sediment.gravel.count_in_heap(:ring) == 1
   }
 
   stacks = sediment.gravel.stacks

@@ -1,3 +1,4 @@
+import ./deposit
 import ./dish
 import ./grain { Grain }
 
