@@ -22,19 +22,34 @@ It's written in Stet, and needs a browser that has WebGPU.
 
 These are proved:
 
-- **The gold and the ring are placed at the start.** A deposit has 14,000 distinct grains, of which exactly 300 are gold and exactly one is the ring. No step of the world changes which grains were placed.
-- **Every grain is in the pan or the heap.** None is lost, made or doubled. The report's two counts of gold add up to the gold that was placed.
+- **The gold and the ring are placed at the start.** Whatever the seed, the world that's played has 14,000 distinct grains, of which exactly 300 are gold and exactly one is the ring. The ring starts in the pan.
+- **Only new gravel changes which grains were placed.** It comes only when the player or the prospector asks for it, and the next deposit always has another ring. Losing the GPU doesn't start a new game.
+- **Every grain is in the pan or the heap.** None is lost, made or doubled. The report's four counts are those of the pan and the heap.
 - **A stack is short.** It never has more than 12 grains.
 - **Only loosened grains change order, by their density.** When a grain is asked to sink, it trades places with the one beneath exactly if both are loose and it's the denser. Sinking never moves a packed grain or lifts gold. Loosening and packing move nothing.
-- **Water takes only the top of a stack,** and puts it on top of another stack or of the heap. A scoop takes only the top of the heap. Nothing else moves with them.
+- **Water takes only the top of a stack.** It puts that on top of a neighboring stack or, from a cell at the lip, on top of the heap. Nothing else moves with it, and the heap grows in no other way.
+- **Only a scoop takes from the heap,** and from its top. After the opening one, a scoop comes only when it's asked for, and takes no more than a quarter of the gravel.
+- **The ring is said to have gone over the lip only if it's in the heap.** It's found only while it's in the pan, and a find is never undone.
+- **The prospector** scoops only for a ring that's in the heap, and asks for new gravel only after stopping to admire a pan of under 1,100 grains whose ring has been found.
+- **Only the finger that came down last can move the pan or let it go.** Pressing or releasing a key changes no other key.
 
-Other modules can move grains only by the methods of `Gravel`, so the physics can be changed without breaking these rules.
+Each method of `Gravel` has to be one of those moves, and a world can't swap its gravel for a fresh one or an earlier copy. So physics that broke these rules wouldn't pass `stet prove`.
+
+This is where the proofs stop:
+
+- They go by each cell's list of neighbors. A test checks, for every cell, that those are the cells that touch it, and that one is missing only over the lip.
+- They don't say that anything ever moves, or which grains the physics loosens or washes.
+- They begin after the browser's events have become keys, places and requests, and end at the report. Passing on the events and showing the report are only tested.
+- They know `Gravel.new` as the only way to make gravel. If gravel.stet gets another, add it to the claims in world.stet and app.stet that name that one.
+- They're about calls that return. Indexes and sums that the compiler can't prove safe are checked at run time, and a failed check would stop the game.
 
 These are only tested:
 
-- Which grains the physics chooses to move, and where to. Tests show that a still pan stays as it is, that swirling sinks the gold and spills nothing, that pouring leaves the minerals in bands, and that swirling between pours saves gold.
-- That the ring starts buried, that it can be found, and that it can be scooped back from the heap.
-- The pan's motion, the controls, the advice and the prospector.
+- Which grains the physics chooses to move, and which way. Tests show that a still pan stays as it is, that swirling sinks the gold and spills nothing, that the load slides the way that the pan tips, that pouring leaves the minerals in bands, and that swirling between pours saves gold.
+- That the ring starts buried, that it lies clear under three grains or fewer, that finding it takes two and a half seconds, and that it can be scooped back from the heap.
+- The pan's motion, which stays within its limits under generated gestures, windows and frame rates.
+- The controls. In the page, tests hold each arrow, use two fingers and both of a mouse's buttons, interrupt a touch, and take the focus away while a key is held.
+- The rest of the advice, and that the prospector gets the job done.
 - What the page shows. Tests open it with a GPU, read its text, and look for the river, the sandbar, the pan, quartz, black sand, gold, the heap, the spill, the slice, the ring, a trout and a leaf.
 
 Ripples, glints and the layout of the panels have only been looked at, on a GPU that's drawn in software. It hasn't been run on a real GPU or a touch screen.
@@ -46,7 +61,7 @@ It's all in site/src.
 - **The rules** are in whole numbers: grain.stet, stack.stet, gravel.stet and deposit.stet.
 - **The physics** is in dish.stet (the pan's shape), pan.stet (its motion and its water) and sediment.stet (what that does to the grains).
 - **The game** is in world.stet and game.stet, with search.stet, prospector.stet and report.stet.
-- **The page** is app.stet, input.stet and panel.stet.
+- **The page** is app.stet, input.stet and panel.stet. What's held down is in pressed.stet, and hands.stet turns that into a grip on the pan.
 - **The picture** is in scene/. Start with painter.stet. The scene only reads the world, so losing the GPU loses no grain.
 
 The page uses Stet's look and its icons. It leaves out the shortcuts widget, which runs a command on a key press, because the keys here are held. It leaves out toasts, because the advice has to stay for as long as it applies.
