@@ -322,6 +322,17 @@ test "losing the GPU loses no grain, and doesn't start the game again" {
   expect ledger(tab) == before
 }
 
+test "the game is drawn again after the GPU has gone and come back behind a hidden tab" {
+  set_time_limit(600s)
+  tab = open_unseen()
+  tab.hide()
+  tab.lose_gpu(missing_for: 1s)
+  wait(5s)
+  tab.show()
+  pass_time(tab, 100ms)
+  expect count_near(tab, 0, 0, is_quartz) >= 5
+}
+
 test "of two fingers, only the later one moves the pan or lets it go" {
   set_time_limit(600s)
   tab = open_unseen()
