@@ -322,6 +322,31 @@ test "losing the GPU loses no grain, and doesn't start the game again" {
   expect ledger(tab) == before
 }
 
+test "whichever part of a GPU's absence the tab is hidden for, the same game goes on" {
+  set_time_limit(600s)
+  tab = open_unseen()
+  hold_key(tab, "right", 3s)
+  wait(5s)
+  before = ledger(tab)
+  expect before[3] > 0
+
+  // Each bit hides the tab for one of these: the loss, the search for a GPU, and its return.
+  for hidden in 0..8 {
+    for stage in 0..3 {
+      if (hidden >> stage) & 1 == 1 { tab.hide() } else { tab.show() }
+      if stage == 0 { tab.lose_gpu(missing_for: 3s) }
+      wait(1700ms)
+    }
+
+    tab.show()
+    wait(200ms)
+    expect ledger(tab) == before
+  }
+
+  tab.key_down("left")
+  expect ends_up_tilted(tab)
+}
+
 test "the game is drawn again after the GPU has gone and come back behind a hidden tab" {
   set_time_limit(600s)
   tab = open_unseen()
