@@ -16,6 +16,7 @@ claim never uses Gravel.new except [Game.new, Game.advance]
 
 var screen: HTMLCanvasElement? = none
 var has_gpu: Bool? = none
+var gpus_lost = 0
 var aspect: F32 = 1.0
 var latest: Report? = none
 
@@ -29,6 +30,7 @@ task find_gpu {
     if @has_gpu == true {
       await gpu.lost()
       @has_gpu = none
+      @gpus_lost += 1
     }
 
     await sleep(2s)
@@ -47,16 +49,16 @@ task play {
   claim Game.new.calls.size <= 1
 
   var game = Game(Random.below(1_000_000), aspect_of(canvas)), painter: Painter? = none
-  var last_frame = await Window.next_frame()
+  var last_frame = await Window.next_frame(), losses_seen = @gpus_lost
   loop {
     now = await Window.next_frame()
 
     // A hidden tab gets no frames, so the gap is limited.
     seconds = F32(min(now - replace(edit last_frame, now), 100.0) / 1000.0)
-    if @has_gpu != true {
-      painter = none
-      continue
-    }
+
+    // A painter is lost with its GPU, and another GPU may have come since the last frame.
+    if replace(edit losses_seen, @gpus_lost) != @gpus_lost { painter = none }
+    if @has_gpu != true { continue }
 
     graphics.resize_to_display(canvas)
     @aspect = aspect_of(canvas)
