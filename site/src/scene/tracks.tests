@@ -33,3 +33,11 @@ test "whichever way it's poured, each grain ends up shown where the rules have i
     expect stack.grains.all(grain => (shown[grain.id].seen - at).length() < dish.cell_width * 2)
   }
 }
+
+test "grains that are poured away from the heap don't come back across the top of the pan" {
+  var world = World(1, 1.6)
+  var tracks = Tracks(world)
+  play(edit world, edit tracks, 6, Hands { keys: [:left] })
+  expect world.sediment.gravel.heap.size > 300
+  expect tracks.all.read().count(track => track.stage == :spilling and track.seen.x > -0.5) == 0
+}
