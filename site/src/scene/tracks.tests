@@ -41,3 +41,32 @@ test "grains that are poured away from the heap don't come back across the top o
   expect world.sediment.gravel.heap.size > 300
   expect tracks.all.read().count(track => track.stage == :spilling and track.seen.x > -0.5) == 0
 }
+
+test "however it's poured, a discard that has left the pan's floor never comes back above it" {
+  set_time_limit(300s)
+  var world = World(1, each(0.5, 1.6))
+  var tracks = Tracks(world), gone = Set<Int>()
+  hands = Hands { pointer: direction(F32(each(0..6)) * tau / 6) * 1.3 }
+  steps_per_frame = each(1, 6)
+
+  // The pour is let go partway, so that the pan swings back while grains are leaving it.
+  for frame in 0..300 / steps_per_frame {
+    is_pouring = frame * steps_per_frame < 240
+    for _ in 0..steps_per_frame {
+      world.step(if is_pouring { hands } else { Hands {} })
+    }
+
+    tracks.follow(world, Census(world.sediment.gravel), F32(steps_per_frame) / 60)
+    for id, track in tracks.all.read() {
+      if track.stage != :spilling {
+        _ = gone.swap_remove(id)
+      } else if (track.seen - world.pan.offset).length() > dish.floor_radius {
+        gone.add(id)
+      } else {
+        expect not gone.has(id)
+      }
+    }
+  }
+
+  expect world.sediment.gravel.heap.size > 100
+}
