@@ -131,10 +131,12 @@ fn Track.drift(edit self, goal: Vec2, pan_center: Vec2, seconds: F32) {
     (@stage, @velocity) = (:spilling, @at * 1.1 + @scatter * 0.25)
   }
 
-  if (@seen - pan_center).length() > 1.08 { @stage = :adrift }
+  outward = @seen - pan_center
+  if outward.length() > 1.08 { @stage = :adrift }
 
   gap = goal - @seen
-  wanted = gap.normalize_or_zero() * min(gap.length() * 3 + 0.1, 0.9)
+  heading = if @stage == :spilling { outward } else { gap }
+  wanted = heading.normalize_or_zero() * min(gap.length() * 3 + 0.1, 0.9)
   @velocity = @velocity.mix(wanted, min(seconds * (1.5 + 1 / (gap.length() + 0.02)), 1))
   @seen += @velocity * seconds
   if gap.length() < 0.015 { @stage = :on_heap }
