@@ -35,6 +35,11 @@ pub fn Prospector.step(edit self, world: World) -> Request? {
 
   claim if result == some(:scoop) { gravel.count_in_heap(:ring) > 0 }
 
+  // Whatever has happened since they stopped, they never give up on a ring that's lost.
+  claim if result == some(:new_gravel) {
+    world.search.is_found() and gravel.count_in_heap(:ring) == 0 and gravel.load() < 1100
+  }
+
   @elapsed += step_seconds
   @pointer = @pointer.mix(@aim(world), step_seconds * 8)
   match @stroke {
