@@ -49,7 +49,7 @@ pub fn Game.advance(edit self, input: Input, seconds: F32) {
   for request in input.requests {
     @grant(request, input.aspect)
 
-    // A prospector who had finished would otherwise throw out the gravel that has just come.
+    // A prospector who had finished goes back to work on the gravel that has just come.
     @prospector = none
   }
 

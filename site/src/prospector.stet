@@ -43,22 +43,25 @@ pub fn Prospector.step(edit self, world: World) -> Request? {
   @elapsed += step_seconds
   @pointer = @pointer.mix(@aim(world), step_seconds * 8)
   match @stroke {
-    :swirl if @elapsed > seconds_to_swirl => {
-      is_done = world.search.is_found() and world.sediment.gravel.load() < clean_load
-      @begin(if is_done { :admire } else { :pour })
-    }
+    :swirl if @elapsed > seconds_to_swirl => @begin(if is_done(world) { :admire } else { :pour })
     :pour if world.pan.water < 0.15 => {
       @begin(:swirl)
       if world.search.ring == :discarded { return :scoop }
     }
     :admire if @elapsed > seconds_to_admire => {
       @begin(:swirl)
-      return :new_gravel
+      if is_done(world) { return :new_gravel }
     }
     else => {}
   }
 
   none
+}
+
+fn is_done(world: World) -> Bool {
+  world.search.is_found()
+    and world.search.ring != :discarded
+    and world.sediment.gravel.load() < clean_load
 }
 
 fn Prospector.begin(edit self, stroke: Stroke) { (@stroke, @elapsed) = (stroke, 0) }
