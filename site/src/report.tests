@@ -56,3 +56,32 @@ test "the advice follows a whole deposit, and the ring is named from the moment 
 
   expect heard.count(advice => advice == :admire) == 1 and heard.last() == :glean
 }
+
+// Pours without ever swirling, which takes light and heavy grains alike.
+fn carelessly_thinned() -> World {
+  var world = World(1, 1.6)
+  while world.sediment.gravel.load() >= 2200 {
+    expect world.time < 400
+    _ = hold(edit world, 7, [:right])
+    _ = hold(edit world, 2, [])
+  }
+
+  world
+}
+
+test "a thin pan that's still mostly quartz and slate is sent back to be swirled" {
+  set_time_limit(120s)
+  world = carelessly_thinned()
+  gravel = world.sediment.gravel
+  expect (gravel.count_in_pan(:quartz) + gravel.count_in_pan(:slate)) * 3 > gravel.load() * 2
+  expect advice_for(world) == :swirl
+}
+
+test "a scoop doesn't speak of a lost ring once the ring has been found" {
+  set_time_limit(120s)
+  var world = carelessly_thinned()
+  _ = hold(edit world, 8, [])
+  expect world.search.is_found() and world.search.ring != :discarded
+  world.scoop()
+  expect not advice_for(world).words.contains("lost ring")
+}
