@@ -35,9 +35,14 @@ pub fn Prospector.step(edit self, world: World) -> Request? {
 
   claim if result == some(:scoop) { gravel.count_in_heap(:ring) > 0 }
 
-  // Whatever has happened since they stopped, they never give up on a ring that's lost.
+  // Whatever has happened since they stopped, they never give up on a ring that's lost, or on a pan
+  // that's mostly light grains.
   claim if result == some(:new_gravel) {
     world.search.is_found() and gravel.count_in_heap(:ring) == 0 and gravel.load() < 1100
+  }
+
+  claim if result == some(:new_gravel) {
+    (gravel.count_in_pan(:quartz) + gravel.count_in_pan(:slate)) * 2 < gravel.load()
   }
 
   @elapsed += step_seconds

@@ -35,8 +35,7 @@ pub fn Report.new(world: World) -> Report {
   claim result.gold_in_pan + result.gold_in_heap == 300
   claim result.ring == if world.search.is_found() { some(world.keepsake) } else { none }
 
-  // Nobody is sent to look in the heap for a ring that isn't there.
-  claim if result.advice == :rescoop { heap.any(grain => grain.mineral == :ring) }
+  claim is_true_of_gravel(result.advice, world)
 
   gravel = world.sediment.gravel
   Report {
@@ -46,6 +45,21 @@ pub fn Report.new(world: World) -> Report {
     gold_in_heap: gravel.count_in_heap(:gold),
     ring: if world.search.is_found() { world.keepsake } else { none },
     advice: advice_for(world),
+  }
+}
+
+// What each piece of advice says of the ring and the load.
+spec fn is_true_of_gravel(advice: Advice, world: World) -> Bool {
+  (gravel, is_found) = (world.sediment.gravel, world.search.is_found())
+  is_discarded = gravel.heap.any(grain => grain.mineral == :ring)
+  light = gravel.count_in_pan(:quartz) + gravel.count_in_pan(:slate)
+  match advice {
+    :wait => not is_found
+    :rescoop => is_discarded
+    :admire => is_found and not is_discarded
+    :fan_out => light * 2 < gravel.load()
+    :glean => light * 2 < gravel.load() and is_found and not is_discarded
+    :swirl | :tilt | :pour | :refill => true
   }
 }
 
