@@ -190,6 +190,11 @@ pub fn Gravel.count_in_pan(self, mineral: Mineral) -> Int {
 
 pub fn Gravel.count_in_heap(self, mineral: Mineral) -> Int { count_in(@heap, mineral) }
 
+// A thin load needn't be, since a pour with no swirl takes light and heavy grains alike.
+pub fn Gravel.is_mostly_heavy(self) -> Bool {
+  (@count_in_pan(:quartz) + @count_in_pan(:slate)) * 2 < @load()
+}
+
 fn count_in(grains: [Grain], mineral: Mineral) -> Int {
   grains.count(grain => grain.mineral == mineral)
 }

@@ -6,7 +6,7 @@ import ./world { Request, World, step_seconds }
 const seconds_to_swirl: F32 = 5.0
 const seconds_to_admire: F32 = 9.0
 
-// The prospector is content once the pan is down to this many grains.
+// The prospector isn't content until the pan is down to this many grains.
 const clean_load = 1100
 
 type Stroke = swirl | pour | admire
@@ -67,6 +67,7 @@ fn is_done(world: World) -> Bool {
   world.search.is_found()
     and world.search.ring != :discarded
     and world.sediment.gravel.load() < clean_load
+    and world.sediment.gravel.is_mostly_heavy()
 }
 
 fn Prospector.begin(edit self, stroke: Stroke) { (@stroke, @elapsed) = (stroke, 0) }

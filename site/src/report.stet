@@ -2,12 +2,13 @@
 import ./keepsake { Keepsake }
 import ./world { World }
 
-// With fewer grains than this in the pan, most of what's left is heavy.
+// With fewer grains than this in the pan, the heavy ones can be fanned out.
 const thin_load = 2200
 const seconds_to_admire: F32 = 7.0
 
 pub table Advice | words: Str {
   wait           | "Gravel from the river. Somewhere in it is a lost ring."
+  wait_again     | "Back into the pan it goes, with whatever you missed."
   swirl          | "Drag in circles inside the pan, so that the heavy grains sink."
   tilt           | "It’s loose. Drag past the rim and hold, to pour off the top."
   pour           | "The water takes whatever is on top. Ease off if you see gold at the lip."
@@ -55,6 +56,7 @@ spec fn is_true_of_gravel(advice: Advice, world: World) -> Bool {
   light = gravel.count_in_pan(:quartz) + gravel.count_in_pan(:slate)
   match advice {
     :wait => not is_found
+    :wait_again => is_found
     :rescoop => is_discarded
     :admire => is_found and not is_discarded
     :fan_out => light * 2 < gravel.load()
@@ -65,14 +67,18 @@ spec fn is_true_of_gravel(advice: Advice, world: World) -> Bool {
 
 pub fn advice_for(world: World) -> Advice {
   (gravel, search) = (world.sediment.gravel, world.search)
-  if search.found_for is some(age) and age < seconds_to_admire { return :admire }
-  if world.to_scoop > 0 { return :wait }
+  is_fresh_find = search.found_for is some(age) and age < seconds_to_admire
+  if is_fresh_find and search.ring != :discarded { return :admire }
+  if world.to_scoop > 0 {
+    return if search.is_found() { :wait_again } else { :wait }
+  }
+
   if world.pan.is_tilted() {
     return if world.pan.is_dry() { :refill } else { :pour }
   }
 
   if search.ring == :discarded { return :rescoop }
-  if gravel.load() < thin_load {
+  if gravel.load() < thin_load and gravel.is_mostly_heavy() {
     return if search.is_found() { :glean } else { :fan_out }
   }
 

@@ -84,4 +84,5 @@ test "a scoop doesn't speak of a lost ring once the ring has been found" {
   expect world.search.is_found() and world.search.ring != :discarded
   world.scoop()
   expect not advice_for(world).words.contains("lost ring")
+  expect advice_for(world) == :wait_again
 }
