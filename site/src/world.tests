@@ -27,3 +27,10 @@ test "a scoop brings the discards back, and one from an empty heap does nothing"
   world.scoop()
   expect world.to_scoop == 0
 }
+
+test "S still swirls the pan of a world that has been open for a week" {
+  var world = World(1, 1.6)
+  world.time = 7 * 24 * 3600
+  world.play(3, Hands { keys: [:swirl] })
+  expect world.pan.shaking > 0.8 and world.pan.spin > 0.5
+}
