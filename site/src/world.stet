@@ -31,6 +31,7 @@ pub type World {
   claim @keepsake == keepsake.hidden_in(@seed)
   // The ring is called discarded exactly when it's in the heap.
   claim (@search.ring == :discarded) == (@sediment.gravel.count_in_heap(:ring) > 0)
+  claim @time >= 0
   // A scoop never waits for grains that the heap doesn't have.
   claim @to_scoop <= @sediment.gravel.heap.size
   // Nothing that's done to a world changes which grains were placed.
@@ -95,6 +96,9 @@ pub fn World.step(edit self, hands: Hands) {
   } else {
     @search.ring == :clear or not @search.is_found()
   }
+
+  // However old the world is, its clock keeps time to within 1%, apart from starting over.
+  claim 0.0165 < @time - old @time < 0.0168 or (@time == 0 and old @time >= 3600)
 
   @time += step_seconds
   @pan.step(hands.grip(@time), step_seconds)
