@@ -54,7 +54,7 @@ pub fn Painter.draw(edit self, world: World, canvas: HTMLCanvasElement, seconds:
     grains.draw_glints(edit pass, @tracks, time)
     Cutaway(layout.cutaway, pan, world.sediment.load_center())
       .draw(edit pass, world.sediment, pixel_size)
-    if world.search.found_for is some(age) { @celebrate(edit pass, age, pixel_size) }
+    if world.search.found_for is some(age) { @celebrate(edit pass, age, time, pixel_size) }
   })
 }
 
@@ -67,14 +67,14 @@ fn Painter.follow_grains(edit self, world: World, seconds: F32) -> gpu.Buffer<u3
   gpu.Buffer.of(census.order)
 }
 
-fn Painter.celebrate(self, edit pass: RenderPass, age: F32, pixel_size: F32) {
+fn Painter.celebrate(self, edit pass: RenderPass, age: F32, time: F32, pixel_size: F32) {
   (tracks, stone_color) = (@tracks.all, @tracks.stone_color)
   pass.draw_quads(
     gpu.Buffer.of([u32(deposit.ring_id)]),
     :premultiplied,
     id => Celebration(tracks.items()[id].seen, age).quad(),
     (pixel, id) => Celebration(tracks.items()[id].seen, age)
-      .color_at(pixel.position_2d(), stone_color, pixel_size),
+      .color_at(pixel.position_2d(), stone_color, time, pixel_size),
   )
 }
 

@@ -61,12 +61,13 @@ fn Celebration.size(self) -> F32 { mix(radius, 0.36, @swell) }
 
 pub fn Celebration.quad(self) -> Quad { Quad.square(@center, @size() * 3.5) }
 
-pub fn Celebration.color_at(self, at: Vec2, stone_color: Rgb, pixel_size: F32) -> Rgba {
+// The halo pulses by the world's `time`, since it may outlast the precision of `age`.
+pub fn Celebration.color_at(self, at: Vec2, stone_color: Rgb, time: F32, pixel_size: F32) -> Rgba {
   offset = (at - @center) / @size()
   (distance, around) = (offset.length(), offset.y.atan2(offset.x + 0.00001))
   rays = saturate(sin(around * 17 + @age * 0.7) * sin(around * 26 - @age * 0.4))
   fade = smoothstep(3.5, 0.5, distance)
-  halo = exp((distance - 1.9 - sin(@age * 2.5) * 0.08).abs() * -16) * (1 - @swell) * 0.7
+  halo = exp((distance - 1.9 - sin(time * 2.5) * 0.08).abs() * -16) * (1 - @swell) * 0.7
   glow = gold * (
     fade * fade * (fade.powi(6) * 0.25 + rays * rays * 0.8) * smoothstep(0.9, 1.2, distance)
         * @swell
