@@ -3,7 +3,7 @@ import shading { Vec2, vec2 }
 import ./game { Input }
 import ./hands { Hands }
 import ./layout { Layout }
-import ./pressed { Pressed, key_named }
+import ./pressed { Pressed }
 import ./world { Request }
 
 var held = Pressed()
@@ -41,16 +41,12 @@ fn place_of(event: PointerEvent) -> Vec2 {
 }
 
 pub fn press_key(event: KeyEvent) {
-  key = key_named(event.key) else return
-  if event.ctrl or event.meta or event.alt { return }
+  if not @held.key_down(event) { return }
   event.prevent_default()
   @is_watching = false
-  @held.press_key(key)
 }
 
-pub fn release_key(event: KeyEvent) {
-  if key_named(event.key) is some(key) { @held.release_key(key) }
-}
+pub fn release_key(event: KeyEvent) { @held.key_up(event) }
 
 // A key that's let go in another window is never reported.
 task release_keys_on_blur {

@@ -54,6 +54,18 @@ pub table key_named(name: Str) -> Key? {
   else         => none
 }
 
+// Returns whether the key is one of the pan's. The rest are left to the browser.
+pub fn Pressed.key_down(edit self, event: KeyEvent) -> Bool {
+  key = key_named(event.key) else return false
+  if event.ctrl or event.meta or event.alt { return false }
+  @press_key(key)
+  true
+}
+
+pub fn Pressed.key_up(edit self, event: KeyEvent) {
+  if key_named(event.key) is some(key) { @release_key(key) }
+}
+
 pub fn Pressed.press_key(edit self, key: Key) {
   claim every other: Key { @keys.has(other) == (other == key or old @keys.has(other)) }
   claim identical(self, Pressed { ..old self, keys: @keys })
