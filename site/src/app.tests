@@ -308,6 +308,27 @@ test "a key takes the pan, and holds it until it's let go or the window loses th
   expect not ends_up_tilted(tab)
 }
 
+// On a Mac, a key that's let go while Command is down is never reported.
+test "Command lets go of a held key" {
+  set_time_limit(600s)
+  tab = open_unseen()
+  tab.key_down("left")
+  expect ends_up_tilted(tab)
+  tab.key_down("meta")
+  tab.key_up("meta")
+  expect not ends_up_tilted(tab)
+}
+
+test "a drag lets go of the pan when the window loses the focus" {
+  set_time_limit(600s)
+  tab = open_unseen()
+  press_at(tab, 1.3, 0)
+  expect ends_up_tilted(tab)
+  tab.hide()
+  tab.show()
+  expect not ends_up_tilted(tab)
+}
+
 test "losing the GPU loses no grain, and doesn't start the game again" {
   set_time_limit(600s)
   tab = open_unseen()

@@ -46,3 +46,17 @@ test "the last finger to come down holds the pan, until that one lifts" {
   pressed.drag(2, vec2(0.5, 0.5))
   expect pressed.at is none
 }
+
+test "S is let go even if Option has changed its name by then" {
+  var pressed = Pressed()
+  expect pressed.key_down(KeyEvent { key: "s", code: "KeyS" })
+  pressed.key_up(KeyEvent { key: "ß", code: "KeyS", alt: true })
+  expect pressed.keys.is_empty()
+}
+
+test "S swirls on a keyboard whose letters aren't Latin, and O doesn't on a Dvorak one" {
+  var pressed = Pressed()
+  expect not pressed.key_down(KeyEvent { key: "o", code: "KeyS" })
+  expect pressed.key_down(KeyEvent { key: "ы", code: "KeyS" })
+  expect pressed.keys == [:swirl]
+}
