@@ -60,3 +60,49 @@ test "S swirls on a keyboard whose letters aren't Latin, and O doesn't on a Dvor
   expect pressed.key_down(KeyEvent { key: "ы", code: "KeyS" })
   expect pressed.keys == [:swirl]
 }
+
+// Each of these goes down if it's up, and up if it's down. Cyrillic is a choice of letters.
+type Switch = s | left | right | option | command | cyrillic
+
+table key_of(switch: Switch) -> Key? {
+  :s     => :swirl
+  :left  => :left
+  :right => :right
+  else   => none
+}
+
+// What a Mac sends when `switch` has just changed, and `down` are those that are now down.
+fn event_for(switch: Switch, down: Set<Switch>) -> KeyEvent? {
+  (alt, meta) = (down.has(:option), down.has(:command))
+  if meta and key_of(switch) is not none and not down.has(switch) { return none }
+  letter = if alt { "ß" } else if down.has(:cyrillic) { "ы" } else { "s" }
+  (key, code) = match switch {
+    :s => (letter, "KeyS")
+    :left => ("ArrowLeft", "ArrowLeft")
+    :right => ("ArrowRight", "ArrowRight")
+    :option => ("Alt", "AltLeft")
+    :command => ("Meta", "MetaLeft")
+    :cyrillic => return none
+  }
+
+  KeyEvent { key, code, alt, meta }
+}
+
+test "however a keyboard is played, a key is held once it's pressed alone, and only while it's down" (
+  switches: List<Switch>,
+) {
+  var pressed = Pressed(), down = Set<Switch>()
+  for switch in switches {
+    if down.has(switch) { _ = down.swap_remove(switch) } else { down.add(switch) }
+    if event_for(switch, down) is some(event) {
+      if down.has(switch) { _ = pressed.key_down(event) } else { pressed.key_up(event) }
+    }
+
+    for other in Switch.all {
+      if key_of(other) is some(key) and not down.has(other) { expect not pressed.keys.has(key) }
+    }
+
+    is_alone = down.has(switch) and not down.has(:option) and not down.has(:command)
+    if key_of(switch) is some(key) and is_alone { expect pressed.keys.has(key) }
+  }
+}
