@@ -15,7 +15,7 @@ pub var is_watching = true
 // Hands over the requests that have been made since the last call.
 pub fn collect(aspect: F32) -> Input {
   Input {
-    hands: Hands { pointer: @held.at.map(uv => Layout(aspect).place_at(uv)), keys: @held.keys },
+    hands: Hands { pointer: @held.at.map(uv => Layout(aspect).place_at(uv)), keys: @held.keys() },
     requests: replace(edit @requests, []),
     is_watching: @is_watching,
     aspect,
@@ -48,10 +48,10 @@ pub fn press_key(event: KeyEvent) {
 
 pub fn release_key(event: KeyEvent) { @held.key_up(event) }
 
-// A key that's let go in another window is never reported.
-task release_keys_on_blur {
+// A key or a button that's let go in another window may never be reported.
+task let_go_on_blur {
   loop {
     await Window.wait_for(["blur"])
-    @held.release_keys()
+    @held = Pressed()
   }
 }

@@ -3,15 +3,16 @@ import shading { Vec2 }
 import ./hands { Key }
 
 // `at` runs from (0, 0) to (1, 1) across the window. Of several fingers, the last to come down
-// holds the pan, and `pointer_id` is that one's.
+// holds the pan, and `pointer_id` is that one's. A key is kept by its code, which is its place on
+// the keyboard, since its name may change while it's down.
 pub type Pressed {
   pub readonly at: Vec2? = none,
-  pub readonly keys: List<Key> = [],
+  keys_by_code: Map<Text, Key> = Map(),
   pointer_id: Int = 0,
 }
 
 pub fn Pressed.new() -> Pressed {
-  claim result.at is none and result.keys.is_empty()
+  claim result.at is none and result.keys_by_code.is_empty()
 
   Pressed {}
 }
@@ -45,7 +46,7 @@ pub fn Pressed.release(edit self, id: Int) {
 
 // ## Keys
 
-pub table key_named(name: Str) -> Key? {
+table key_named(name: Str) -> Key? {
   "ArrowLeft"  => :left
   "ArrowRight" => :right
   "ArrowUp"    => :up
@@ -54,34 +55,38 @@ pub table key_named(name: Str) -> Key? {
   else         => none
 }
 
-// Returns whether the key is one of the pan's. The rest are left to the browser.
+// This is none for a key that's left to the browser. Where the letters aren't Latin, S is known by
+// its place.
+fn key_for(event: KeyEvent) -> Key? {
+  if event.ctrl or event.meta or event.alt { return none }
+  if event.code == "KeyS" and not event.key.is_ascii() { return :swirl }
+  key_named(event.key)
+}
+
+pub fn Pressed.keys(self) -> List<Key> { @keys_by_code.values() }
+
+// Returns whether the key is one of the pan's.
 pub fn Pressed.key_down(edit self, event: KeyEvent) -> Bool {
-  key = key_named(event.key) else return false
-  if event.ctrl or event.meta or event.alt { return false }
-  @press_key(key)
+  claim result == (key_for(event) is not none)
+  claim if result { @keys_by_code.get(event.code) == key_for(event) }
+  claim if event.meta { @keys_by_code.is_empty() } else { changes_only(self, old self, event.code) }
+  claim identical(self, Pressed { ..old self, keys_by_code: @keys_by_code })
+
+  // On a Mac, a key that's let go while Command is down is never reported.
+  if event.meta { @keys_by_code.clear() }
+  @keys_by_code[event.code] = key_for(event) else return false
   true
 }
 
 pub fn Pressed.key_up(edit self, event: KeyEvent) {
-  if key_named(event.key) is some(key) { @release_key(key) }
+  claim not @keys_by_code.has(event.code) and changes_only(self, old self, event.code)
+  claim identical(self, Pressed { ..old self, keys_by_code: @keys_by_code })
+
+  _ = @keys_by_code.swap_remove(event.code)
 }
 
-pub fn Pressed.press_key(edit self, key: Key) {
-  claim every other: Key { @keys.has(other) == (other == key or old @keys.has(other)) }
-  claim identical(self, Pressed { ..old self, keys: @keys })
-
-  if not @keys.has(key) { @keys.push(key) }
-}
-
-pub fn Pressed.release_key(edit self, key: Key) {
-  claim every other: Key { @keys.has(other) == (other != key and old @keys.has(other)) }
-  claim identical(self, Pressed { ..old self, keys: @keys })
-
-  @keys.retain(other => other != key)
-}
-
-pub fn Pressed.release_keys(edit self) {
-  claim identical(self, Pressed { ..old self, keys: [] })
-
-  @keys.clear()
+spec fn changes_only(after: Pressed, before: Pressed, code: Text) -> Bool {
+  every other: Text {
+    other == code or after.keys_by_code.get(other) == before.keys_by_code.get(other)
+  }
 }

@@ -4,11 +4,9 @@ import ./pan { Grip }
 
 fn grip_while_holding(names: [Str]) -> Grip {
   var pressed = Pressed()
-  for name in names {
-    if key_named(name) is some(key) { pressed.press_key(key) }
-  }
+  for name in names { _ = pressed.key_down(KeyEvent { key: name, code: name }) }
 
-  Hands { keys: pressed.keys }.grip(0)
+  Hands { keys: pressed.keys() }.grip(0)
 }
 
 // In the window, y runs down.
@@ -51,14 +49,14 @@ test "S is let go even if Option has changed its name by then" {
   var pressed = Pressed()
   expect pressed.key_down(KeyEvent { key: "s", code: "KeyS" })
   pressed.key_up(KeyEvent { key: "ß", code: "KeyS", alt: true })
-  expect pressed.keys.is_empty()
+  expect pressed.keys().is_empty()
 }
 
 test "S swirls on a keyboard whose letters aren't Latin, and O doesn't on a Dvorak one" {
   var pressed = Pressed()
   expect not pressed.key_down(KeyEvent { key: "o", code: "KeyS" })
   expect pressed.key_down(KeyEvent { key: "ы", code: "KeyS" })
-  expect pressed.keys == [:swirl]
+  expect pressed.keys() == [:swirl]
 }
 
 // Each of these goes down if it's up, and up if it's down. Cyrillic is a choice of letters.
@@ -99,10 +97,10 @@ test "however a keyboard is played, a key is held once it's pressed alone, and o
     }
 
     for other in Switch.all {
-      if key_of(other) is some(key) and not down.has(other) { expect not pressed.keys.has(key) }
+      if key_of(other) is some(key) and not down.has(other) { expect not pressed.keys().has(key) }
     }
 
     is_alone = down.has(switch) and not down.has(:option) and not down.has(:command)
-    if key_of(switch) is some(key) and is_alone { expect pressed.keys.has(key) }
+    if key_of(switch) is some(key) and is_alone { expect pressed.keys().has(key) }
   }
 }
