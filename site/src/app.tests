@@ -415,6 +415,15 @@ test "a mouse holds the pan only by its main button, and can let go over a contr
   expect not ends_up_tilted(tab)
 }
 
+const key_hint = "Hold S to swirl, arrows to tilt."
+
+test "a laptop's window that's zoomed to 150% says which keys to hold" {
+  set_time_limit(600s)
+  tab = open_unseen()
+  tab.resize(910, 430)
+  expect tab.is_visible(key_hint)
+}
+
 test "a browser without WebGPU is told so" {
   tab = open_tab("/")
   expect tab.is_visible("This page needs WebGPU.")
