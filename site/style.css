@@ -70,14 +70,21 @@ h1 { color: var(--gold); font: italic 1.7rem/1.1 var(--font-heading); }
   .ring { padding-top: 0.35rem; }
   .controls { left: 0.5rem; bottom: 0.5rem; gap: 0.3rem; }
   .controls button { padding-inline: 0.4rem; font-size: 0.78rem; }
-  .controls svg, .keys { display: none; }
+  .controls svg { display: none; }
+  .keys { position: fixed; right: 0.5rem; bottom: 0.5rem; max-width: calc(21vw - 1rem); }
   .advice { bottom: 0.5rem; padding: 0.35rem 0.8rem; font-size: 0.85rem; }
 }
 
 @media (orientation: portrait) {
   .summary, .controls { left: 0.5rem; right: 0.5rem; width: auto; }
   .ledger { grid-template-columns: 1fr 1fr; grid-template-rows: auto auto; grid-auto-flow: column; column-gap: 1.2rem; }
-  .controls { grid-auto-flow: column; }
+  .controls { grid-template-columns: repeat(3, auto); }
+  .keys { position: static; grid-column: 1 / -1; max-width: none; }
+  .advice { inset: auto 0.5rem 5.5rem; }
+}
+
+/* A phone has no keys, and needs the room. */
+@media (hover: none) and (pointer: coarse) {
   .keys { display: none; }
-  .advice { inset: auto 0.5rem 4rem; }
+  @media (orientation: portrait) { .advice { bottom: 4rem; } }
 }
