@@ -10,9 +10,17 @@ import ./layout { Layout }
 import ./panel { Controls, CutawayCaption, Fingertip, Ledger }
 import ./report { Report }
 import ./scene/painter { Painter }
+import ./sediment { Sediment }
+import ./world { World }
 
 // Only the game lays down gravel: at the start, and when new gravel is asked for.
 claim never uses Gravel.new except [Game.new, Game.advance]
+
+// Grains are washed and scooped only by the methods whose claims say where they may go.
+claim never uses Gravel.carry except [Sediment.step]
+claim never uses Gravel.discard except [Sediment.step]
+claim never uses Sediment.scoop_grain except [World.new, World.step]
+claim never uses Gravel.scoop except [Sediment.scoop_grain]
 
 var screen: HTMLCanvasElement? = none
 var has_gpu: Bool? = none

@@ -45,8 +45,13 @@ pub fn Game.advance(edit self, input: Input, seconds: F32) {
     input.requests.has(:scoop) or (input.is_watching and Prospector.step returned some(:scoop))
   }
 
+  // Each press of the button is one scoop.
+  claim if not input.is_watching { World.scoop.calls.size == input.requests.count_of(:scoop) }
+
   @world.resize(input.aspect)
-  for request in input.requests {
+  for index, request in input.requests {
+    invariant World.scoop.calls.size == input.requests[..index].count_of(:scoop)
+
     @grant(request, input.aspect)
 
     // A prospector who had finished goes back to work on the gravel that has just come.
@@ -77,6 +82,7 @@ fn Game.step(edit self, input: Input) {
 
 fn Game.grant(edit self, request: Request, aspect: F32) {
   claim if request == :new_gravel { @world.keepsake != old @world.keepsake }
+  claim World.scoop.calls.size == if request == :scoop { 1 } else { 0 }
 
   match request {
     :scoop => @world.scoop()
