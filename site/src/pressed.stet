@@ -63,7 +63,13 @@ fn key_for(event: KeyEvent) -> Key? {
   key_named(event.key)
 }
 
-pub fn Pressed.keys(self) -> List<Key> { @keys_by_code.values() }
+pub fn Pressed.keys(self) -> List<Key> {
+  claim every key: Key {
+    result.has(key) == any _, held in @keys_by_code { held == key }
+  }
+
+  @keys_by_code.values()
+}
 
 // Returns whether the key is one of the pan's.
 pub fn Pressed.key_down(edit self, event: KeyEvent) -> Bool {
