@@ -400,6 +400,56 @@ test "of two fingers, only the later one moves the pan or lets it go" {
   expect not ends_up_tilted(tab)
 }
 
+// Which sides of the pan the water is spilling from, once the pan has followed the hands.
+fn spilling_sides(tab: BrowserTab) -> List<Text> {
+  pass_time(tab, 1s)
+  sides =
+    [("left", -1.05), ("right", 1.05)].filter(((_, x)) => count_near(tab, x, 0, is_spray) >= 10)
+  tab.set_gpu_drawing(false)
+  sides.map(side => side.0)
+}
+
+test "a pour goes on after a stray finger has come and gone" {
+  set_time_limit(600s)
+  tab = open_unseen()
+  tab.finger_down(css("canvas"), 334, 131.5, finger: 1)
+  expect ends_up_tilted(tab)
+  tab.finger_down(css("canvas"), 204, 131.5, finger: 2)
+  expect not ends_up_tilted(tab)
+  tab.finger_up(finger: 2)
+  expect spilling_sides(tab) == ["right"]
+  tab.finger_up(finger: 1)
+  expect not ends_up_tilted(tab)
+}
+
+test "of three fingers, the first takes over last, from where it is by then" {
+  set_time_limit(600s)
+  tab = open_unseen()
+  for finger in 1..=3 {
+    tab.finger_down(css("canvas"), 184 + F64(finger) * 10, 131.5, finger: finger)
+  }
+
+  tab.finger_move(css("canvas"), 74, 131.5, finger: 1)
+  expect not ends_up_tilted(tab)
+  tab.finger_up(finger: 2)
+  expect not ends_up_tilted(tab)
+  tab.finger_up(finger: 3)
+  expect spilling_sides(tab) == ["left"]
+}
+
+test "losing the focus forgets every finger" {
+  set_time_limit(600s)
+  tab = open_unseen()
+  tab.finger_down(css("canvas"), 334, 131.5, finger: 1)
+  expect ends_up_tilted(tab)
+  tab.finger_down(css("canvas"), 204, 131.5, finger: 2)
+  tab.hide()
+  tab.show()
+  tab.finger_up(finger: 2)
+  tab.finger_move(css("canvas"), 340, 131.5, finger: 1)
+  expect not ends_up_tilted(tab)
+}
+
 test "a mouse holds the pan only by its main button, and can let go over a control" {
   set_time_limit(600s)
   tab = open_unseen()
