@@ -45,6 +45,38 @@ test "the last finger to come down holds the pan, until that one lifts" {
   expect pressed.at is none
 }
 
+type Finger = Int where 1 <= it <= 4
+
+// A finger may move or lift without having come down, as after the focus was lost. It may come down
+// twice, if its release was missed.
+type Touch = down(Finger) | move(Finger) | up(Finger)
+
+test "however fingers come and go, the latest that's still down holds the pan, where it is now" (
+  touches: List<Touch>,
+) {
+  var pressed = Pressed(), down_since = Map<Int, Int>(), places = Map<Int, Vec2>()
+  for time, touch in touches {
+    place = vec2(F32(time), 0)
+    match touch {
+      :down(finger) => {
+        pressed.press(finger, place)
+        (down_since[finger], places[finger]) = (time, place)
+      }
+      :move(finger) => {
+        pressed.drag(finger, place)
+        places[finger] = place
+      }
+      :up(finger) => {
+        pressed.release(finger)
+        _ = down_since.swap_remove(finger)
+      }
+    }
+
+    latest = down_since.keys().max_by(finger => down_since[finger])
+    expect pressed.at == latest.map(finger => places[finger])
+  }
+}
+
 test "S is let go even if Option has changed its name by then" {
   var pressed = Pressed()
   expect pressed.key_down(KeyEvent { key: "s", code: "KeyS" })
