@@ -25,7 +25,6 @@ The spec doesn't settle these.
 - **Should a pan outlast a slip?** Nothing is saved, so a reload loses it. **New gravel** doesn't ask first, and nor does a prospector who's handed a clean pan. The page could save, or ask.
 - **Should only water take grains over the lip?** Gravel that's piled there also slides out by its own weight. A level swirl after a pour spills up to about 40 grains, and a dry, tilted pan that's shaken loses about one a second. The lip could hold them back unless water is pouring.
 - **How much of the ring has to show for a find?** Only its own cell and the six around it count, and those lie inside the band as it's drawn. So about half of the band is usually still covered, and now and then nearly all of it. Counting the band's cells would make finds later.
-- **Should a second finger hand the pan back?** When it lifts, the pan is let go, even if the first is still down. The first could take over again.
 - **Do the smallest phones matter?** In an upright window under about 600 pixels tall, the ledger overlaps the rim and the advice can cover part of the slice. The scene could shrink to clear them.
 
 ## The rules
@@ -42,7 +41,7 @@ These are proved:
 - **The ring is found only while it's in the pan,** and a find is never undone.
 - **What the advice says of the ring and the load is true.** The ring is said to have gone over the lip only if it's in the heap, to be lost only until it's found, and to be "there" only while it's in the pan. A pan is called good, or mostly heavy, only if under half of it is quartz and slate.
 - **The prospector** scoops only for a ring that's in the heap, and asks for new gravel only after stopping to admire the pan. At that moment the ring has been found and is in the pan, with under 1,100 grains, of which under half are quartz and slate.
-- **Only the finger that came down last can move the pan or let it go.** Losing the focus lets go too, which is only tested.
+- **The pan is held by the latest finger that's still down,** and by nothing that has let go. When that one lifts or is interrupted, the latest of the others takes over, from where it is now. A mouse or a pen counts as a finger. Losing the focus forgets them all, which is only tested.
 - **A key is let go when it comes up,** whatever letter it types by then. Pressing or releasing one changes no other, except that Command lets go of them all.
 - **The world's clock keeps time** to within 2%, however long it runs. It starts over each hour, when the trout and the leaves jump to new places.
 
@@ -61,7 +60,7 @@ These are only tested:
 - Which grains the physics chooses to move, and which way. Tests show that a still pan stays as it is, that swirling a fresh load sinks the gold and spills nothing, that the load slides the way that the pan tips, that pouring leaves the minerals in bands, and that swirling between pours saves gold.
 - That the ring starts buried, that it lies clear under three grains or fewer, that finding it takes two and a half seconds, and that it can be scooped back from the heap.
 - The pan's motion, which stays within its limits under generated gestures, windows and frame rates.
-- The controls. In the page, tests hold each arrow, use two fingers and both of a mouse's buttons, interrupt a touch, and take the focus away during a drag and while a key is held. A model of a Mac's keyboard tries modifiers, and letters that aren't Latin.
+- The controls. In the page, tests hold each arrow, use up to three fingers and both of a mouse's buttons, interrupt a touch, and take the focus away during a drag and while a key is held. A model of a Mac's keyboard tries modifiers, and letters that aren't Latin.
 - The rest of the advice, and that the prospector gets the job done.
 - What the page shows. Tests open it with a GPU, read its text, and look for the river, the sandbar, the pan, quartz, black sand, gold, the heap, the spill, the slice, the ring, a trout and a leaf. They check that the panels stay apart in a computer's window, and that the game is drawn again after the GPU is lost, even behind a hidden tab.
 - That each grain is shown where the rules have it, and that a discard never comes back across the top of the pan.

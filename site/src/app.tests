@@ -379,7 +379,7 @@ test "the game is drawn again after the GPU has gone and come back behind a hidd
   expect count_near(tab, 0, 0, is_quartz) >= 5
 }
 
-test "of two fingers, only the later one moves the pan or lets it go" {
+test "of two fingers, the later one moves the pan, and an interrupted touch lets go" {
   set_time_limit(600s)
   tab = open_unseen()
   tab.finger_down(css("canvas"), 204, 100, finger: 1)

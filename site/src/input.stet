@@ -15,7 +15,7 @@ pub var is_watching = true
 // Hands over the requests that have been made since the last call.
 pub fn collect(aspect: F32) -> Input {
   Input {
-    hands: Hands { pointer: @held.at.map(uv => Layout(aspect).place_at(uv)), keys: @held.keys() },
+    hands: Hands { pointer: @held.at().map(uv => Layout(aspect).place_at(uv)), keys: @held.keys() },
     requests: replace(edit @requests, []),
     is_watching: @is_watching,
     aspect,

@@ -2,46 +2,67 @@
 import shading { Vec2 }
 import ./hands { Key }
 
-// `at` runs from (0, 0) to (1, 1) across the window. Of several fingers, the last to come down
-// holds the pan, and `pointer_id` is that one's. A key is kept by its code, which is its place on
-// the keyboard, since its name may change while it's down.
-pub type Pressed {
-  pub readonly at: Vec2? = none,
-  keys_by_code: Map<Text, Key> = Map(),
-  pointer_id: Int = 0,
-}
+// A finger, a pen or the mouse. `at` runs from (0, 0) to (1, 1) across the window.
+data Pointer { id: Int, at: Vec2 }
+
+// `pointers` are those that are down, in the order that they came down. A key is kept by its code,
+// which is its place on the keyboard, since its name may change while it's down.
+pub type Pressed { pointers: List<Pointer> = [], keys_by_code: Map<Text, Key> = Map() }
 
 pub fn Pressed.new() -> Pressed {
-  claim result.at is none and result.keys_by_code.is_empty()
+  claim result.pointers.is_empty() and result.keys_by_code.is_empty()
 
   Pressed {}
 }
 
 // ## Pointers
 
+// Where the pan is held, which is by the latest pointer that's still down.
+pub fn Pressed.at(self) -> Vec2? {
+  claim (result is none) == @pointers.is_empty()
+  claim if result is some(at) { identical(at, @pointers[@pointers.size - 1].at) }
+
+  @pointers.last()?.at
+}
+
+spec fn Pressed.pointers_but(self, id: Int) -> [Pointer] {
+  @pointers.filter(pointer => pointer.id != id)
+}
+
 pub fn Pressed.press(edit self, id: Int, at: Vec2) {
-  claim identical(self, Pressed { ..old self, at, pointer_id: id })
+  claim identical(@pointers, old @pointers_but(id) + [Pointer { id, at }])
+  claim identical(@at(), some(at))
+  claim identical(self, Pressed { ..old self, pointers: @pointers })
 
-  (@at, @pointer_id) = (at, id)
+  // It's still listed if its last release was missed.
+  @release(id)
+  @pointers.push(Pointer { id, at })
 }
 
-spec fn Pressed.is_held_by(self, id: Int) -> Bool { @at is not none and @pointer_id == id }
-
-// Only the pointer that holds the pan can move it.
+// Every pointer that's down is followed, since it may have to take over. Moving doesn't change its
+// turn, or put it down.
 pub fn Pressed.drag(edit self, id: Int, at: Vec2) {
-  claim identical(self, if old @is_held_by(id) { Pressed { ..old self, at } } else { old self })
+  claim @pointers.size == old @pointers.size
+  claim every index, was in old @pointers {
+    identical(@pointers[index], if was.id == id { Pointer { id, at } } else { was })
+  }
 
-  if @at is not none and id == @pointer_id { @at = at }
+  claim identical(self, Pressed { ..old self, pointers: @pointers })
+
+  for edit pointer in @pointers {
+    if pointer.id == id { pointer.at = at }
+  }
 }
 
-// Only the pointer that holds the pan can let it go.
 pub fn Pressed.release(edit self, id: Int) {
-  claim identical(
-    self,
-    if old @is_held_by(id) { Pressed { ..old self, at: none } } else { old self },
-  )
+  claim identical(@pointers, old @pointers_but(id))
+  claim identical(self, Pressed { ..old self, pointers: @pointers })
 
-  if id == @pointer_id { @at = none }
+  // What has let go can't hold the pan, and the pan isn't dropped while anything else is down.
+  claim every pointer in @pointers { pointer.id != id }
+  claim (@at() is none) == every pointer in old @pointers { pointer.id == id }
+
+  @pointers.retain(pointer => pointer.id != id)
 }
 
 // ## Keys

@@ -37,12 +37,12 @@ test "the last finger to come down holds the pan, until that one lifts" {
   pressed.press(2, vec2(0.2, 0.2))
   pressed.drag(1, vec2(0.3, 0.3))
   pressed.release(1)
-  expect pressed.at == vec2(0.2, 0.2)
+  expect pressed.at() == vec2(0.2, 0.2)
   pressed.drag(2, vec2(0.4, 0.4))
-  expect pressed.at == vec2(0.4, 0.4)
+  expect pressed.at() == vec2(0.4, 0.4)
   pressed.release(2)
   pressed.drag(2, vec2(0.5, 0.5))
-  expect pressed.at is none
+  expect pressed.at() is none
 }
 
 type Finger = Int where 1 <= it <= 4
@@ -73,7 +73,7 @@ test "however fingers come and go, the latest that's still down holds the pan, w
     }
 
     latest = down_since.keys().max_by(finger => down_since[finger])
-    expect pressed.at == latest.map(finger => places[finger])
+    expect pressed.at() == latest.map(finger => places[finger])
   }
 }
 
