@@ -465,6 +465,17 @@ test "a mouse holds the pan only by its main button, and can let go over a contr
   expect not ends_up_tilted(tab)
 }
 
+// test/context_menu.mjs checks that no menu opens.
+test "asking for a context menu during a pour doesn't let go" {
+  set_time_limit(600s)
+  tab = open_unseen()
+  press_at(tab, 1.3, 0)
+  tab.fire_event(css("canvas"), "contextmenu")
+  expect ends_up_tilted(tab)
+  tab.pointer_up()
+  expect not ends_up_tilted(tab)
+}
+
 const key_hint = "Hold S to swirl, arrows to tilt."
 
 test "a laptop's window that's zoomed to 150% says which keys to hold" {
