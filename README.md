@@ -16,7 +16,7 @@ It's written in Stet, and needs a browser that has WebGPU.
 
     stet run      # serves it at http://127.0.0.1:8080
     stet prove    # proves the rules
-    stet test     # runs the tests, which take a few minutes in Chromium
+    stet test     # runs the tests, which take some minutes in Chromium. --scripts adds test/
 
 ## Questions for the owner
 
@@ -61,6 +61,7 @@ These are only tested:
 - That the ring starts buried, that it lies clear under three grains or fewer, that finding it takes two and a half seconds, and that it can be scooped back from the heap.
 - The pan's motion, which stays within its limits under generated gestures, windows and frame rates.
 - The controls. In the page, tests hold each arrow, use up to three fingers and both of a mouse's buttons, interrupt a touch, and take the focus away during a drag and while a key is held. A model of a Mac's keyboard tries modifiers, and letters that aren't Latin.
+- That no context menu opens while a pointer holds the pan, that asking for one doesn't let go, and that it's left to the browser at other times. A mouse lets go with its main button, even if another is still down. test/context_menu.mjs checks these in Chromium.
 - The rest of the advice, and that the prospector gets the job done.
 - What the page shows. Tests open it with a GPU, read its text, and look for the river, the sandbar, the pan, quartz, black sand, gold, the heap, the spill, the slice, the ring, a trout and a leaf. They check that the panels stay apart in a computer's window, and that the game is drawn again after the GPU is lost, even behind a hidden tab.
 - That each grain is shown where the rules have it, and that a discard never comes back across the top of the pan.

@@ -1,4 +1,5 @@
 // What the player is pressing, and has asked for.
+import browser
 import shading { Vec2, vec2 }
 import ./game { Input }
 import ./hands { Hands }
@@ -32,7 +33,15 @@ pub fn press(event: PointerEvent) {
   @held.press(event.id, place_of(event))
 }
 
-pub fn drag(event: PointerEvent) { @held.drag(event.id, place_of(event)) }
+pub fn drag(event: PointerEvent) {
+  if is_main_button_up(event) { release(event) } else { @held.drag(event.id, place_of(event)) }
+}
+
+// While another of a mouse's buttons is down, the main one's release is reported as a move.
+fn is_main_button_up(event: PointerEvent) -> Bool {
+  if event.touch or event.pen { return false }
+  browser.event_of(event.handle)?.as<MouseEvent>() is some(mouse) and mouse.buttons & 1 == 0
+}
 
 pub fn release(event: PointerEvent) { @held.release(event.id) }
 
@@ -54,4 +63,10 @@ task let_go_on_blur {
     await Window.wait_for(["blur"])
     @held = Pressed()
   }
+}
+
+// A context menu may swallow the release of a pointer that holds the pan. The menu key can ask for
+// one from outside the page's elements, so this listens to the window.
+task refuse_menus_while_held {
+  window.on_contextmenu(event => if @held.at() is not none { event.prevent_default() })
 }
