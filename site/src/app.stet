@@ -25,7 +25,7 @@ claim never uses Gravel.scoop except [Sediment.scoop_grain]
 var screen: HTMLCanvasElement? = none
 var has_gpu: Bool? = none
 var gpus_lost = 0
-var aspect: F32 = 1.0
+var layout = Layout(1)
 var latest: Report? = none
 
 // Where in the window the prospector is pressing.
@@ -45,8 +45,8 @@ task find_gpu {
   }
 }
 
-fn aspect_of(canvas: HTMLCanvasElement) -> F32 {
-  F32(max(canvas.client_width, 1)) / F32(max(canvas.client_height, 1))
+fn layout_of(canvas: HTMLCanvasElement) -> Layout {
+  Layout(F32(max(canvas.client_width, 1)) / F32(max(canvas.client_height, 1)))
 }
 
 // The game waits while there's no GPU, and carries on when it's back.
@@ -56,7 +56,7 @@ task play {
   // So losing the GPU loses no grain.
   claim Game.new.calls.size <= 1
 
-  var game = Game(Random.below(1_000_000), aspect_of(canvas)), painter: Painter? = none
+  var game = Game(Random.below(1_000_000), layout_of(canvas)), painter: Painter? = none
   var last_frame = await Window.next_frame(), losses_seen = @gpus_lost
   loop {
     now = await Window.next_frame()
@@ -69,8 +69,8 @@ task play {
     if @has_gpu != true { continue }
 
     graphics.resize_to_display(canvas)
-    @aspect = aspect_of(canvas)
-    game.advance(input.collect(@aspect), seconds)
+    @layout = layout_of(canvas)
+    game.advance(input.collect(@layout), seconds)
     if painter is none { painter = Painter(game.world) }
     if edit painter is some(ready) { ready.draw(game.world, canvas, seconds) }
 
@@ -99,7 +99,7 @@ view Page() {
       <p class="advice" role="alert">"This page needs WebGPU."</p>
     } else if @latest is some(report) {
       <p class="advice" role="status">{report.advice.words}</p>
-      <CutawayCaption layout={Layout(@aspect)}/>
+      <CutawayCaption layout={@layout}/>
       if @fingertip is some(at) { <Fingertip at={at}/> }
       <Controls can_scoop={report.in_heap > 0}/>
     }

@@ -1,5 +1,6 @@
 // A visit to the river: one deposit after another, panned by the player or by the prospector.
 import ./hands { Hands }
+import ./layout { Layout }
 import ./prospector { Prospector }
 import ./world { Request, World, step_seconds }
 
@@ -16,13 +17,13 @@ pub data Input {
   hands: Hands = Hands {},
   requests: List<Request> = [],
   is_watching: Bool = false,
-  aspect: F32,
+  layout: Layout,
 }
 
-pub fn Game.new(seed: Int, aspect: F32) -> Game {
+pub fn Game.new(seed: Int, layout: Layout) -> Game {
   claim result.world.seed == seed
 
-  Game { world: World(seed, aspect) }
+  Game { world: World(seed, layout) }
 }
 
 pub fn Game.advance(edit self, input: Input, seconds: F32) {
@@ -48,11 +49,11 @@ pub fn Game.advance(edit self, input: Input, seconds: F32) {
   // Each press of the button is one scoop.
   claim if not input.is_watching { World.scoop.calls.size == input.requests.count_of(:scoop) }
 
-  @world.resize(input.aspect)
+  @world.resize(input.layout)
   for index, request in input.requests {
     invariant World.scoop.calls.size == input.requests[..index].count_of(:scoop)
 
-    @grant(request, input.aspect)
+    @grant(request, input.layout)
 
     // A prospector who had finished goes back to work on the gravel that has just come.
     @prospector = none
@@ -77,15 +78,15 @@ fn Game.step(edit self, input: Input) {
   }
 
   @world.step(hands)
-  if request is some(wanted) { @grant(wanted, input.aspect) }
+  if request is some(wanted) { @grant(wanted, input.layout) }
 }
 
-fn Game.grant(edit self, request: Request, aspect: F32) {
+fn Game.grant(edit self, request: Request, layout: Layout) {
   claim if request == :new_gravel { @world.keepsake != old @world.keepsake }
   claim World.scoop.calls.size == if request == :scoop { 1 } else { 0 }
 
   match request {
     :scoop => @world.scoop()
-    :new_gravel => @world = World(@world.seed + 1, aspect)
+    :new_gravel => @world = World(@world.seed + 1, layout)
   }
 }

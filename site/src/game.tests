@@ -2,8 +2,8 @@ import shading { vec2 }
 import ./hands { Key }
 
 test "the same time gives the same gravel, at any frame rate" {
-  var slow = Game(1, 1.6), fast = Game(1, 1.6)
-  input = Input { is_watching: true, aspect: 1.6 }
+  var slow = Game(1, Layout(1.6)), fast = Game(1, Layout(1.6))
+  input = Input { is_watching: true, layout: Layout(1.6) }
   for _ in 0..60 { slow.advance(input, 1.0 / 30.0) }
   for _ in 0..288 { fast.advance(input, 1.0 / 144.0) }
   expect slow.world.pan.shaking > 0.5
@@ -14,17 +14,17 @@ test "the same time gives the same gravel, at any frame rate" {
 }
 
 test "new gravel has other grains, and another ring" {
-  var game = Game(1, 1.6)
-  first = World(1, 1.6)
-  game.advance(Input { requests: [:new_gravel], aspect: 1.6 }, 0)
+  var game = Game(1, Layout(1.6))
+  first = World(1, Layout(1.6))
+  game.advance(Input { requests: [:new_gravel], layout: Layout(1.6) }, 0)
   expect game.world.keepsake != first.keepsake
   expect game.world.sediment.gravel.placed != first.sediment.gravel.placed
 }
 
 test "a scoop sets a prospector who had finished back to work" {
   set_time_limit(300s)
-  var game = Game(1, 1.6)
-  watching = Input { is_watching: true, aspect: 1.6 }
+  var game = Game(1, Layout(1.6))
+  watching = Input { is_watching: true, layout: Layout(1.6) }
   while game.world.time < 1 or game.world.pan.shaking > 0.001 {
     expect game.world.time < 400
     game.advance(watching, 0.1)
@@ -53,13 +53,13 @@ test "however it's handled, the pan stays in reach and each grain is in one plac
   gestures: Gestures,
 ) {
   set_time_limit(300s)
-  var game = Game(seed, 1.6)
+  var game = Game(seed, Layout(1.6))
   for gesture in gestures {
     pointer = gesture.pointer.map(((x, y)) => vec2(F32(x), F32(y)) / 20)
     input = Input {
       hands: Hands { pointer, keys: gesture.keys },
       is_watching: gesture.is_watching,
-      aspect: (F32(gesture.window.0) + 1) / (F32(gesture.window.1) + 1),
+      layout: Layout((F32(gesture.window.0) + 1) / (F32(gesture.window.1) + 1)),
     }
 
     if gesture.request is some(request) { game.advance(Input { ..input, requests: [request] }, 0) }

@@ -14,12 +14,12 @@ var requests: List<Request> = []
 pub var is_watching = true
 
 // Hands over the requests that have been made since the last call.
-pub fn collect(aspect: F32) -> Input {
+pub fn collect(layout: Layout) -> Input {
   Input {
-    hands: Hands { pointer: @held.at().map(uv => Layout(aspect).place_at(uv)), keys: @held.keys() },
+    hands: Hands { pointer: @held.at().map(uv => layout.place_at(uv)), keys: @held.keys() },
     requests: replace(edit @requests, []),
     is_watching: @is_watching,
-    aspect,
+    layout,
   }
 }
 

@@ -7,7 +7,8 @@ pub const cutaway_size = vec2(1.18, 0.6)
 
 pub data Layout { camera: Camera2d, heap: Vec2, cutaway: Vec2 }
 
-// The heap is beside the pan in a wide window, and below it in a tall one.
+// `aspect` is the window's width over its height. The heap is beside the pan in a wide window, and
+// below it in a tall one.
 pub fn Layout.new(aspect: F32) -> Layout {
   if aspect >= 1 {
     Layout {

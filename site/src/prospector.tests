@@ -1,8 +1,9 @@
 import ./hands { Hands }
+import ./layout { Layout }
 
 test "the prospector finds the ring, keeps most of the gold and then asks for new gravel" {
   set_time_limit(300s)
-  var world = World(each(1, 2, 3), 1.6), prospector = Prospector()
+  var world = World(each(1, 2, 3), Layout(1.6)), prospector = Prospector()
   loop {
     expect world.time < 400
     match prospector.step(world) {
@@ -19,7 +20,7 @@ test "the prospector finds the ring, keeps most of the gold and then asks for ne
 
 // Pours without swirling, so that the ring is found and then goes over the lip.
 fn carelessly_emptied() -> World {
-  var world = World(1, 1.6)
+  var world = World(1, Layout(1.6))
   while world.search.ring != :discarded or world.pan.is_tilted() {
     expect world.time < 400
     is_pouring = world.time % 9 < 7 and world.search.ring != :discarded

@@ -1,6 +1,7 @@
 import ./deposit
 import ./hands { Hands, Key }
 import ./prospector { Prospector }
+import ./layout { Layout }
 
 fn hold(edit world: World, seconds: Int, keys: [Key]) -> Advice {
   for _ in 0..seconds * 60 { world.step(Hands { keys }) }
@@ -9,7 +10,7 @@ fn hold(edit world: World, seconds: Int, keys: [Key]) -> Advice {
 }
 
 test "the advice follows a round of panning" {
-  var world = World(1, 1.6)
+  var world = World(1, Layout(1.6))
   expect advice_for(world) == :wait
   expect hold(edit world, 4, []) == :swirl
   expect hold(edit world, 4, [:swirl]) == :tilt
@@ -20,7 +21,7 @@ test "the advice follows a round of panning" {
 
 test "a ring that's carelessly poured out can be scooped back, with the gold that went with it" {
   set_time_limit(120s)
-  var world = World(1, 1.6)
+  var world = World(1, Layout(1.6))
   for _ in 0..30 {
     _ = hold(edit world, 7, [:right])
     if hold(edit world, 2, []) == :rescoop { break }
@@ -37,7 +38,7 @@ test "a ring that's carelessly poured out can be scooped back, with the gold tha
 
 test "the advice follows a whole deposit, and the ring is named from the moment that it's found" {
   set_time_limit(300s)
-  var world = World(1, 1.6), prospector = Prospector(), heard = List<Advice>()
+  var world = World(1, Layout(1.6)), prospector = Prospector(), heard = List<Advice>()
   loop {
     expect world.time < 400
     match prospector.step(world) {
@@ -59,7 +60,7 @@ test "the advice follows a whole deposit, and the ring is named from the moment 
 
 // Pours without ever swirling, which takes light and heavy grains alike.
 fn carelessly_thinned() -> World {
-  var world = World(1, 1.6)
+  var world = World(1, Layout(1.6))
   while world.sediment.gravel.load() >= 2200 {
     expect world.time < 400
     _ = hold(edit world, 7, [:right])

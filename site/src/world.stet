@@ -46,9 +46,8 @@ pub type World {
   // Nor does it swap its gravel for another, so its grains move only by Gravel's methods.
   claim every method { Gravel.new never called }
 
-// The world opens as the last scoopful goes into the pan. `aspect` is the window's width over its
-// height.
-pub fn World.new(seed: Int, aspect: F32) -> World {
+// The world opens as the last scoopful goes into the pan.
+pub fn World.new(seed: Int, layout: Layout) -> World {
   claim result.seed == seed and result.sediment.gravel.placed == deposit.lay_down(seed)
   claim result.sediment.gravel.count_in_pan(:ring) == 1 and not result.search.is_found()
 
@@ -62,19 +61,13 @@ pub fn World.new(seed: Int, aspect: F32) -> World {
   prove every grain in sediment.gravel.heap { grain.mineral != :ring }
   prove sediment.gravel.count_in_heap(:ring) == 0
 
-  World {
-    seed,
-    sediment,
-    keepsake: keepsake.hidden_in(seed),
-    layout: Layout(aspect),
-    to_scoop: scoopful,
-  }
+  World { seed, sediment, keepsake: keepsake.hidden_in(seed), layout, to_scoop: scoopful }
 }
 
-pub fn World.resize(edit self, aspect: F32) {
+pub fn World.resize(edit self, layout: Layout) {
   claim identical(self, World { ..old self, layout: @layout })
 
-  @layout = Layout(aspect)
+  @layout = layout
 }
 
 // Starts to throw a scoopful from the top of the heap into the pan.

@@ -1,4 +1,5 @@
 import ../hands { Hands }
+import ../layout { Layout }
 
 fn play(edit world: World, edit tracks: Tracks, seconds: Int, hands: Hands = Hands {}) {
   for _ in 0..seconds * 10 {
@@ -8,7 +9,7 @@ fn play(edit world: World, edit tracks: Tracks, seconds: Int, hands: Hands = Han
 }
 
 test "scooped grains fly to the pan, and all of them land" {
-  var world = World(1, 1.6)
+  var world = World(1, Layout(1.6))
   var tracks = Tracks(world)
   play(edit world, edit tracks, 1)
   expect tracks.all.read().any(track => track.stage == :airborne)
@@ -17,7 +18,7 @@ test "scooped grains fly to the pan, and all of them land" {
 }
 
 test "whichever way it's poured, each grain ends up shown where the rules have it" {
-  var world = World(1, each(0.5, 1.6))
+  var world = World(1, Layout(each(0.5, 1.6)))
   var tracks = Tracks(world)
   play(edit world, edit tracks, 6, Hands { keys: [each(:left, :right)] })
   play(edit world, edit tracks, 8)
@@ -35,7 +36,7 @@ test "whichever way it's poured, each grain ends up shown where the rules have i
 }
 
 test "grains that are poured away from the heap don't come back across the top of the pan" {
-  var world = World(1, 1.6)
+  var world = World(1, Layout(1.6))
   var tracks = Tracks(world)
   play(edit world, edit tracks, 6, Hands { keys: [:left] })
   expect world.sediment.gravel.heap.size > 300
@@ -44,7 +45,7 @@ test "grains that are poured away from the heap don't come back across the top o
 
 test "however it's poured, a discard that has left the pan's floor never comes back above it" {
   set_time_limit(300s)
-  var world = World(1, each(0.5, 1.6))
+  var world = World(1, Layout(each(0.5, 1.6)))
   var tracks = Tracks(world), gone = Set<Int>()
   hands = Hands { pointer: direction(F32(each(0..6)) * tau / 6) * 1.3 }
   steps_per_frame = each(1, 6)
