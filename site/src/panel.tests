@@ -1,0 +1,112 @@
+import shading { Vec2, direction, vec2 }
+import test_tabs { BoundingBox, BrowserTab, becomes_true, css, open_blank_tab, wait }
+import ./layout { Layout, cutaway_size, heap_radius }
+import ./report { Advice }
+
+with test_tabs
+
+type Device = touch_screen | mouse
+
+fn open_on(device: Device, width: Int, height: Int) -> BrowserTab {
+  tab = open_blank_tab()
+  tab.add_gpu()
+  if device == :touch_screen { tab.add_touch_screen() }
+  tab.resize(width, height)
+  tab.set_frame_rate(10)
+  tab.visit("/")
+  tab.set_gpu_drawing(false)
+  wait(300ms)
+  tab
+}
+
+// The window, and where the scene should be in it.
+data Screen { window: BoundingBox, layout: Layout }
+
+fn screen_of(tab: BrowserTab) -> Screen {
+  window = tab.bounding_box(css("canvas"))
+  Screen { window, layout: Layout(F32(window.width / window.height)) }
+}
+
+fn Screen.pixel_at(self, place: Vec2) -> (F64, F64) {
+  point = @layout.window_point(place)
+  (F64(point.x) * @window.width, F64(point.y) * @window.height)
+}
+
+fn Screen.box_around(self, center: Vec2, size: Vec2) -> BoundingBox {
+  ((x, y), (right, bottom)) = (@pixel_at(center - size / 2), @pixel_at(center + size / 2))
+  BoundingBox { x, y, width: right - x, height: bottom - y }
+}
+
+fn is_inside(box: BoundingBox, outer: BoundingBox) -> Bool {
+  0 <= box.x - outer.x <= outer.width - box.width
+    and 0 <= box.y - outer.y <= outer.height - box.height
+}
+
+fn expect_nothing_covered(tab: BrowserTab) {
+  screen = screen_of(tab)
+  pan = screen.box_around(Vec2.zero(), vec2(2.14, 2.14))
+  slice = screen.box_around(screen.layout.cutaway, cutaway_size)
+  heap = screen.box_around(screen.layout.heap, vec2(2, 2) * heap_radius)
+  expect [pan, slice, heap].all(part => is_inside(part, screen.window))
+  expect is_inside(tab.bounding_box(css(".caption")), slice)
+
+  words = css(".summary, .advice, .keys, button")
+  panels = tab.bounding_boxes(words)
+  expect not tab.overflows_horizontally(words)
+  for index, panel in panels {
+    expect is_inside(panel, screen.window)
+    expect not panels[..index].any(other => other.overlaps(panel))
+    expect not [pan, slice, heap].any(part => part.overlaps(panel))
+  }
+}
+
+fn grains_in_heap(tab: BrowserTab) -> Int {
+  tab.texts(css("dd"))[3].replace(",", "").to_int() else panic("not a count")
+}
+
+test "in a short window, nothing is covered once the ring is found and the heap is large" {
+  set_time_limit(600s)
+  device = each(Device.touch_screen, Device.mouse)
+  tab = open_on(device, 667, 331)
+  wait(100s)
+  expect tab.has_text(css(".ring"), "engraved") and grains_in_heap(tab) > 10_000
+  expect tab.is_visible(css(".keys")) == (device == :mouse)
+  for (width, height) in [(667, 331), (844, 340), (683, 330)] {
+    tab.resize(width, height)
+    wait(100ms)
+    expect_nothing_covered(tab)
+  }
+}
+
+test "on the smallest phone, the longest words clear the scene, and a drag past the rim pours" {
+  set_time_limit(600s)
+  tab = open_on(:touch_screen, 320, 500)
+  for _ in 0..2 { tab.click("New gravel") }
+  for _ in 0..300 {
+    if tab.has_text(css(".ring"), "amethyst") and tab.is_visible(Advice.pour.words) { break }
+    wait(1s)
+  }
+
+  expect tab.has_text(css(".ring"), "amethyst") and tab.is_visible(Advice.pour.words)
+  expect_nothing_covered(tab)
+
+  // The copper rim is drawn where it was taken to be.
+  tab.click("Take the pan")
+  wait(3s)
+  tab.set_gpu_drawing(true)
+  wait(200ms)
+  screen = screen_of(tab)
+  for turn in 0..8 {
+    (x, y) = screen.pixel_at(direction(F32(turn) * 0.785) * 1.04)
+    color = tab.color_at(css("canvas"), x, y)
+    expect color.r > color.g + 15 and color.g > color.b
+  }
+
+  tab.set_gpu_drawing(false)
+  (x, inside, past) = (160.0, screen.pixel_at(vec2(0, -0.6)).1, screen.pixel_at(vec2(0, -1.1)).1)
+  tab.finger_down(css("canvas"), x, inside)
+  wait(1s)
+  expect not tab.is_visible(Advice.pour.words)
+  tab.finger_move(css("canvas"), x, past)
+  expect becomes_true(1s, () => tab.is_visible(Advice.pour.words))
+}
