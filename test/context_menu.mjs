@@ -2,78 +2,31 @@
 // Asks the built page for context menus. A page test can't see whether one would open, or hold two
 // of a mouse's buttons, so this drives Chromium itself. It needs no GPU.
 import assert from "node:assert/strict";
-import { spawn } from "node:child_process";
-import { once } from "node:events";
-import { existsSync, mkdtempSync, readFileSync, rmSync } from "node:fs";
-import { createServer } from "node:http";
-import { tmpdir } from "node:os";
-import { extname, join } from "node:path";
+import { withPage } from "./support/chromium.mjs";
 
-const types = { ".html": "text/html", ".js": "text/javascript", ".css": "text/css" };
-const server = createServer((request, response) => {
-  const file = join(process.env.SITE, request.url === "/" ? "index.html" : request.url);
-  if (!existsSync(file)) return response.writeHead(404).end();
-  response.writeHead(200, { "content-type": types[extname(file)] ?? "" }).end(readFileSync(file));
-});
-await once(server.listen(0, "127.0.0.1"), "listening");
+await withPage({ selector: "canvas" }, async ({ send, evaluate }) => {
+  // `buttons` are those that are down afterward: 1 for the left, plus 2 for the right.
+  const mouse = (type, button, buttons) =>
+    send("Input.dispatchMouseEvent", { type, button, buttons, x: 400, y: 200, clickCount: 1 });
 
-const profile = mkdtempSync(join(tmpdir(), "context-menu-"));
-const chromium = spawn(
-  process.env.CHROME ?? process.env.CHROME_PATH ?? "chromium",
-  ["--headless", "--no-sandbox", "--remote-debugging-pipe", `--user-data-dir=${profile}`],
-  { stdio: ["ignore", "ignore", "ignore", "pipe", "pipe"], timeout: 120_000 },
-);
+  const touch = (type, ...touchPoints) => send("Input.dispatchTouchEvent", { type, touchPoints });
 
-// Messages to and from Chromium are JSON, and each ends with a zero byte.
-const replies = [];
-let unread = "", sessionId;
-chromium.stdio[4].on("data", chunk => {
-  const messages = (unread + chunk).split("\0");
-  unread = messages.pop();
-  for (const message of messages.map(text => JSON.parse(text))) replies[message.id]?.(message);
-});
-const gone = once(chromium, "exit");
+  // Whether the browser is left to open a menu, when `ask` has asked for one.
+  async function opensMenu(ask) {
+    await evaluate("asked = null; addEventListener('contextmenu', event => asked = event, true)");
+    await ask();
+    assert(await evaluate("asked !== null"), "no menu was asked for");
+    return !await evaluate("asked.defaultPrevented");
+  }
 
-async function send(method, params = {}) {
-  const reply = await Promise.race([gone, new Promise(resolve => {
-    const id = replies.push(resolve) - 1;
-    chromium.stdio[3].write(JSON.stringify({ id, method, params, sessionId }) + "\0");
-  })]);
-  assert(reply.result, `${method}: ${reply.error?.message ?? "Chromium has gone"}`);
-  return reply.result;
-}
+  const rightClick = held => async () => {
+    await mouse("mousePressed", "right", held + 2);
+    await mouse("mouseReleased", "right", held);
+  };
 
-const evaluate = async expression =>
-  (await send("Runtime.evaluate", { expression, awaitPromise: true })).result.value;
-
-// `buttons` are those that are down afterward: 1 for the left, plus 2 for the right.
-const mouse = (type, button, buttons) =>
-  send("Input.dispatchMouseEvent", { type, button, buttons, x: 400, y: 200, clickCount: 1 });
-
-const touch = (type, ...touchPoints) => send("Input.dispatchTouchEvent", { type, touchPoints });
-
-// Whether the browser is left to open a menu, when `ask` has asked for one.
-async function opensMenu(ask) {
-  await evaluate("asked = null; addEventListener('contextmenu', event => asked = event, true)");
-  await ask();
-  assert(await evaluate("asked !== null"), "no menu was asked for");
-  return !await evaluate("asked.defaultPrevented");
-}
-
-const rightClick = held => async () => {
-  await mouse("mousePressed", "right", held + 2);
-  await mouse("mouseReleased", "right", held);
-};
-
-// A long press asks the canvas, and the menu key asks whatever has the focus.
-const askOf = selector => () => evaluate(`document.querySelector("${selector}")
-  .dispatchEvent(new PointerEvent("contextmenu", { bubbles: true, cancelable: true }))`);
-
-try {
-  const { targetId } = await send("Target.createTarget", { url: "about:blank" });
-  ({ sessionId } = await send("Target.attachToTarget", { targetId, flatten: true }));
-  await send("Page.navigate", { url: `http://127.0.0.1:${server.address().port}/` });
-  while (!await evaluate("document.querySelector('canvas') !== null")) {}
+  // A long press asks the canvas, and the menu key asks whatever has the focus.
+  const askOf = selector => () => evaluate(`document.querySelector("${selector}")
+    .dispatchEvent(new PointerEvent("contextmenu", { bubbles: true, cancelable: true }))`);
 
   assert(await opensMenu(rightClick(0)), "with nothing held, a right click is the browser's");
 
@@ -102,9 +55,4 @@ try {
       assert.equal(await opensMenu(askOf(target)), !isHeld, `${target}'s menu, after ${name}`);
     }
   }
-} finally {
-  chromium.kill();
-  await gone;
-  server.close();
-  rmSync(profile, { recursive: true, force: true, maxRetries: 10 });
-}
+});

@@ -1,0 +1,68 @@
+// Opens the built page in Chromium, for what a page test can't do.
+import assert from "node:assert/strict";
+import { spawn } from "node:child_process";
+import { once } from "node:events";
+import { existsSync, mkdtempSync, readFileSync, rmSync } from "node:fs";
+import { createServer } from "node:http";
+import { tmpdir } from "node:os";
+import { extname, join } from "node:path";
+import { setTimeout as sleep } from "node:timers/promises";
+
+const types = { ".html": "text/html", ".js": "text/javascript", ".css": "text/css" };
+
+function serveSite(request, response) {
+  const file = join(process.env.SITE, request.url === "/" ? "index.html" : request.url);
+  if (!existsSync(file)) return response.writeHead(404).end();
+  response.writeHead(200, { "content-type": types[extname(file)] ?? "" }).end(readFileSync(file));
+}
+
+// Calls `steps` once the page has an element that matches `selector`.
+export async function withPage({ selector, flags = [] }, steps) {
+  const server = createServer(serveSite);
+  await once(server.listen(0, "127.0.0.1"), "listening");
+
+  const profile = mkdtempSync(join(tmpdir(), "panning-"));
+  const chromium = spawn(
+    process.env.CHROME ?? process.env.CHROME_PATH ?? "chromium",
+    ["--headless", "--no-sandbox", "--remote-debugging-pipe", `--user-data-dir=${profile}`, ...flags],
+    { stdio: ["ignore", "ignore", "ignore", "pipe", "pipe"], timeout: 500_000 },
+  );
+  const gone = once(chromium, "exit");
+
+  // Messages to and from Chromium are JSON, and each ends with a zero byte.
+  const replies = [];
+  let unread = "", sessionId;
+  chromium.stdio[4].setEncoding("utf8").on("data", chunk => {
+    const messages = (unread + chunk).split("\0");
+    unread = messages.pop();
+    for (const message of messages.map(text => JSON.parse(text))) replies[message.id]?.(message);
+  });
+
+  async function send(method, params = {}) {
+    const reply = await Promise.race([gone, new Promise(resolve => {
+      const id = replies.push(resolve) - 1;
+      chromium.stdio[3].write(JSON.stringify({ id, method, params, sessionId }) + "\0");
+    })]);
+    assert(reply.result, `${method}: ${reply.error?.message ?? "Chromium has gone"}`);
+    return reply.result;
+  }
+
+  async function evaluate(expression) {
+    const reply = await send("Runtime.evaluate", { expression, returnByValue: true });
+    assert(!reply.exceptionDetails, reply.result.description);
+    return reply.result.value;
+  }
+
+  try {
+    const { targetId } = await send("Target.createTarget", { url: "about:blank" });
+    ({ sessionId } = await send("Target.attachToTarget", { targetId, flatten: true }));
+    await send("Page.navigate", { url: `http://127.0.0.1:${server.address().port}/` });
+    while (!await evaluate(`document.querySelector("${selector}") !== null`)) await sleep(100);
+    await steps({ send, evaluate });
+  } finally {
+    chromium.kill();
+    await gone;
+    server.close();
+    rmSync(profile, { recursive: true, force: true, maxRetries: 10 });
+  }
+}
