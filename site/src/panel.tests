@@ -110,3 +110,21 @@ test "on the smallest phone, the longest words clear the scene, and a drag past 
   tab.finger_move(css("canvas"), x, past)
   expect becomes_true(1s, () => tab.is_visible(Advice.pour.words))
 }
+
+// These are the smallest windows, the most lopsided, and those on each side of a change of style.
+const windows = [
+  (640, 320), (3000, 320), (640, 420), (640, 421), (640, 639), (1000, 700), (1001, 560),
+  (1001, 561), (1001, 1000), (1280, 800), (320, 500), (375, 553), (500, 500), (320, 1900),
+  (1000, 1000), (1001, 1001), (1080, 1900),
+]
+
+// test/panels.mjs tries all the other words.
+test "in any window that's large enough, the panels leave the whole scene clear" {
+  set_time_limit(600s)
+  tab = open_on(each(Device.touch_screen, Device.mouse), 640, 320)
+  for (width, height) in windows {
+    tab.resize(width, height)
+    wait(100ms)
+    expect_nothing_covered(tab)
+  }
+}
