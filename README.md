@@ -12,7 +12,7 @@ A pan of river gravel, seen from above. Among its 14,000 grains are 300 flakes o
 
 The ring is found when it has lain nearly uncovered for two and a half seconds. It stays in the pan, as the gold does, so it can be lost again.
 
-It's written in Stet, and needs a browser that has WebGPU.
+It's written in Stet, and needs a browser that has WebGPU. The smallest windows are **320x500** upright and **640x320** on their side, with a touch screen or a mouse. In a smaller one the panels may overlap, and at 280 pixels tall or less the scene lies under them.
 
     stet run      # serves it at http://127.0.0.1:8080
     stet prove    # proves the rules
@@ -25,7 +25,6 @@ The spec doesn't settle these.
 - **Should a pan outlast a slip?** Nothing is saved, so a reload loses it. **New gravel** doesn't ask first, and nor does a prospector who's handed a clean pan. The page could save, or ask.
 - **Should only water take grains over the lip?** Gravel that's piled there also slides out by its own weight. A level swirl after a pour spills up to about 40 grains, and a dry, tilted pan that's shaken loses about one a second. The lip could hold them back unless water is pouring.
 - **How much of the ring has to show for a find?** Only its own cell and the six around it count, and those lie inside the band as it's drawn. So about half of the band is usually still covered, and now and then nearly all of it. Counting the band's cells would make finds later.
-- **Do the smallest phones matter?** In an upright window under about 600 pixels tall, the ledger overlaps the rim and the advice can cover part of the slice. The scene could shrink to clear them.
 
 ## The rules
 
@@ -63,10 +62,11 @@ These are only tested:
 - The controls. In the page, tests hold each arrow, use up to three fingers and both of a mouse's buttons, interrupt a touch, and take the focus away during a drag and while a key is held. A model of a Mac's keyboard tries modifiers, and letters that aren't Latin.
 - That no context menu opens while a pointer holds the pan, that asking for one doesn't let go, and that it's left to the browser at other times. A mouse lets go with its main button, even if another is still down. test/context_menu.mjs checks these in Chromium.
 - The rest of the advice, and that the prospector gets the job done.
-- What the page shows. Tests open it with a GPU, read its text, and look for the river, the sandbar, the pan, quartz, black sand, gold, the heap, the spill, the slice, the ring, a trout and a leaf. They check that the panels stay apart in a computer's window, and that the game is drawn again after the GPU is lost, even behind a hidden tab.
+- What the page shows. Tests open it with a GPU, read its text, and look for the river, the sandbar, the pan, quartz, black sand, gold, the heap, the spill, the slice, the ring, a trout and a leaf. They check that the game is drawn again after the GPU is lost, even behind a hidden tab.
+- That in a window that's large enough, all the words and buttons show whole, and none covers another, the resting pan, a full heap or the slice, apart from the slice's own caption. The scene shrinks to make room, but keeps its size as the words change, and a touch screen's buttons are 44 pixels tall. test/panels.mjs tries every piece of advice, every ring and the largest counts. That's in the fonts that Chromium has where the tests run, and a much wider font may take a line's height from the scene.
 - That each grain is shown where the rules have it, and that a discard never comes back across the top of the pan.
 
-Ripples, glints and the layout on a phone have only been looked at, on a GPU that's drawn in software. It hasn't been run on a real GPU or a touch screen.
+Ripples and glints have only been looked at, on a GPU that's drawn in software. It hasn't been run on a real GPU or a touch screen.
 
 ## The code
 
@@ -75,7 +75,7 @@ It's all in site/src.
 - **The rules** are in whole numbers: grain.stet, stack.stet, gravel.stet and deposit.stet.
 - **The physics** is in dish.stet (the pan's shape), pan.stet (its motion and its water) and sediment.stet (what that does to the grains).
 - **The game** is in world.stet and game.stet, with search.stet, prospector.stet and report.stet.
-- **The page** is app.stet, input.stet and panel.stet. What's held down is in pressed.stet, and hands.stet turns that into a grip on the pan.
+- **The page** is app.stet, input.stet and panel.stet. What's held down is in pressed.stet, and hands.stet turns that into a grip on the pan. style.css leaves a clearing between the panels, and layout.stet fits the scene into it.
 - **The picture** is in scene/. Start with painter.stet. The scene only reads the world, so losing the GPU loses no grain.
 
 The page uses Stet's look and its icons. It leaves out the shortcuts widget, which runs a command on a key press, because the keys here are held. It leaves out toasts, because the advice has to stay for as long as it applies.

@@ -8,14 +8,39 @@
 }
 
 html, body { height: 100%; overflow: hidden; background: #0b2626; }
-main { color: #eef2ea; user-select: none; -webkit-user-select: none; }
 p, h1, dl, dd { margin: 0; }
+
+/* The scene is fitted into the clearing. The other tracks have room for the longest words, so that
+   it keeps its size as they change. If a font needs more, the clearing gives way. --summary,
+   --advice and --buttons are the heights that are set aside for those. */
+main {
+  --edge: 1.25rem;
+  --side: clamp(12.5rem, 18vw, 16rem);
+  --corner: min(var(--side), 19vw);
+  --summary: 11rem;
+  --advice: 4.1rem;
+  --buttons: 4rem;
+  position: fixed;
+  inset: 0;
+  display: grid;
+  grid-template:
+    "summary clearing clearing" 1fr
+    "controls advice ." minmax(var(--advice), auto)
+    / var(--side) 1fr var(--corner);
+  gap: var(--edge);
+  padding: var(--edge);
+  color: #eef2ea;
+  user-select: none;
+  -webkit-user-select: none;
+}
+
+.clearing { grid-area: clearing; margin: calc(-1 * var(--edge)); }
 
 canvas { position: fixed; inset: 0; width: 100%; height: 100%; touch-action: none; cursor: grab; }
 canvas:active { cursor: grabbing; }
 
 /* A drag passes through the panels to the pan, unless it begins on a control. */
-.summary, .controls, .advice, .caption { position: fixed; pointer-events: none; }
+.summary, .controls, .advice, .caption { position: relative; pointer-events: none; }
 .controls button { pointer-events: auto; }
 .summary, .advice {
   background: var(--glass);
@@ -23,8 +48,8 @@ canvas:active { cursor: grabbing; }
   border-radius: 14px;
 }
 
-.summary, .controls { left: 1.25rem; width: clamp(10rem, 18vw, 16rem); display: grid; }
-.summary { top: 1.25rem; gap: 0.8rem; padding: 1rem 1.1rem; font-size: 0.85rem; }
+.summary, .controls { display: grid; }
+.summary { grid-area: summary; align-self: start; gap: 0.8rem; padding: 1rem 1.1rem; font-size: 0.85rem; }
 h1 { color: var(--gold); font: italic 1.7rem/1.1 var(--font-heading); }
 
 .ledger { display: grid; grid-template-columns: 1fr; gap: 0.2rem; }
@@ -37,11 +62,11 @@ h1 { color: var(--gold); font: italic 1.7rem/1.1 var(--font-heading); }
 .ring.found { color: inherit; }
 .ring q { color: var(--gold); font: italic 1.15em var(--font-heading); }
 
-.controls { bottom: 1.25rem; gap: 0.45rem; }
+.controls { grid-area: summary / summary / controls; align-self: end; gap: 0.45rem; }
 .controls button:not(.primary) { background: var(--glass); }
 .keys { font-size: 0.78rem; text-align: center; text-shadow: 0 1px 4px black; }
 .keys kbd { background: var(--glass); color: inherit; }
-.caption { translate: -50% 0.3em; color: #b5c8c2; font: italic clamp(0.7rem, 1.1vw, 1rem) var(--font-heading); white-space: nowrap; }
+.caption { position: fixed; translate: -50% 0.3em; color: #b5c8c2; font: italic clamp(0.7rem, 1.1vw, 1rem) var(--font-heading); white-space: nowrap; }
 
 .fingertip {
   position: fixed;
@@ -56,35 +81,57 @@ h1 { color: var(--gold); font: italic 1.7rem/1.1 var(--font-heading); }
 }
 
 .advice {
-  inset: auto 21vw 1.25rem;
-  width: fit-content;
-  margin: auto;
+  grid-area: advice;
+  place-self: end center;
   padding: 0.55rem 1.2rem;
   font: 1.05rem/1.35 var(--font-heading);
   text-align: center;
 }
 
-@media (max-width: 1000px), (max-height: 520px) {
-  .summary { top: 0.5rem; left: 0.5rem; gap: 0.4rem; padding: 0.55rem 0.7rem; font-size: 0.72rem; }
+@media (max-width: 1000px), (max-height: 560px) {
+  main { --edge: 0.5rem; --side: clamp(10.5rem, 18vw, 16rem); --advice: 3.2rem; --summary: 8.75rem; }
+  .summary { gap: 0.4rem; padding: 0.55rem 0.7rem; font-size: 0.72rem; }
   h1 { font-size: 1.15rem; }
   .ring { padding-top: 0.35rem; }
-  .controls { left: 0.5rem; bottom: 0.5rem; gap: 0.3rem; }
+  .controls { gap: 0.3rem; }
   .controls button { padding-inline: 0.4rem; font-size: 0.78rem; }
   .controls svg { display: none; }
-  .keys { position: fixed; right: 0.5rem; bottom: 0.5rem; max-width: calc(21vw - 1rem); }
-  .advice { bottom: 0.5rem; padding: 0.35rem 0.8rem; font-size: 0.85rem; }
+  .keys { position: fixed; right: var(--edge); bottom: var(--edge); max-width: var(--corner); }
+  .advice { padding: 0.35rem 0.8rem; font-size: 0.85rem; }
+}
+
+/* Here the buttons don't fit under the ledger, so they go in a row. */
+@media (max-height: 420px), (orientation: portrait) {
+  main {
+    grid-template:
+      "summary clearing clearing" minmax(0, 1fr)
+      "controls controls advice" minmax(max(var(--advice), var(--buttons)), auto)
+      / var(--side) 8rem 1fr;
+  }
+
+  .controls { grid-area: controls; grid-template-columns: repeat(3, auto); }
+  .keys { position: static; grid-column: 1 / -1; max-width: none; }
 }
 
 @media (orientation: portrait) {
-  .summary, .controls { left: 0.5rem; right: 0.5rem; width: auto; }
-  .ledger { grid-template-columns: 1fr 1fr; grid-template-rows: auto auto; grid-auto-flow: column; column-gap: 1.2rem; }
-  .controls { grid-template-columns: repeat(3, auto); }
-  .keys { position: static; grid-column: 1 / -1; max-width: none; }
-  .advice { inset: auto 0.5rem 5.5rem; }
+  main {
+    grid-template:
+      "summary" minmax(var(--summary), auto)
+      "clearing" 1fr
+      "advice" minmax(var(--advice), auto)
+      "controls" minmax(var(--buttons), auto);
+  }
+
+  .ledger { grid-template-columns: 4fr 5fr; grid-template-rows: auto auto; grid-auto-flow: column; column-gap: 0.8rem; }
 }
 
 /* A phone has no keys, and needs the room. */
 @media (hover: none) and (pointer: coarse) {
+  main { --buttons: 2.75rem; }
   .keys { display: none; }
-  @media (orientation: portrait) { .advice { bottom: 4rem; } }
+}
+
+/* No clearing here would be large enough to pan in, so the scene lies under the panels. */
+@media (max-height: 280px) {
+  .clearing { position: fixed; inset: 0; margin: 0; pointer-events: none; }
 }

@@ -28,13 +28,16 @@ const windows = widths.flatMap(width => heights.map(height => ({ width, height }
 function findFaults(advice, rings, hasTouch) {
   const all = selector => [...document.querySelectorAll(selector)];
   const faults = new Set();
+  const sceneBox = () => JSON.stringify(all(".clearing")[0].getBoundingClientRect());
+  const before = sceneBox();
   all("dd").forEach((count, index) => count.textContent = index < 2 ? "300" : "14,000");
   for (const words of advice) for (const [found, inscription] of rings) {
     all(".advice")[0].textContent = words;
     all(".ring")[0].textContent = found;
     if (inscription) all(".ring")[0].appendChild(document.createElement("q")).append(inscription);
+    if (sceneBox() !== before) faults.add("the scene moves as the words change");
 
-    const parts = all(`.summary, .advice, button${hasTouch ? "" : ", .keys"}`).map(element => ({
+    const parts = all(`.clearing, .summary, .advice, button${hasTouch ? "" : ", .keys"}`).map(element => ({
       name: element.matches("button") ? element.textContent : element.className,
       box: element.getBoundingClientRect(),
       element,

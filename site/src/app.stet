@@ -2,11 +2,12 @@
 import browser
 import gpu
 import graphics
-import shading { Vec2 }
+import page
+import shading { Vec2, vec2 }
 import ./game { Game }
 import ./gravel { Gravel }
 import ./input
-import ./layout { Layout }
+import ./layout { Area, Layout }
 import ./panel { Controls, CutawayCaption, Fingertip, Ledger }
 import ./report { Report }
 import ./scene/painter { Painter }
@@ -45,8 +46,16 @@ task find_gpu {
   }
 }
 
+// style.css sets room aside for the panels, and the scene has what's left.
 fn layout_of(canvas: HTMLCanvasElement) -> Layout {
-  Layout(F32(max(canvas.client_width, 1)) / F32(max(canvas.client_height, 1)))
+  size = vec2(F32(canvas.client_width), F32(canvas.client_height)).max(vec2(1, 1))
+  box = page.rect(".clearing") else panic("the page always has a clearing")
+  clearing = Area {
+    top_left: vec2(F32(box.x), F32(box.y)) / size,
+    size: vec2(F32(box.width), F32(box.height)).max(vec2(1, 1)) / size,
+  }
+
+  Layout(size.x / size.y, clearing)
 }
 
 // The game waits while there's no GPU, and carries on when it's back.
@@ -91,6 +100,7 @@ view Page() {
       on.pointerup={input.release(event)}
       on.pointercancel={input.release(event)}
     ></canvas>
+    <div class="clearing"></div>
     <section class="summary">
       <h1>"Panning for the Ring"</h1>
       if @latest is some(report) { <Ledger report={report}/> }

@@ -1,6 +1,6 @@
 import shading { Vec2, direction, vec2 }
 import test_tabs { BoundingBox, BrowserTab, becomes_true, css, open_blank_tab, wait }
-import ./layout { Layout, cutaway_size, heap_radius }
+import ./layout { Area, Layout, cutaway_size, heap_radius }
 import ./report { Advice }
 
 with test_tabs
@@ -23,8 +23,14 @@ fn open_on(device: Device, width: Int, height: Int) -> BrowserTab {
 data Screen { window: BoundingBox, layout: Layout }
 
 fn screen_of(tab: BrowserTab) -> Screen {
-  window = tab.bounding_box(css("canvas"))
-  Screen { window, layout: Layout(F32(window.width / window.height)) }
+  (window, box) = (tab.bounding_box(css("canvas")), tab.bounding_box(css(".clearing")))
+  size = vec2(F32(window.width), F32(window.height))
+  clearing = Area {
+    top_left: vec2(F32(box.x), F32(box.y)) / size,
+    size: vec2(F32(box.width), F32(box.height)) / size,
+  }
+
+  Screen { window, layout: Layout(size.x / size.y, clearing) }
 }
 
 fn Screen.pixel_at(self, place: Vec2) -> (F64, F64) {
@@ -47,7 +53,7 @@ fn expect_nothing_covered(tab: BrowserTab) {
   pan = screen.box_around(Vec2.zero(), vec2(2.14, 2.14))
   slice = screen.box_around(screen.layout.cutaway, cutaway_size)
   heap = screen.box_around(screen.layout.heap, vec2(2, 2) * heap_radius)
-  expect [pan, slice, heap].all(part => is_inside(part, screen.window))
+  expect [pan, slice, heap].all(part => is_inside(part, screen.window)) and pan.width > 120
   expect is_inside(tab.bounding_box(css(".caption")), slice)
 
   words = css(".summary, .advice, .keys, button")

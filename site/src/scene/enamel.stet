@@ -3,18 +3,18 @@ import gpu
 import graphics { RenderPass }
 import shading { Quad, Rgb, Rgba, Vec2, black, direction, noise, rgb, sin, smoothstep, white }
 import ../dish
+import ../layout { rim_radius }
 import ./light
 import ./pose { Pose }
 
-const rim_middle: F32 = 1.04
 const rim_half_width: F32 = 0.03
-const outer_radius = rim_middle + rim_half_width
+const rim_middle = rim_radius - rim_half_width
 
 const blue = rgb(0.014, 0.085, 0.2)
 const copper = rgb(0.42, 0.15, 0.055)
 const iron = rgb(0.03, 0.025, 0.03)
 
-pub fn quad(pose: Pose) -> Quad { Quad.square(pose.center, outer_radius + 0.02) }
+pub fn quad(pose: Pose) -> Quad { Quad.square(pose.center, rim_radius + 0.02) }
 
 pub fn draw(edit pass: RenderPass, pose: Pose, pixel_size: F32) {
   pass.draw_quads(
@@ -28,7 +28,7 @@ pub fn draw(edit pass: RenderPass, pose: Pose, pixel_size: F32) {
 fn color_at(seen: Vec2, pose: Pose, pixel_size: F32) -> Rgba {
   at = pose.surface_at(seen)
   on_rim = smoothstep(-pixel_size, pixel_size, at.length() - rim_middle + rim_half_width)
-  coverage = smoothstep(pixel_size, -pixel_size, at.length() - outer_radius)
+  coverage = smoothstep(pixel_size, -pixel_size, at.length() - rim_radius)
   bowl_at(at, pose).mix(rim_at(at, pose), on_rim).with_alpha(coverage)
 }
 
