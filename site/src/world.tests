@@ -34,3 +34,21 @@ test "S still swirls the pan of a world that has been open for a week" {
   world.play(3, Hands { keys: [:swirl] })
   expect world.pan.shaking > 0.8 and world.pan.spin > 0.5
 }
+
+// The counts were taken from a run. Retuning the physics will change them, but nothing else should.
+test "the same keys on the same gravel leave the same counts" {
+  set_time_limit(120s)
+  var world = World(1, Layout(1.6)), counts = List<(Int, Int)>()
+  for round in 0..12 {
+    world.play(4, Hands { keys: [:swirl] })
+    world.play(6, Hands { keys: if round < 9 { [:right] } else { [:up, :swirl] } })
+    if round == 6 { world.scoop() }
+    gravel = world.sediment.gravel
+    counts.push((gravel.load(), gravel.count_in_pan(:gold)))
+  }
+
+  expect counts == [
+    (12785, 300), (11243, 300), (9599, 300), (8040, 300), (6682, 300), (5480, 300), (4444, 299),
+    (6667, 299), (5352, 298), (5149, 298), (4985, 298), (4854, 298),
+  ]
+}
