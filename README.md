@@ -34,6 +34,7 @@ These are proved:
 - **Only new gravel changes which grains were placed.** It comes only when the player or the prospector asks for it, and the next deposit always has another ring. Losing the GPU doesn't start a new game.
 - **Every grain is in the pan or the heap.** None is lost, made or doubled. The report's four counts are those of the pan and the heap.
 - **A stack is short.** It never has more than 12 grains.
+- **Grains move only by sinking, washing, going over the lip or being scooped.** The next three rules say what those do.
 - **Only loosened grains change order, by their density.** When a grain is asked to sink, it trades places with the one beneath exactly if both are loose and it's the denser. Sinking never moves a packed grain or lifts gold. Loosening and packing move nothing.
 - **Water takes only the top of a stack.** It puts that on top of a neighboring stack or, from a cell at the lip, on top of the heap. Nothing else moves with it, and the heap grows in no other way.
 - **Only a scoop takes from the heap,** and from its top. After the opening one, a scoop comes only when it's asked for, and takes no more than a quarter of the gravel. While the player has the pan, each press is exactly one scoop.
@@ -44,19 +45,19 @@ These are proved:
 - **A key is let go when it comes up,** whatever letter it types by then. Pressing or releasing one changes no other, except that Command lets go of them all.
 - **The world's clock keeps time** to within 2%, however long it runs. It starts over each hour, when the trout and the leaves jump to new places.
 
-Each method of `Gravel` has to be one of those moves, and a world can't swap its gravel for a fresh one or an earlier copy. So physics that broke these rules wouldn't pass `stet prove`, unless it was written in gravel.stet as a plain function, which that claim doesn't cover.
+The gravel has a history of its moves, which only proofs keep. It has to lead from the heap at the start to where each grain is now, every entry has to be one of the four moves, and no frame can take one back. So code that moved grains in any other way wouldn't pass `stet prove`, wherever it was written.
 
 This is where the proofs stop:
 
 - They go by each cell's list of neighbors. A test checks, for every cell, that those are the cells that touch it, and that one is missing only over the lip.
 - They don't say that anything ever moves, or which grains the physics loosens or washes.
 - They begin after the browser's events have become key events, places and requests, and end at the report. Passing on the events, what each key does, and showing the report are only tested.
-- They know `Gravel.new` as the only way to make gravel. If gravel.stet gets another, add it to the claims in world.stet and app.stet that name that one.
+- The rule that new gravel has to be asked for knows `Gravel.new` as the only way to make gravel. If gravel.stet gets another, add it to the claims in world.stet and app.stet that name that one.
 - They're about calls that return. Indexes and sums that the compiler can't prove safe are checked at run time, and a failed check would stop the game.
 
 These are only tested:
 
-- Which grains the physics chooses to move, and which way. Tests show that a still pan stays as it is, that swirling a fresh load sinks the gold and spills nothing, that the load slides the way that the pan tips, that pouring leaves the minerals in bands, and that swirling between pours saves gold.
+- Which grains the physics chooses to move, and which way. Tests show that a still pan stays as it is, that swirling a fresh load sinks the gold and spills nothing, that the load slides the way that the pan tips, that pouring leaves the minerals in bands, and that swirling between pours saves gold. Another pins the counts that a run of keys leaves.
 - That the ring starts buried, that it lies clear under three grains or fewer, that finding it takes two and a half seconds, and that it can be scooped back from the heap.
 - The pan's motion, which stays within its limits under generated gestures, windows and frame rates.
 - The controls. In the page, tests hold each arrow, use up to three fingers and both of a mouse's buttons, interrupt a touch, and take the focus away during a drag and while a key is held. A model of a Mac's keyboard tries modifiers, and letters that aren't Latin.
@@ -72,7 +73,7 @@ Ripples and glints have only been looked at, on a GPU that's drawn in software. 
 
 It's all in site/src.
 
-- **The rules** are in whole numbers: grain.stet, stack.stet, gravel.stet and deposit.stet.
+- **The rules** are in whole numbers: grain.stet, stack.stet, gravel.stet and deposit.stet. moves.stet defines the four moves.
 - **The physics** is in dish.stet (the pan's shape), pan.stet (its motion and its water) and sediment.stet (what that does to the grains).
 - **The game** is in world.stet and game.stet, with search.stet, prospector.stet and report.stet.
 - **The page** is app.stet, input.stet and panel.stet. What's held down is in pressed.stet, and hands.stet turns that into a grip on the pan. style.css leaves a clearing between the panels, and layout.stet fits the scene into it.

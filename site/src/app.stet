@@ -67,7 +67,14 @@ task play {
 
   var game = Game(Random.below(1_000_000), layout_of(canvas)), painter: Painter? = none
   var last_frame = await Window.next_frame(), losses_seen = @gpus_lost
+  spec var seed = game.world.seed
+  spec var history = game.world.sediment.gravel.history
   loop {
+    // Whatever a frame calls, it moves grains only by the four moves.
+    invariant game.world.seed != seed or game.world.sediment.gravel.history.continues(history)
+
+    spec seed = game.world.seed
+    spec history = game.world.sediment.gravel.history
     now = await Window.next_frame()
 
     // A hidden tab gets no frames, so the gap is limited.

@@ -41,7 +41,12 @@ pub fn Game.advance(edit self, input: Input, seconds: F32) {
       or (input.is_watching and Prospector.step returned some(:new_gravel))
   }
 
-  // The same goes for a scoop.
+  // Until then, the grains go on from where they were, by the four moves.
+  claim if @world.seed == was.seed {
+    @world.sediment.gravel.history.continues(was.sediment.gravel.history)
+  }
+
+  // A scoop too comes only when it's asked for.
   claim before World.scoop(_) {
     input.requests.has(:scoop) or (input.is_watching and Prospector.step returned some(:scoop))
   }

@@ -1,14 +1,17 @@
-// All of the world's grains, and where each one is. Other modules can move a grain only through
-// these methods, so the rules here hold however the pan is handled.
+// All of the world's grains, and where each one is. Whatever moves a grain has to add that move to
+// the history, so the rules here hold however the pan is handled.
 import ./grain { Grain, Mineral }
+import ./moves { History, Piles }
 import ./stack { Stack }
 
 // `stacks` has a stack for each cell of the pan. `heap` runs from the bottom up. `placed` records
-// the grains that there were at the start. It's unique, so nobody can put an earlier copy back.
+// the grains that there were at the start, and `history` each move since, which only proofs keep.
+// It's unique, so nobody can put an earlier copy back.
 pub unique type Gravel {
   pub readonly stacks: List<Stack>,
   pub readonly heap: List<Grain>,
   pub readonly placed: List<Grain>,
+  pub readonly history: ProofOnly<History>,
 }
   // Every grain that was placed is in the pan or the heap, and no grain is ever made or doubled.
   claim every grain: Grain {
@@ -21,15 +24,23 @@ pub unique type Gravel {
     @stacks.sum(stack => count_in(stack.grains, mineral)) + count_in(@heap, mineral)
       == count_in(@placed, mineral)
   }
-  // A method that's added later has to be one of the spec's moves too.
-  claim every method { is_one_move(self, old self) }
+  // The grains got from the heap to where they are by the four moves, whatever code moved them.
+  claim @history.is_sound() and identical(@history.now, Piles { stacks: @stacks, heap: @heap })
+  claim @history.first.heap == @placed
+  // A method makes at most one of them.
+  claim every method {
+    @history.continues(old @history) and @history.changes.size <= old @history.changes.size + 1
+  }
 
 // The grains begin in the heap, ready to be scooped.
 pub fn Gravel.new(placed: [Grain], cell_count: Size) -> Gravel {
   claim result.placed == placed and result.heap == placed
   claim result.stacks.size == cell_count
 
-  Gravel { stacks: List.filled(cell_count, Stack()), heap: placed, placed }
+  stacks = List.filled(cell_count, Stack())
+  spec first = Piles { stacks, heap: placed }
+  spec history = History { first, changes: [], now: first }
+  Gravel { stacks, heap: placed, placed, history: proof_only(history) }
 }
 
 spec fn differs_only_at(after: Gravel, before: Gravel, first: Int, second: Int) -> Bool {
@@ -38,38 +49,6 @@ spec fn differs_only_at(after: Gravel, before: Gravel, first: Int, second: Int) 
     and every cell in 0..after.stacks.size {
       cell == first or cell == second or identical(after.stacks[cell], before.stacks[cell])
     }
-}
-
-// The spec allows these four moves, and each leaves everything else where it was.
-spec fn is_one_move(after: Gravel, before: Gravel) -> Bool {
-  after.stacks.size == before.stacks.size and any cell in 0..before.stacks.size {
-    (was, now) = (before.stacks[cell], after.stacks[cell])
-    is_alone = differs_only_at(after, before, cell, cell)
-    is_shaken = is_alone and after.heap == before.heap and only_loose_grains_sink(was, now)
-    is_discarded = is_alone and top_moves((was.grains, now.grains), (before.heap, after.heap))
-    is_scooped = is_alone and top_moves((before.heap, after.heap), (was.grains, now.grains))
-    is_carried = after.heap == before.heap and any other in 0..before.stacks.size {
-      target = (before.stacks[other].grains, after.stacks[other].grains)
-      differs_only_at(after, before, cell, other) and top_moves((was.grains, now.grains), target)
-    }
-
-    is_shaken or is_discarded or is_scooped or is_carried
-  }
-}
-
-// Either no grain moves, or a loose one trades places with a lighter, loose one beneath it.
-spec fn only_loose_grains_sink(was: Stack, now: Stack) -> Bool {
-  grains = was.grains
-  now.grains == grains or any level in grains.size - was.loose + 1..grains.size {
-    grains[level].mineral.density > grains[level - 1].mineral.density
-      and now.grains
-        == grains[..level - 1] + [grains[level], grains[level - 1]] + grains[level + 1..]
-  }
-}
-
-// Each pair is a pile before the move, and the same pile after it.
-spec fn top_moves(from: ([Grain], [Grain]), to: ([Grain], [Grain])) -> Bool {
-  from.0.last() is some(top) and from.1 + [top] == from.0 and to.1 == to.0 + [top]
 }
 
 // ## Shaking
@@ -81,6 +60,7 @@ pub fn Gravel.loosen(edit self, cell: Size) {
   claim differs_only_at(self, old self, cell, cell) and @heap == old @heap
 
   @stacks[cell].loosen()
+  @history = proof_only(@history.then(:shake(cell), Piles { stacks: @stacks, heap: @heap }))
 }
 
 pub fn Gravel.pack(edit self, cell: Size) {
@@ -90,6 +70,7 @@ pub fn Gravel.pack(edit self, cell: Size) {
   claim differs_only_at(self, old self, cell, cell) and @heap == old @heap
 
   @stacks[cell].pack()
+  @history = proof_only(@history.then(:shake(cell), Piles { stacks: @stacks, heap: @heap }))
 }
 
 pub fn Gravel.sink(edit self, cell: Size, level: Size) {
@@ -113,6 +94,7 @@ pub fn Gravel.sink(edit self, cell: Size, level: Size) {
   claim differs_only_at(self, old self, cell, cell) and @heap == old @heap
 
   @stacks[cell].sink(level)
+  @history = proof_only(@history.then(:shake(cell), Piles { stacks: @stacks, heap: @heap }))
 }
 
 // ## Washing
@@ -134,6 +116,7 @@ pub fn Gravel.carry(edit self, from: Size, to: Size) {
   if @stacks[to].is_full() { return }
   top = @stacks[from].take_top() else return
   @stacks[to].put_on_top(top)
+  @history = proof_only(@history.then(:carry(from, to), Piles { stacks: @stacks, heap: @heap }))
 }
 
 // Water carries the top grain of a stack over the lip, and onto the heap.
@@ -151,6 +134,7 @@ pub fn Gravel.discard(edit self, from: Size) {
 
   top = @stacks[from].take_top() else return
   @heap.push(top)
+  @history = proof_only(@history.then(:discard(from), Piles { stacks: @stacks, heap: @heap }))
 }
 
 // ## Scooping
@@ -171,6 +155,7 @@ pub fn Gravel.scoop(edit self, to: Size) {
   if @stacks[to].is_full() { return }
   top = @heap.pop() else return
   @stacks[to].put_on_top(top)
+  @history = proof_only(@history.then(:scoop(to), Piles { stacks: @stacks, heap: @heap }))
 }
 
 // ## Counting

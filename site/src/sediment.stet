@@ -5,6 +5,7 @@ import ./dice { Dice }
 import ./dish { Cell }
 import ./grain { Grain, Mineral }
 import ./gravel { Gravel }
+import ./moves { Move }
 import ./pan { Pan }
 
 // Cells are visited at random, since any fixed order would favor one direction.
@@ -13,7 +14,9 @@ const visits_per_step = 3000
 pub type Sediment { pub readonly gravel: Gravel, pub readonly cells: List<Cell>, dice: Dice }
   claim identical(@cells, dish.cells()) and @gravel.stacks.size == @cells.size
   claim every pub method { @gravel.placed == old @gravel.placed }
+  claim every pub method { @gravel.history.continues(old @gravel.history) }
   // Water carries a grain only to a neighboring cell, and discards one only at the lip.
+  claim every change in @gravel.history.changes { is_within_reach(change.move, @cells) }
   claim every pub method {
     before Gravel.carry(_, from, to) {
       from < old @cells.size and old @cells[from].neighbors.has(some(to))
@@ -24,6 +27,15 @@ pub type Sediment { pub readonly gravel: Gravel, pub readonly cells: List<Cell>,
       from < old @cells.size and old @cells[from].neighbors.has(none)
     }
   }
+
+spec fn is_within_reach(move: Move, cells: [Cell]) -> Bool {
+  match move {
+    :carry(from, to) =>
+      0 <= from < cells.size and 0 <= to < cells.size and cells[from].neighbors.has(some(to))
+    :discard(from) => 0 <= from < cells.size and cells[from].neighbors.has(none)
+    :shake(_) | :scoop(_) => true
+  }
+}
 
 pub fn Sediment.new(grains: [Grain], seed: Int) -> Sediment {
   cells = dish.cells()

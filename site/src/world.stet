@@ -43,7 +43,10 @@ pub type World {
   claim every method {
     @seed == old @seed and @sediment.gravel.placed == old @sediment.gravel.placed
   }
-  // Nor does it swap its gravel for another, so its grains move only by Gravel's methods.
+  // Nor does it swap its gravel for another, or take back a move.
+  claim every method {
+    @sediment.gravel.history.continues(old @sediment.gravel.history)
+  }
   claim every method { Gravel.new never called }
 
 // The world opens as the last scoopful goes into the pan.
