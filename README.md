@@ -10,21 +10,17 @@ A pan of river gravel, seen from above. Among its 14,000 grains are 300 flakes o
 
 **Scoop the heap** throws up to a quarter of the gravel back, latest discards first. **New gravel** starts a new world, with another ring. The page opens with a prospector at work, whose fingertip shows the gestures. Touch the pan to take over, and press **Just watch** to hand it back. Once the pan is clean, the prospector moves on to new gravel.
 
-The ring is found when it has lain nearly uncovered for two and a half seconds. It stays in the pan, as the gold does, so it can be lost again.
+Nothing is saved, so a reload loses the pan, and **New gravel** doesn't ask first.
+
+Gravel that's piled at the lip may slide out without a pour, top grain first.
+
+A find counts only the ring's cell and the six around it. The ring is found when no more than three grains in those have lain above it for two and a half seconds, so part of its band may still be covered. It stays in the pan, as the gold does, so it can be lost again.
 
 It's written in Stet, and needs a browser that has WebGPU. The smallest windows are **320x500** upright and **640x320** on their side, with a touch screen or a mouse. In a smaller one the panels may overlap, and at 280 pixels tall or less the scene lies under them.
 
     stet run      # serves it at http://127.0.0.1:8080
     stet prove    # proves the rules
     stet test     # runs the tests, which take some minutes in Chromium. --scripts adds test/
-
-## Questions for the owner
-
-The spec doesn't settle these.
-
-- **Should a pan outlast a slip?** Nothing is saved, so a reload loses it. **New gravel** doesn't ask first, and nor does a prospector who's handed a clean pan. The page could save, or ask.
-- **Should only water take grains over the lip?** Gravel that's piled there also slides out by its own weight. A level swirl after a pour spills up to about 40 grains, and a dry, tilted pan that's shaken loses about one a second. The lip could hold them back unless water is pouring.
-- **How much of the ring has to show for a find?** Only its own cell and the six around it count, and those lie inside the band as it's drawn. So about half of the band is usually still covered, and now and then nearly all of it. Counting the band's cells would make finds later.
 
 ## The rules
 
