@@ -29,6 +29,7 @@ main {
     / var(--side) 1fr var(--corner);
   gap: var(--edge);
   padding: var(--edge);
+  background: none;
   color: #eef2ea;
   user-select: none;
   -webkit-user-select: none;
