@@ -24,7 +24,7 @@ main {
   inset: 0;
   display: grid;
   grid-template:
-    "summary clearing clearing" 1fr
+    "summary clearing clearing" minmax(0, 1fr)
     "controls advice ." minmax(var(--advice), auto)
     / var(--side) 1fr var(--corner);
   gap: var(--edge);
@@ -102,7 +102,7 @@ h1 { color: var(--gold); font: italic 1.7rem/1.1 var(--font-heading); }
 }
 
 /* Here the buttons don't fit under the ledger, so they go in a row. */
-@media (max-height: 420px), (orientation: portrait) {
+@media (max-height: 420px) and (min-width: 560px), (orientation: portrait) {
   main {
     grid-template:
       "summary clearing clearing" minmax(0, 1fr)

@@ -1,5 +1,7 @@
 import shading { Vec2, direction, vec2 }
-import test_tabs { BoundingBox, BrowserTab, becomes_true, css, open_blank_tab, wait }
+import test_tabs {
+  BoundingBox, BrowserTab, becomes_true, css, open_blank_tab, open_tab, role, wait,
+}
 import ./layout { Area, Layout, cutaway_size, heap_radius }
 import ./report { Advice }
 
@@ -115,6 +117,12 @@ test "on the smallest phone, the longest words clear the scene, and a drag past 
   expect not tab.is_visible(Advice.pour.words)
   tab.finger_move(css("canvas"), x, past)
   expect becomes_true(1s, () => tab.is_visible(Advice.pour.words))
+}
+
+test "even in a window that's far too small, a browser without WebGPU is told so" {
+  tab = open_tab("/")
+  tab.resize(300, 200)
+  expect is_inside(tab.bounding_box(role(:alert)), tab.bounding_box(css("canvas")))
 }
 
 // These are the smallest windows, the most lopsided, and those on each side of a change of style.
