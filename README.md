@@ -8,9 +8,7 @@ A pan of river gravel, seen from above. Among its 14,000 grains are 300 flakes o
 | Pour off the top | Drag past the rim and hold. Farther is steeper | Hold an arrow |
 | Take on more water | Let go | Let go |
 
-**Scoop the heap** throws up to a quarter of the gravel back, latest discards first. **New gravel** starts a new world, with another ring. The page opens with a prospector at work, whose fingertip shows the gestures. Touch the pan to take over, and press **Just watch** to hand it back. Once the pan is clean, the prospector moves on to new gravel.
-
-Nothing is saved, so a reload loses the pan, and **New gravel** doesn't ask first.
+**Scoop the heap** throws up to a quarter of the gravel back, latest discards first. **New gravel** starts a new world, with another ring. The page opens with a prospector at work, whose fingertip shows the gestures. Touch the pan to take over, and press **Just watch** to hand it back. Once the pan is clean, the prospector moves on to new gravel, or hands the pan back if it has your unweighed work in it.
 
 Gravel that's piled at the lip may slide out without a pour, top grain first.
 
@@ -21,6 +19,26 @@ It's written in Stet, and needs a browser that has WebGPU. The smallest windows 
     stet run      # serves it at http://127.0.0.1:8080
     stet prove    # proves the rules
     stet test     # runs the tests, which take some minutes in Chromium. --scripts adds test/
+
+## Weighing in, and the logbook
+
+**Weigh in** works while you have the pan, no scoop is under way and the pan holds under 2,000 grains. It moves no grain. It writes an entry in the logbook, and opens that to show it. An entry has:
+
+- The gold in the pan, and the grains in the pan.
+- A grade: "Every flake" for 300 gold, "Careful" from 290, "Hasty" from 250, and otherwise "Careless".
+- The ring, if it has been found and is in the pan, even if it's buried again.
+- The time played since this gravel came, rounded down. That includes the prospector's time, and leaves out any for which the game stood still, as it does in a hidden tab.
+- "Helped", if any of this gravel went over the lip while the prospector had the pan. Scooping it back doesn't undo that.
+
+You can then pan on. Each lot of gravel has at most one entry, so weighing it again replaces that, for better or worse, and makes it the newest. The prospector never weighs in.
+
+**Logbook** always works, even without WebGPU. It shows every entry, newest first, their total gold, the best pan and a place for each of the five rings. The best pan has the most gold, then the fewest grains, and then is the older. A helped entry counts toward the total and the rings, but is never the best.
+
+The logbook is saved in the browser, and all its tabs add to the same one. The pan isn't saved, so a reload loses it. If the browser won't save, the logbook lasts for this visit and says so. A saved entry that can't be read, or that no weighing could give, is left out, and the rest are kept.
+
+**New gravel** asks "Throw this pan back?" if you've held the pan or scooped since this gravel came or was last weighed. The briefest touch counts, but pressing **Take the pan** doesn't. While the page is open, such work is thrown out only by **Throw it back**, which writes no entry.
+
+While the logbook or that question is open, the game and its time stand still, whatever held the pan is let go, and no key or pointer reaches it. Escape closes either one.
 
 ## The rules
 
