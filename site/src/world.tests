@@ -1,3 +1,20 @@
+import ./grain { Grain, Mineral }
+
+// A world whose pan holds just these counts. The ring is among them, under the rest.
+pub fn panned_down_to(grains: Int, gold: Int, is_found: Bool, seed: Int = 1) -> World {
+  minerals = List.filled(300 - gold, Mineral.gold)
+    + List.filled(13_699, Mineral.quartz)
+    + List.filled(gold, Mineral.gold)
+    + [Mineral.ring]
+  var sediment = Sediment(List.filled_by(14_000, id => Grain { id, mineral: minerals[id] }), seed)
+  while sediment.gravel.load() < grains { sediment.scoop_grain() }
+
+  var found = Search()
+  if is_found { found.step(:clear, 3) }
+  found.step(search.look_for_ring(sediment), 60)
+  World { seed, sediment, keepsake: keepsake.hidden_in(seed), search: found, layout: Layout(1.6) }
+}
+
 fn World.play(edit self, seconds: Int, hands: Hands = Hands {}) {
   for _ in 0..seconds * 60 { @step(hands) }
 }
