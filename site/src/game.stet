@@ -1,21 +1,32 @@
 // A visit to the river: one deposit after another, panned by the player or by the prospector.
+import ./gravel { Gravel }
 import ./hands { Hands }
 import ./layout { Layout }
+import ./lot { Lot, can_weigh }
 import ./prospector { Prospector }
+import ./weighing { Weighing }
 import ./world { Request, World, step_seconds }
 
 // `prospector` is none while the player has the pan. `unspent` is time that's too short for a step.
 // It starts between two steps, so that a steady frame rate gives a steady number of them.
 pub type Game {
   pub readonly world: World,
+  pub readonly lot: Lot = Lot {},
   pub readonly prospector: Prospector? = none,
   unspent: F32 = step_seconds / 4,
 }
 
+// What the player can do, besides moving the pan.
+pub type Act = scoop | new_gravel | weigh_in
+
+// What came of a frame. Unless it was `played`, no time has passed, and the page has something to
+// show before any does.
+pub type Outcome = played | weighed(Weighing)
+
 // All that the page has to tell the game on one frame.
 pub data Input {
   hands: Hands = Hands {},
-  requests: List<Request> = [],
+  requests: List<Act> = [],
   is_watching: Bool = false,
   layout: Layout,
 }
@@ -26,13 +37,13 @@ pub fn Game.new(seed: Int, layout: Layout) -> Game {
   Game { world: World(seed, layout) }
 }
 
-pub fn Game.advance(edit self, input: Input, seconds: F32) {
+pub fn Game.advance(edit self, input: Input, seconds: F32) -> ignorable Outcome {
   spec was = old @world
 
   // The placed grains change only with new gravel, which comes only when it's asked for.
   claim if @world.seed == was.seed { @world.sediment.gravel.placed == was.sediment.gravel.placed }
 
-  claim if not input.is_watching {
+  claim if not input.is_watching and result == :played {
     @world.seed == was.seed + input.requests.count_of(:new_gravel)
   }
 
@@ -54,17 +65,31 @@ pub fn Game.advance(edit self, input: Input, seconds: F32) {
   // Each press of the button is one scoop.
   claim if not input.is_watching { World.scoop.calls.size == input.requests.count_of(:scoop) }
 
+  // A weighing says exactly what's in the pan, and comes only when the player asks for it.
+  claim if result is :weighed(weighing) {
+    @lot.is_told_by(weighing, @world) and input.requests.has(:weigh_in) and not input.is_watching
+  }
+
+  // It moves no grain.
+  claim if result != :played and @world.seed == was.seed {
+    identical(@world.sediment, was.sediment)
+  }
+
   @world.resize(input.layout)
+  var outcome = Outcome.played
   for index, request in input.requests {
     invariant World.scoop.calls.size == input.requests[..index].count_of(:scoop)
 
-    @grant(request, input.layout)
-
-    // A prospector who had finished goes back to work on the gravel that has just come.
-    @prospector = none
+    // The page is about to show something of this gravel, so the gravel stays. A scoop can wait.
+    if outcome == :played {
+      outcome = @answer(request, input)
+    } else if request == :scoop {
+      _ = @answer(request, input)
+    }
   }
 
   @prospector = if input.is_watching { @prospector else Prospector() } else { none }
+  if outcome != :played { return outcome }
 
   @unspent += seconds
   while @unspent >= step_seconds {
@@ -73,16 +98,49 @@ pub fn Game.advance(edit self, input: Input, seconds: F32) {
     @step(input)
     @unspent -= step_seconds
   }
+
+  :played
+}
+
+fn Game.answer(edit self, act: Act, input: Input) -> Outcome {
+  claim (result is :weighed(_)) == (act == :weigh_in and can_weigh(old @world, input.is_watching))
+  claim if act == :weigh_in { identical(@world, old @world) }
+
+  match act {
+    :scoop => @grant(:scoop, input.layout)
+    :new_gravel => @grant(:new_gravel, input.layout)
+    :weigh_in => {
+      if not can_weigh(@world, input.is_watching) { return :played }
+      @lot.work = :weighed
+      return :weighed(@lot.weigh(@world))
+    }
+  }
+
+  // A prospector who had finished goes back to work on the gravel that has just come.
+  @prospector = none
+  :played
 }
 
 fn Game.step(edit self, input: Input) {
+  // Each lot has its own time, and is helped exactly if the prospector has spilled a grain.
+  claim if @world.seed == old @world.seed {
+    @lot.steps == old @lot.steps + 1
+      and @lot.is_helped
+        == (old @lot.is_helped or (old @prospector is not none and Gravel.discard.calls.size > 0))
+  } else {
+    @lot == Lot {}
+  }
+
   var hands = input.hands, request: Request? = none
   if edit @prospector is some(prospector) {
     request = prospector.step(@world)
     hands = Hands { pointer: prospector.pointer }
   }
 
+  discards = @world.discards()
   @world.step(hands)
+  @lot.steps += 1
+  if @prospector is not none and @world.discards() > discards { @lot.is_helped = true }
   if request is some(wanted) { @grant(wanted, input.layout) }
 }
 
@@ -92,6 +150,6 @@ fn Game.grant(edit self, request: Request, layout: Layout) {
 
   match request {
     :scoop => @world.scoop()
-    :new_gravel => @world = World(@world.seed + 1, layout)
+    :new_gravel => (@world, @lot) = (World(@world.seed + 1, layout), Lot {})
   }
 }

@@ -1,5 +1,6 @@
 import shading { vec2 }
 import ./hands { Key }
+import ./world { panned_down_to }
 
 test "the same time gives the same gravel, at any frame rate" {
   var slow = Game(1, Layout(1.6)), fast = Game(1, Layout(1.6))
@@ -39,7 +40,7 @@ test "a scoop sets a prospector who had finished back to work" {
 data Gesture {
   pointer: (i8, i8)?,
   keys: List<Key>,
-  request: Request?,
+  request: Act?,
   is_watching: Bool,
   window: (u8, u8),
   frame_ms: FrameMs,
@@ -75,4 +76,84 @@ test "however it's handled, the pan stays in reach and each grain is in one plac
   gravel = game.world.sediment.gravel
   found = gravel.stacks.flat_map(stack => stack.grains) + gravel.heap
   expect found.sorted_by(grain => grain.id) == gravel.placed
+}
+
+// ## Weighing in
+
+const playing = Input { layout: Layout(1.6) }
+const watching_idly = Input { is_watching: true, layout: Layout(1.6) }
+
+fn Game.ask(edit self, acts: [Act], input: Input = playing) -> ignorable Outcome {
+  @advance(Input { ..input, requests: acts }, 0)
+}
+
+fn Game.hold(edit self, key: Key, seconds: F32) {
+  @advance(Input { ..playing, hands: Hands { keys: [key] } }, seconds)
+}
+
+fn Game.pan_down(edit self) {
+  while @world.sediment.gravel.load() >= 2000 {
+    expect @world.time < 400
+    @hold(:swirl, 2)
+    @hold(:right, 6)
+  }
+}
+
+fn Game.weigh_in(edit self) -> Weighing {
+  :weighed(weighing) = @ask([:weigh_in]) else panic("the pan couldn't be weighed")
+  weighing
+}
+
+test "after 127.9 seconds, a weigh-in says 2:07, moves no grain and takes no time" {
+  set_time_limit(120s)
+  var game = Game { world: panned_down_to(1999, 289, true) }
+  for _ in 0..1279 { game.advance(playing, 0.1) }
+  (stacks, heap) = (copy game.world.sediment.gravel.stacks, copy game.world.sediment.gravel.heap)
+  expect game.advance(Input { ..playing, requests: [:weigh_in] }, 0.1)
+    == :weighed(Weighing { gold: 289, grains: 1999, ring: :ruby, seconds: 127, is_helped: false })
+  expect game.world.sediment.gravel.stacks == stacks and game.world.sediment.gravel.heap == heap
+  expect game.lot.steps == 7674
+}
+
+test "a weigh-in that was overtaken by a scoop or by the prospector does nothing" {
+  var game = Game { world: panned_down_to(1999, 289, true) }
+  expect game.ask([:weigh_in], input: watching_idly) == :played
+  expect game.ask([:scoop, :weigh_in]) == :played
+}
+
+test "of the presses that follow a weigh-in within its frame, only a scoop counts" {
+  var game = Game { world: panned_down_to(1999, 289, true) }
+  expect game.ask([:weigh_in, :new_gravel, :scoop]) is :weighed(_)
+  expect game.world.seed == 1 and game.world.to_scoop == 3500
+}
+
+test "a pan that's taken before the prospector has poured isn't helped" {
+  set_time_limit(120s)
+  var game = Game(each(1, 2), Layout(1.6))
+  game.advance(watching_idly, 3)
+  game.pan_down()
+  expect not game.weigh_in().is_helped
+}
+
+test "one that's taken later is, even with the heap scooped back, but the next gravel isn't" {
+  set_time_limit(120s)
+  var game = Game(1, Layout(1.6))
+  game.advance(watching_idly, 10)
+  game.advance(playing, 2)
+  game.advance(Input { ..playing, requests: [:scoop] }, 2)
+  expect game.world.sediment.gravel.heap.is_empty()
+  game.pan_down()
+  expect game.weigh_in().is_helped
+
+  game.ask([:new_gravel])
+  game.pan_down()
+  second = game.weigh_in()
+  expect not second.is_helped and (F32(second.seconds) - game.world.time).abs() < 1.5
+}
+
+test "a grain that the prospector spills during a scoop is help, though the heap shrinks" {
+  var game = Game(1, Layout(1.6))
+  game.hold(:right, 5)
+  game.advance(Input { ..watching_idly, requests: [:scoop] }, step_seconds)
+  expect game.world.to_scoop > 0 and game.lot.is_helped
 }

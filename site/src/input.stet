@@ -1,14 +1,13 @@
 // What the player is pressing, and has asked for.
 import browser
 import shading { Vec2, vec2 }
-import ./game { Input }
+import ./game { Act, Input }
 import ./hands { Hands }
 import ./layout { Layout }
 import ./pressed { Pressed }
-import ./world { Request }
 
 var held = Pressed()
-var requests: List<Request> = []
+var requests: List<Act> = []
 
 // The prospector has the pan until the player reaches for it.
 pub var is_watching = true
@@ -23,7 +22,7 @@ pub fn collect(layout: Layout) -> Input {
   }
 }
 
-pub fn ask_for(request: Request) { @requests.push(request) }
+pub fn ask_for(request: Act) { @requests.push(request) }
 
 pub fn toggle_watching() { @is_watching = not @is_watching }
 

@@ -17,7 +17,7 @@ const clock_period: F32 = 3600
 const scoopful = deposit.grain_count / 4
 const scooped_per_step = 36
 
-// What the buttons ask for.
+// What the player and the prospector can both ask for.
 pub type Request = scoop | new_gravel
 
 // `to_scoop` is how many more grains are to be thrown from the heap into the pan.
@@ -81,6 +81,9 @@ pub fn World.scoop(edit self) {
 
   @to_scoop = min(@to_scoop + scoopful, @sediment.gravel.heap.size)
 }
+
+// How many grains are in the heap to stay. A scoop that's under way doesn't hide a new one.
+pub fn World.discards(self) -> Int { @sediment.gravel.heap.size - @to_scoop }
 
 pub fn World.step(edit self, hands: Hands) {
   spec heap = old @sediment.gravel.heap
