@@ -4,6 +4,7 @@ import gpu
 import graphics
 import page
 import shading { Vec2, vec2 }
+import widgets/dialog
 import ./game { Game }
 import ./gravel { Gravel }
 import ./input
@@ -22,6 +23,9 @@ claim never uses Gravel.carry except [Sediment.step]
 claim never uses Gravel.discard except [Sediment.step]
 claim never uses Sediment.scoop_grain except [World.new, World.step]
 claim never uses Gravel.scoop except [Sediment.scoop_grain]
+
+// The game is told to throw a pan back only when the player has said so.
+claim before input.ask_for(act) { act != :throw_back or dialog.confirm returned true }
 
 var screen: HTMLCanvasElement? = none
 var has_gpu: Bool? = none
@@ -58,6 +62,16 @@ fn layout_of(canvas: HTMLCanvasElement) -> Layout {
   Layout(size.x / size.y, clearing)
 }
 
+fn advance(edit game: Game, seconds: F32) {
+  match game.advance(input.collect(@layout), seconds) {
+    :played | :weighed(_) => {}
+    :must_ask => input.ask_to_throw_back()
+  }
+
+  // The prospector may have handed the pan back.
+  if game.prospector is none { input.take_pan() }
+}
+
 // The game waits while there's no GPU, and carries on when it's back.
 task play {
   run while @screen is some(canvas)
@@ -78,7 +92,8 @@ task play {
     now = await Window.next_frame()
 
     // A hidden tab gets no frames, so the gap is limited.
-    seconds = F32(min(now - replace(edit last_frame, now), 100.0) / 1000.0)
+    gap = min(now - replace(edit last_frame, now), 100.0)
+    seconds: F32 = if input.is_paused { 0 } else { F32(gap / 1000.0) }
 
     // A painter is lost with its GPU, and another GPU may have come since the last frame.
     if replace(edit losses_seen, @gpus_lost) != @gpus_lost { painter = none }
@@ -86,7 +101,7 @@ task play {
 
     graphics.resize_to_display(canvas)
     @layout = layout_of(canvas)
-    game.advance(input.collect(@layout), seconds)
+    if input.is_paused { game.resize(@layout) } else { advance(edit game, seconds) }
     if painter is none { painter = Painter(game.world) }
     if edit painter is some(ready) { ready.draw(game.world, canvas, seconds) }
 
@@ -120,5 +135,6 @@ view Page() {
       if @fingertip is some(at) { <Fingertip at={at}/> }
       <Controls can_scoop={report.in_heap > 0}/>
     }
+    <dialog.ConfirmDialog/>
   </main>
 }

@@ -182,6 +182,8 @@ test "the ledger follows a pour, a scoop and new gravel" {
 
   tab.click("New gravel")
   wait(200ms)
+  tab.click("Throw it back")
+  wait(200ms)
   expect ledger(tab)[3] > 2000
   expect tab.is_visible("Gravel from the river. Somewhere in it is a lost ring.")
 }
@@ -473,6 +475,59 @@ test "asking for a context menu during a pour doesn't let go" {
   tab.fire_event(css("canvas"), "contextmenu")
   expect ends_up_tilted(tab)
   tab.pointer_up()
+  expect not ends_up_tilted(tab)
+}
+
+const question = "Throw this pan back?"
+
+fn asks_for_new_gravel(tab: BrowserTab) -> Bool {
+  tab.click("New gravel")
+  wait(200ms)
+  tab.is_visible(question)
+}
+
+test "new gravel asks only once the pan has been held, and keeps it unless told otherwise" {
+  set_time_limit(600s)
+  tab = open_unseen()
+  expect not asks_for_new_gravel(tab) and ledger(tab)[3] > 2000
+  hold_key(tab, "s", 3s)
+  expect asks_for_new_gravel(tab)
+  tab.press("escape")
+  wait(200ms)
+  expect not tab.is_visible(question) and ledger(tab) == [300, 0, 14_000, 0]
+
+  expect asks_for_new_gravel(tab) and tab.is_focused("Keep panning")
+  tab.press("enter")
+  wait(200ms)
+  expect not tab.is_visible(question) and ledger(tab) == [300, 0, 14_000, 0]
+
+  // The focus is back on New gravel.
+  tab.press("enter")
+  wait(200ms)
+  tab.press("tab")
+  expect tab.is_focused("Throw it back")
+  tab.press("enter")
+  wait(200ms)
+  expect ledger(tab)[3] > 2000 and not asks_for_new_gravel(tab)
+
+  // This touch is over before the next frame.
+  press_at(tab, 0, 0)
+  tab.pointer_up()
+  expect asks_for_new_gravel(tab)
+}
+
+test "the question lets go of the pan, and the game stands still behind it" {
+  set_time_limit(600s)
+  tab = open_unseen()
+  tab.finger_down(css("canvas"), 334, 131.5)
+  wait(3s)
+  tab.press_in("New gravel", "enter")
+  wait(200ms)
+  before = ledger(tab)
+  hold_key(tab, "right", 2s)
+  expect tab.is_visible(question) and before[3] > 0 and ledger(tab) == before
+  tab.press("escape")
+  tab.finger_move(css("canvas"), 340, 131.5)
   expect not ends_up_tilted(tab)
 }
 

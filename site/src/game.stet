@@ -16,12 +16,13 @@ pub type Game {
   unspent: F32 = step_seconds / 4,
 }
 
-// What the player can do, besides moving the pan.
-pub type Act = scoop | new_gravel | weigh_in
+// What the player can do. `hold` is taking hold of the pan, even for less than a frame.
+// `throw_back` is saying yes when new gravel has asked.
+pub type Act = hold | scoop | new_gravel | throw_back | weigh_in
 
 // What came of a frame. Unless it was `played`, no time has passed, and the page has something to
 // show before any does.
-pub type Outcome = played | weighed(Weighing)
+pub type Outcome = played | must_ask | weighed(Weighing)
 
 // All that the page has to tell the game on one frame.
 pub data Input {
@@ -44,12 +45,19 @@ pub fn Game.advance(edit self, input: Input, seconds: F32) -> ignorable Outcome 
   claim if @world.seed == was.seed { @world.sediment.gravel.placed == was.sediment.gravel.placed }
 
   claim if not input.is_watching and result == :played {
-    @world.seed == was.seed + input.requests.count_of(:new_gravel)
+    @world.seed
+      == was.seed + input.requests.count_of(:new_gravel) + input.requests.count_of(:throw_back)
   }
 
   claim before World.new(_, _) {
     input.requests.has(:new_gravel)
+      or input.requests.has(:throw_back)
       or (input.is_watching and Prospector.step returned some(:new_gravel))
+  }
+
+  // Whoever has the pan, the player's work stays until it's weighed or they say to throw it back.
+  claim if old @lot.work == :unweighed and not input.requests.has(:throw_back) {
+    @world.seed == was.seed and (@lot.work == :unweighed or result is :weighed(_))
   }
 
   // Until then, the grains go on from where they were, by the four moves.
@@ -102,13 +110,26 @@ pub fn Game.advance(edit self, input: Input, seconds: F32) -> ignorable Outcome 
   :played
 }
 
+// This is all that happens to the game while it stands still.
+pub fn Game.resize(edit self, layout: Layout) {
+  claim identical(self, Game { ..old self, world: @world })
+  claim identical(@world.sediment, old @world.sediment) and @world.seed == old @world.seed
+
+  @world.resize(layout)
+}
+
 fn Game.answer(edit self, act: Act, input: Input) -> Outcome {
   claim (result is :weighed(_)) == (act == :weigh_in and can_weigh(old @world, input.is_watching))
-  claim if act == :weigh_in { identical(@world, old @world) }
+  claim (result == :must_ask) == (act == :new_gravel and old @lot.work == :unweighed)
+  claim if act is :hold | :scoop { @lot.work == :unweighed }
+  claim if act is :hold | :weigh_in or result == :must_ask { identical(@world, old @world) }
 
+  if act is :hold | :scoop { @lot.work = :unweighed }
   match act {
+    :hold => return :played
     :scoop => @grant(:scoop, input.layout)
-    :new_gravel => @grant(:new_gravel, input.layout)
+    :new_gravel if @lot.work == :unweighed => return :must_ask
+    :new_gravel | :throw_back => @grant(:new_gravel, input.layout)
     :weigh_in => {
       if not can_weigh(@world, input.is_watching) { return :played }
       @lot.work = :weighed
@@ -131,17 +152,27 @@ fn Game.step(edit self, input: Input) {
     @lot == Lot {}
   }
 
+  // Holding the pan is work.
+  claim if old @prospector is none and input.hands.is_holding() { @lot.work == :unweighed }
+
   var hands = input.hands, request: Request? = none
   if edit @prospector is some(prospector) {
     request = prospector.step(@world)
     hands = Hands { pointer: prospector.pointer }
+  } else if hands.is_holding() {
+    @lot.work = :unweighed
   }
 
   discards = @world.discards()
   @world.step(hands)
   @lot.steps += 1
   if @prospector is not none and @world.discards() > discards { @lot.is_helped = true }
-  if request is some(wanted) { @grant(wanted, input.layout) }
+  match request {
+    // The prospector hands the pan back, rather than throw out the player's work.
+    some(:new_gravel) if @lot.work == :unweighed => @prospector = none
+    some(wanted) => @grant(wanted, input.layout)
+    none => {}
+  }
 }
 
 fn Game.grant(edit self, request: Request, layout: Layout) {

@@ -157,3 +157,66 @@ test "a grain that the prospector spills during a scoop is help, though the heap
   game.advance(Input { ..watching_idly, requests: [:scoop] }, step_seconds)
   expect game.world.to_scoop > 0 and game.lot.is_helped
 }
+
+// ## Throwing a pan back
+
+test "new gravel asks once the player has held the pan or scooped, until it's thrown back" {
+  var game = Game(1, Layout(1.6))
+  game.advance(watching_idly, 10)
+  game.advance(playing, 1)
+  expect game.ask([:new_gravel]) == :played and game.world.seed == 2
+
+  match each(0..4) {
+    0 => game.hold(:swirl, 0.1)
+    1 => _ = game.advance(Input { ..playing, hands: Hands { pointer: vec2(0, 0) } }, 0.1)
+    2 => _ = game.ask([:hold])
+    else => _ = game.ask([:scoop], input: watching_idly)
+  }
+
+  for _ in 0..2 {
+    expect game.ask([:new_gravel]) == :must_ask and game.world.seed == 2
+  }
+
+  expect game.ask([:throw_back]) == :played and game.world.seed == 3
+  expect game.ask([:new_gravel]) == :played and game.world.seed == 4
+}
+
+test "straight after a weigh-in it doesn't ask, but after one more swirl it does" {
+  swirls_again = each(false, true)
+  var game = Game { world: panned_down_to(1999, 289, true) }
+  game.hold(:swirl, 1)
+  _ = game.weigh_in()
+  game.advance(playing, 1)
+  if swirls_again { game.hold(:swirl, 0.1) }
+  expect game.ask([:new_gravel]) == if swirls_again { :must_ask } else { :played }
+}
+
+// Watches until the prospector either moves on or hands the pan back.
+fn Game.watch_to_the_end(edit self) {
+  seed = @world.seed
+  loop {
+    expect @world.time < 400 and @advance(watching_idly, 0.1) == :played
+    if @world.seed != seed or @prospector is none { return }
+  }
+}
+
+test "the prospector hands back a pan that the player has worked, until it has been weighed" {
+  set_time_limit(300s)
+  var game = Game(1, Layout(1.6))
+  game.hold(:swirl, 1)
+  for _ in 0..2 {
+    game.watch_to_the_end()
+    expect game.world.seed == 1 and game.prospector is none and game.world.pan.shaking < 0.01
+  }
+
+  expect game.weigh_in().is_helped
+  game.watch_to_the_end()
+  expect game.world.seed == 2 and game.prospector is not none
+}
+
+test "the prospector moves on from gravel that nobody has touched" {
+  set_time_limit(300s)
+  var game = Game(1, Layout(1.6))
+  game.watch_to_the_end()
+  expect game.world.seed == 2 and game.prospector is not none
+}

@@ -14,6 +14,8 @@ pub fn Hands.grip(self, time: F32) -> Grip {
   Grip { offset: swirling(time) * @held(:swirl), tilt: lean.normalize_or_zero() * 0.95 }
 }
 
+pub fn Hands.is_holding(self) -> Bool { @pointer is not none or not @keys.is_empty() }
+
 fn Hands.held(self, key: Key) -> F32 {
   if @keys.has(key) { 1 } else { 0 }
 }

@@ -1,6 +1,7 @@
 // What the player is pressing, and has asked for.
 import browser
 import shading { Vec2, vec2 }
+import widgets/dialog
 import ./game { Act, Input }
 import ./hands { Hands }
 import ./layout { Layout }
@@ -11,6 +12,9 @@ var requests: List<Act> = []
 
 // The prospector has the pan until the player reaches for it.
 pub var is_watching = true
+
+// While something covers the scene, the game stands still, and nothing can take hold of the pan.
+pub live is_paused = ask_to_throw_back.running
 
 // Hands over the requests that have been made since the last call.
 pub fn collect(layout: Layout) -> Input {
@@ -26,9 +30,32 @@ pub fn ask_for(request: Act) { @requests.push(request) }
 
 pub fn toggle_watching() { @is_watching = not @is_watching }
 
+pub fn take_pan() { @is_watching = false }
+
+pub action ask_to_throw_back() {
+  skip if running
+
+  @held = Pressed()
+  is_sure = await dialog.confirm(
+    "Throw this pan back?",
+    detail: "Your latest work on it hasn’t been weighed in.",
+    accept: "Throw it back",
+    decline: "Keep panning",
+    is_destructive: true,
+  )
+  if is_sure { ask_for(:throw_back) }
+}
+
+fn take_hold() {
+  take_pan()
+
+  // A key repeats, even while there are no frames to collect it.
+  if @requests.last() != some(:hold) { ask_for(:hold) }
+}
+
 pub fn press(event: PointerEvent) {
-  if event.button != 0 { return }
-  @is_watching = false
+  if @is_paused or event.button != 0 { return }
+  take_hold()
   @held.press(event.id, place_of(event))
 }
 
@@ -49,9 +76,9 @@ fn place_of(event: PointerEvent) -> Vec2 {
 }
 
 pub fn press_key(event: KeyEvent) {
-  if not @held.key_down(event) { return }
+  if @is_paused or not @held.key_down(event) { return }
   event.prevent_default()
-  @is_watching = false
+  take_hold()
 }
 
 pub fn release_key(event: KeyEvent) { @held.key_up(event) }
