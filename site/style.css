@@ -63,7 +63,9 @@ h1 { color: var(--gold); font: italic 1.7rem/1.1 var(--font-heading); }
 .ring.found { color: inherit; }
 .ring q { color: var(--gold); font: italic 1.15em var(--font-heading); }
 
-.controls { grid-area: summary / summary / controls; align-self: end; gap: 0.45rem; }
+.controls { grid-area: summary / summary / controls; align-self: end; grid-template-columns: 1fr 1fr; gap: 0.45rem; }
+.controls button { padding-inline: 0.4rem; }
+.controls :is(button:nth-of-type(-n + 3), .keys) { grid-column: 1 / -1; }
 .controls button:not(.primary) { background: var(--glass); }
 .keys { font-size: 0.78rem; text-align: center; text-shadow: 0 1px 4px black; }
 .keys kbd { background: var(--glass); color: inherit; }
@@ -95,7 +97,8 @@ h1 { color: var(--gold); font: italic 1.7rem/1.1 var(--font-heading); }
   h1 { font-size: 1.15rem; }
   .ring { padding-top: 0.35rem; }
   .controls { gap: 0.3rem; }
-  .controls button { padding-inline: 0.4rem; font-size: 0.78rem; }
+  .controls button { padding: 0 0.25rem; font-size: 0.78rem; line-height: 1.15; white-space: normal; }
+  .controls button:nth-of-type(n + 2) { grid-column: auto; }
   .controls svg { display: none; }
   .keys { position: fixed; right: var(--edge); bottom: var(--edge); max-width: var(--corner); }
   .advice { padding: 0.35rem 0.8rem; font-size: 0.85rem; }
@@ -110,8 +113,9 @@ h1 { color: var(--gold); font: italic 1.7rem/1.1 var(--font-heading); }
       / var(--side) 8rem 1fr;
   }
 
-  .controls { grid-area: controls; grid-template-columns: repeat(3, auto); }
-  .keys { position: static; grid-column: 1 / -1; max-width: none; }
+  .controls { grid-area: controls; grid-template-columns: repeat(5, auto); }
+  .controls button:nth-of-type(n) { grid-column: auto; }
+  .keys { position: static; max-width: none; }
 }
 
 @media (orientation: portrait) {

@@ -9,6 +9,7 @@ import ./game { Game }
 import ./gravel { Gravel }
 import ./input
 import ./layout { Area, Layout }
+import ./logbook_view { OpenLogbook }
 import ./panel { Controls, CutawayCaption, Fingertip, Ledger }
 import ./report { Report }
 import ./scene/painter { Painter }
@@ -133,8 +134,9 @@ view Page() {
       <p class="advice" role="status">{report.advice.words}</p>
       <CutawayCaption layout={@layout}/>
       if @fingertip is some(at) { <Fingertip at={at}/> }
-      <Controls can_scoop={report.in_heap > 0}/>
     }
+    <Controls report={if @has_gpu == false { none } else { @latest }}/>
+    if input.is_logbook_open { <OpenLogbook on.close={input.close_logbook()}/> }
     <dialog.ConfirmDialog/>
   </main>
 }

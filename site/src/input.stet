@@ -13,8 +13,10 @@ var requests: List<Act> = []
 // The prospector has the pan until the player reaches for it.
 pub var is_watching = true
 
+pub var is_logbook_open = false
+
 // While something covers the scene, the game stands still, and nothing can take hold of the pan.
-pub live is_paused = ask_to_throw_back.running
+pub live is_paused = @is_logbook_open or ask_to_throw_back.running
 
 // Hands over the requests that have been made since the last call.
 pub fn collect(layout: Layout) -> Input {
@@ -31,6 +33,13 @@ pub fn ask_for(request: Act) { @requests.push(request) }
 pub fn toggle_watching() { @is_watching = not @is_watching }
 
 pub fn take_pan() { @is_watching = false }
+
+pub fn open_logbook() {
+  @held = Pressed()
+  @is_logbook_open = true
+}
+
+pub fn close_logbook() { @is_logbook_open = false }
 
 pub action ask_to_throw_back() {
   skip if running

@@ -37,19 +37,25 @@ pub view Fingertip(at: Vec2) {
   <div class="fingertip" style.left="{at.x * 100}%" style.top="{at.y * 100}%"></div>
 }
 
-pub view Controls(can_scoop: Bool) {
+// `report` is none while there's no game to play, when there's still the logbook to read.
+pub view Controls(report: Report?) {
   <div class="controls">
-    <button class.primary={input.is_watching} on.click={input.toggle_watching()}>
-      if input.is_watching {
-        <Icon name={icons.hand}/>"Take the pan"
-      } else {
-        <Icon name={icons.eye}/>"Just watch"
-      }
-    </button>
-    <button disabled={not can_scoop} on.click={input.ask_for(:scoop)}>
-      <Icon name={icons.shovel}/>"Scoop the heap"
-    </button>
-    <button on.click={input.ask_for(:new_gravel)}><Icon name={icons.waves}/>"New gravel"</button>
-    <p class="keys">"Hold " <kbd>"S"</kbd> " to swirl, arrows to tilt."</p>
+    if report is some(now) { <PanButtons report={now}/> }
+    <button on.click={input.open_logbook()}><Icon name={icons.book_open}/>"Logbook"</button>
+    if report is not none { <p class="keys">"Hold " <kbd>"S"</kbd> " to swirl, arrows to tilt."</p> }
   </div>
+}
+
+view PanButtons(report: Report) {
+  <button class.primary={input.is_watching} on.click={input.toggle_watching()}>
+    if input.is_watching {
+      <Icon name={icons.hand}/>"Take the pan"
+    } else {
+      <Icon name={icons.eye}/>"Just watch"
+    }
+  </button>
+  <button disabled={report.in_heap == 0} on.click={input.ask_for(:scoop)}>
+    <Icon name={icons.shovel}/>"Scoop the heap"
+  </button>
+  <button on.click={input.ask_for(:new_gravel)}><Icon name={icons.waves}/>"New gravel"</button>
 }
