@@ -5,6 +5,7 @@ import graphics
 import page
 import shading { Vec2, vec2 }
 import widgets/dialog
+import ./entries
 import ./game { Game }
 import ./gravel { Gravel }
 import ./input
@@ -27,6 +28,11 @@ claim never uses Gravel.scoop except [Sediment.scoop_grain]
 
 // The game is told to throw a pan back only when the player has said so.
 claim before input.ask_for(act) { act != :throw_back or dialog.confirm returned true }
+
+// An entry is written only for a weighing that the game has made.
+claim before entries.write(_, written) {
+  last Game.advance returned outcome and outcome == :weighed(written)
+}
 
 var screen: HTMLCanvasElement? = none
 var has_gpu: Bool? = none
@@ -65,8 +71,12 @@ fn layout_of(canvas: HTMLCanvasElement) -> Layout {
 
 fn advance(edit game: Game, seconds: F32) {
   match game.advance(input.collect(@layout), seconds) {
-    :played | :weighed(_) => {}
+    :played => {}
     :must_ask => input.ask_to_throw_back()
+    :weighed(weighing) => {
+      entries.write(game.world.seed, weighing)
+      input.open_logbook(just_weighed: weighing)
+    }
   }
 
   // The prospector may have handed the pan back.
@@ -106,7 +116,7 @@ task play {
     if painter is none { painter = Painter(game.world) }
     if edit painter is some(ready) { ready.draw(game.world, canvas, seconds) }
 
-    @latest = Report(game.world)
+    @latest = Report(game.world, input.is_watching)
     @fingertip =
       game.prospector.map(prospector => game.world.layout.window_point(prospector.pointer))
   }
@@ -136,7 +146,7 @@ view Page() {
       if @fingertip is some(at) { <Fingertip at={at}/> }
     }
     <Controls report={if @has_gpu == false { none } else { @latest }}/>
-    if input.is_logbook_open { <OpenLogbook on.close={input.close_logbook()}/> }
+    if input.is_logbook_open { <OpenLogbook just_weighed={input.just_weighed} on.close={input.close_logbook()}/> }
     <dialog.ConfirmDialog/>
   </main>
 }

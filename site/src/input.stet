@@ -6,6 +6,7 @@ import ./game { Act, Input }
 import ./hands { Hands }
 import ./layout { Layout }
 import ./pressed { Pressed }
+import ./weighing { Weighing }
 
 var held = Pressed()
 var requests: List<Act> = []
@@ -14,6 +15,9 @@ var requests: List<Act> = []
 pub var is_watching = true
 
 pub var is_logbook_open = false
+
+// The weighing that the logbook was opened to show, if any.
+pub var just_weighed: Weighing? = none
 
 // While something covers the scene, the game stands still, and nothing can take hold of the pan.
 pub live is_paused = @is_logbook_open or ask_to_throw_back.running
@@ -34,9 +38,10 @@ pub fn toggle_watching() { @is_watching = not @is_watching }
 
 pub fn take_pan() { @is_watching = false }
 
-pub fn open_logbook() {
+pub fn open_logbook(just_weighed: Weighing? = none) {
   @held = Pressed()
   @is_logbook_open = true
+  @just_weighed = just_weighed
 }
 
 pub fn close_logbook() { @is_logbook_open = false }

@@ -39,6 +39,10 @@ h3 { margin: 0; color: var(--faded); font: 600 0.72rem var(--font-sans); letter-
 section { padding: 0; border: 0; }
 small { color: var(--faded); }
 
+.result { display: flex; justify-content: space-between; align-items: center; gap: 0.6rem; padding: 0.7rem 0.9rem; border: 1px solid #d99a2b; border-radius: 10px; background: linear-gradient(100deg, #ffe7ae, #fff7e0); }
+.result .grade { font: italic clamp(1.5rem, 6vw, 2.2rem)/1.25 var(--font-heading); }
+.result .jewel { flex: none; height: clamp(3rem, 10vw, 4.4rem); }
+
 .invitation { font: italic 1.1rem/1.45 var(--font-heading); }
 .tallies { display: flex; flex-wrap: wrap; gap: 0.6rem clamp(1.2rem, 6vw, 3rem); }
 .tallies p { font: clamp(1.05rem, 4vw, 1.6rem)/1.35 var(--font-heading); }
@@ -63,5 +67,5 @@ small { color: var(--faded); }
 .entries :global(:is(th, td)) { width: auto; min-width: 0; padding: 0.35rem clamp(0.2rem, 1.5vw, 0.7rem); border-color: var(--rule); background: none; }
 .entries :global(th) { position: static; color: var(--faded); }
 .entries :global(td:first-child) { white-space: normal; font: 1.05em var(--font-heading); }
-.badge { margin: 0; background: var(--rule); color: inherit; font-family: var(--font-sans); }
+.badge { margin: 0; background: var(--rule); color: inherit; font: 0.75rem/1.5 var(--font-sans); }
 .badge.primary { background: var(--gold); }

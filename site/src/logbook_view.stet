@@ -8,7 +8,7 @@ import ./keepsake { Keepsake }
 import ./logbook { Row }
 import ./weighing { Weighing, target_load }
 
-pub view OpenLogbook(on.close) {
+pub view OpenLogbook(just_weighed: Weighing?, on.close) {
   live book = entries.book
 
   <dialog.Dialog class="logbook light" aria-label="Logbook" on.close={on.close()}>
@@ -16,6 +16,7 @@ pub view OpenLogbook(on.close) {
       <h2>"Logbook"</h2>
       <button autofocus on.click={on.close()}><Icon name={icons.x}/>"Close"</button>
     </header>
+    if just_weighed is some(weighing) { <Result weighing={weighing}/> }
     if entries.is_unsaved {
       <p class="alert warning" role="alert">
         "This logbook isn’t saved, because the browser won’t store it. What you add lasts for this visit."
@@ -46,6 +47,21 @@ pub view OpenLogbook(on.close) {
 
 fn counts_of(weighing: Weighing) -> Text {
   "{weighing.gold} gold in {weighing.grains.with_commas()} {if weighing.grains == 1 { "grain" } else { "grains" }}"
+}
+
+// This comes first, so that the new entry shows without scrolling in any window.
+view Result(weighing: Weighing) {
+  <section class="result" role="status">
+    <div>
+      <h3>"Just weighed"</h3>
+      <p class="grade">
+        {weighing.grade().words}
+        if weighing.is_helped { " " <span class="badge">"Helped"</span> }
+      </p>
+      <p>"{counts_of(weighing)}, after {weighing.time_text()}"</p>
+    </div>
+    if weighing.ring is some(ring) { <RingPicture ring={ring}/> }
+  </section>
 }
 
 view RingTray(rings: List<Keepsake>) {

@@ -58,4 +58,7 @@ view PanButtons(report: Report) {
     <Icon name={icons.shovel}/>"Scoop the heap"
   </button>
   <button on.click={input.ask_for(:new_gravel)}><Icon name={icons.waves}/>"New gravel"</button>
+  <button class.primary={report.can_weigh} disabled={not report.can_weigh} on.click={input.ask_for(:weigh_in)}>
+    <Icon name={icons.scale}/>"Weigh in"
+  </button>
 }

@@ -1,5 +1,6 @@
 // What the page says about the world: a few counts, and what to try next.
 import ./keepsake { Keepsake }
+import ./lot { can_weigh }
 import ./world { World }
 
 // With fewer grains than this in the pan, the heavy ones can be fanned out.
@@ -26,15 +27,17 @@ pub data Report {
   gold_in_pan: Int,
   gold_in_heap: Int,
   ring: Keepsake?,
+  can_weigh: Bool,
   advice: Advice,
 }
 
-pub fn Report.new(world: World) -> Report {
+pub fn Report.new(world: World, is_watching: Bool) -> Report {
   spec heap = world.sediment.gravel.heap
   claim result.in_heap == heap.size and result.in_pan + result.in_heap == 14_000
   claim result.gold_in_heap == heap.count(grain => grain.mineral == :gold)
   claim result.gold_in_pan + result.gold_in_heap == 300
   claim result.ring == if world.search.is_found() { some(world.keepsake) } else { none }
+  claim result.can_weigh == (not is_watching and world.to_scoop == 0 and result.in_pan < 2000)
 
   claim is_true_of_gravel(result.advice, world)
 
@@ -45,6 +48,7 @@ pub fn Report.new(world: World) -> Report {
     gold_in_pan: gravel.count_in_pan(:gold),
     gold_in_heap: gravel.count_in_heap(:gold),
     ring: if world.search.is_found() { world.keepsake } else { none },
+    can_weigh: can_weigh(world, is_watching),
     advice: advice_for(world),
   }
 }

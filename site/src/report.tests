@@ -27,13 +27,13 @@ test "a ring that's carelessly poured out can be scooped back, with the gold tha
     if hold(edit world, 2, []) == :rescoop { break }
   }
 
-  lost = Report(world)
+  lost = Report(world, false)
   expect lost.advice == :rescoop
   world.scoop()
   _ = hold(edit world, 3, [])
   expect world.search.ring != :discarded
-  expect Report(world).in_pan == lost.in_pan + deposit.grain_count / 4
-  expect Report(world).gold_in_heap < lost.gold_in_heap / 2
+  expect Report(world, false).in_pan == lost.in_pan + deposit.grain_count / 4
+  expect Report(world, false).gold_in_heap < lost.gold_in_heap / 2
 }
 
 test "the advice follows a whole deposit, and the ring is named from the moment that it's found" {
@@ -47,7 +47,7 @@ test "the advice follows a whole deposit, and the ring is named from the moment 
       none => world.step(Hands { pointer: prospector.pointer })
     }
 
-    report = Report(world)
+    report = Report(world, true)
     if heard.last() != report.advice { heard.push(report.advice) }
     expect (report.ring is not none) == heard.has(:admire)
     if report.advice is :fan_out | :glean {

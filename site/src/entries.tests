@@ -1,0 +1,191 @@
+// These play the page until its pan can be weighed.
+import json
+import test_tabs { BrowserTab, css, open_blank_tab, role, wait }
+
+with test_tabs
+
+fn open_river() -> BrowserTab {
+  tab = open_blank_tab()
+  tab.add_gpu()
+  tab.resize(640, 400)
+  tab.set_frame_rate(10)
+  tab.visit("/")
+  tab.set_gpu_drawing(false)
+  wait(200ms)
+  tab
+}
+
+// The gold in the pan and in the heap, and then the grains in each.
+fn ledger(tab: BrowserTab) -> List<Text> { tab.texts(css("dd")) }
+
+fn hold_key(tab: BrowserTab, key: Str, time: Duration) {
+  tab.key_down(key)
+  wait(time)
+  tab.key_up(key)
+}
+
+// Pours with no swirl, which is quickest, and returns how many seconds that took.
+fn pan_down(tabs: [BrowserTab]) -> Int {
+  var seconds = 0
+  while tabs.any(tab => tab.is_disabled("Weigh in")) {
+    expect seconds < 300
+    for tab in tabs { tab.key_down("right") }
+    wait(6s)
+    for tab in tabs { tab.key_up("right") }
+    wait(2s)
+    seconds += 8
+  }
+
+  seconds
+}
+
+fn press(tab: BrowserTab, button: Str) {
+  tab.press_in(button, "enter")
+  wait(200ms)
+}
+
+fn column(tab: BrowserTab, number: Int) -> List<Text> {
+  tab.texts(css(".entries td:nth-child({number})"))
+}
+
+fn seconds_of(time: Str) -> Int? {
+  (minutes, seconds) = time.cut(':')
+  (try minutes.to_int()) * 60 + (try (try seconds).to_int())
+}
+
+test "a weigh-in shows what's in the pan, and a second one of the same gravel replaces it" {
+  set_time_limit(600s)
+  tab = open_river()
+  seconds = pan_down([tab])
+  before = ledger(tab)
+  expect tab.has_text(css(".ring"), "Found: a ruby ring")
+  press(tab, "Weigh in")
+  expect ledger(tab) == before and column(tab, 2) == [before[0]] and column(tab, 3) == [before[2]]
+  time = column(tab, 4)[0]
+  expect seconds_of(time) == seconds and tab.count(css(".tray .jewel")) == 1
+  expect tab.texts(css(".result p"))
+    == ["Careless", "{before[0]} gold in {before[2]} grains, after {time}"]
+  expect tab.name_of(css(".result .jewel")) == "ruby ring" and tab.count(role(:alert)) == 0
+
+  // The heavy grains lie away from the lip, so swirling while pouring that way loses the ring.
+  tab.press("escape")
+  for round in 0..20 {
+    if tab.has_text(css(".advice"), "The ring went over the lip") { break }
+    expect round < 19
+    tab.key_down("s")
+    hold_key(tab, "left", 7s)
+    tab.key_up("s")
+    wait(2s)
+  }
+
+  after = ledger(tab)
+  press(tab, "Weigh in")
+  expect column(tab, 1) == ["Careless Best"] and column(tab, 2) == [after[0]]
+  expect tab.texts(css(".total p")) == [after[0]] and tab.count(css(".tray .vacant")) == 5
+
+  // There's no unweighed work to ask about, and the next gravel has no entry until it's weighed.
+  tab.click("Close")
+  press(tab, "New gravel")
+  expect tab.count(role(:dialog)) == 0 and tab.is_disabled("Weigh in")
+  hold_key(tab, "s", 1s)
+  press(tab, "New gravel")
+  press(tab, "Throw it back")
+  press(tab, "Logbook")
+  expect column(tab, 2) == [after[0]] and tab.count(css(".result")) == 0
+}
+
+test "a minute in the logbook lets go of the pan, moves no grain and isn't timed" {
+  set_time_limit(600s)
+  tab = open_river()
+  tab.key_down("right")
+  wait(3s)
+  press(tab, "Logbook")
+  before = ledger(tab)
+  hold_key(tab, "s", 59s)
+  tab.key_up("right")
+  wait(1s)
+  expect ledger(tab) == before and tab.has_text(css(".advice"), "The water takes")
+  tab.press("escape")
+  wait(1s)
+  expect tab.has_text(css(".advice"), "Drag in circles")
+  seconds = pan_down([tab])
+  press(tab, "Weigh in")
+  expect seconds_of(column(tab, 4)[0]) == 4 + seconds
+}
+
+test "two tabs weigh in at the same moment, and after a reload each shows both entries" {
+  set_time_limit(600s)
+  tabs = [open_river(), open_river()]
+  hold_key(tabs[0], "s", 3s)
+  _ = pan_down(tabs)
+  loads = tabs.map(tab => ledger(tab)[2])
+  expect loads[0] != loads[1]
+  for tab in tabs { tab.click("Weigh in") }
+  wait(200ms)
+  shown = column(tabs[0], 3)
+  expect shown.sorted() == loads.sorted() and column(tabs[1], 3) == shown
+  for tab in tabs {
+    tab.reload()
+    tab.set_gpu_drawing(false)
+    press(tab, "Logbook")
+    expect column(tab, 3) == shown
+  }
+}
+
+test "a weigh-in is the newest, even if an earlier visit's clock was ahead" {
+  set_time_limit(600s)
+  tab = open_river()
+  weighing = Weighing { gold: 1, grains: 1, ring: none, seconds: 90, is_helped: false }
+  earlier = Entry { weighing, weighed_at: Moment.from_seconds(4_000_000_000) }
+  tab.store_file("logbook/earlier", json.encode(earlier).bytes)
+  tab.reload()
+  tab.set_gpu_drawing(false)
+  wait(200ms)
+  _ = pan_down([tab])
+  press(tab, "Weigh in")
+  expect column(tab, 3) == [ledger(tab)[2], "1"]
+}
+
+test "with the storage full, the logbook has its entry and says that it isn't saved, until it is" {
+  set_time_limit(600s)
+  tab = open_river()
+  tab.set_storage_full(true)
+  _ = pan_down([tab])
+  first = ledger(tab)[2]
+  press(tab, "Weigh in")
+  expect column(tab, 3) == [first] and tab.has_text(role(:alert), "isn’t saved")
+  tab.press("escape")
+  press(tab, "New gravel")
+  press(tab, "Logbook")
+  expect column(tab, 3) == [first] and tab.has_text(role(:alert), "isn’t saved")
+
+  tab.press("escape")
+  tab.set_storage_full(false)
+  _ = pan_down([tab])
+  second = ledger(tab)[2]
+  press(tab, "Weigh in")
+  expect tab.count(role(:alert)) == 0
+  tab.reload()
+  tab.set_gpu_drawing(false)
+  press(tab, "Logbook")
+  expect column(tab, 3) == [second, first]
+}
+
+test "the prospector hands back a pan that the player has swirled, and writes nothing" {
+  set_time_limit(600s)
+  tab = open_river()
+  hold_key(tab, "s", 1s)
+  tab.click("Just watch")
+  for _ in 0..300 {
+    wait(1s)
+    if tab.is_visible("Just watch") { break }
+    expect tab.is_disabled("Weigh in")
+  }
+
+  expect tab.is_enabled("Weigh in") and tab.count(css(".fingertip")) == 0
+  press(tab, "Logbook")
+  expect tab.has_text(css(".invitation"), "No pans yet")
+  tab.press("escape")
+  press(tab, "Weigh in")
+  expect tab.has_text(css(".result"), "Helped") and tab.texts(css(".best p")) == ["None yet"]
+}
