@@ -17,7 +17,7 @@ main {
   --edge: 1.25rem;
   --side: clamp(12.5rem, 18vw, 16rem);
   --corner: min(var(--side), 19vw);
-  --summary: 11rem;
+  --summary: 12.5rem;
   --advice: 4.1rem;
   --buttons: 4rem;
   position: fixed;
@@ -59,12 +59,15 @@ h1 { color: var(--gold); font: italic 1.7rem/1.1 var(--font-heading); }
 .ledger dd { font-variant-numeric: tabular-nums; }
 .ledger .gold dd { color: var(--gold); font-weight: 700; }
 
+.target { margin-top: -0.55rem; color: #b5c8c2; font-style: italic; }
+.target.met { color: var(--gold); }
+
 .ring { padding-top: 0.7rem; border-top: 1px solid rgb(255 255 255 / 0.14); color: #b5c8c2; }
 .ring.found { color: inherit; }
 .ring q { color: var(--gold); font: italic 1.15em var(--font-heading); }
 
 .controls { grid-area: summary / summary / controls; align-self: end; grid-template-columns: 1fr 1fr; gap: 0.45rem; }
-.controls button { padding-inline: 0.4rem; }
+.controls button { gap: 0.35rem; padding-inline: 0.25rem; }
 .controls :is(button:nth-of-type(-n + 3), .keys) { grid-column: 1 / -1; }
 .controls button:not(.primary) { background: var(--glass); }
 .keys { font-size: 0.78rem; text-align: center; text-shadow: 0 1px 4px black; }
@@ -92,16 +95,22 @@ h1 { color: var(--gold); font: italic 1.7rem/1.1 var(--font-heading); }
 }
 
 @media (max-width: 1000px), (max-height: 560px) {
-  main { --edge: 0.5rem; --side: clamp(10.5rem, 18vw, 16rem); --advice: 3.2rem; --summary: 8.75rem; }
+  main { --edge: 0.5rem; --side: clamp(10.5rem, 18vw, 16rem); --advice: 3.2rem; --summary: 9.5rem; }
   .summary { gap: 0.4rem; padding: 0.55rem 0.7rem; font-size: 0.72rem; }
   h1 { font-size: 1.15rem; }
+  .target { margin-top: -0.2rem; }
   .ring { padding-top: 0.35rem; }
   .controls { gap: 0.3rem; }
-  .controls button { padding: 0 0.25rem; font-size: 0.78rem; line-height: 1.15; white-space: normal; }
+  .controls button { padding-block: 0; font-size: 0.78rem; line-height: 1.15; white-space: normal; }
   .controls button:nth-of-type(n + 2) { grid-column: auto; }
   .controls svg { display: none; }
   .keys { position: fixed; right: var(--edge); bottom: var(--edge); max-width: var(--corner); }
   .advice { padding: 0.35rem 0.8rem; font-size: 0.85rem; }
+}
+
+/* A title of one line leaves room for the target. */
+@media (max-height: 420px) {
+  h1 { font-size: 1rem; }
 }
 
 /* Here the buttons don't fit under the ledger, so they go in a row. */

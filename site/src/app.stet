@@ -116,7 +116,7 @@ task play {
     if painter is none { painter = Painter(game.world) }
     if edit painter is some(ready) { ready.draw(game.world, canvas, seconds) }
 
-    @latest = Report(game.world, input.is_watching)
+    @latest = Report(game.world, game.lot, input.is_watching)
     @fingertip =
       game.prospector.map(prospector => game.world.layout.window_point(prospector.pointer))
   }

@@ -56,9 +56,11 @@ fn seconds_of(time: Str) -> Int? {
 test "a weigh-in shows what's in the pan, and a second one of the same gravel replaces it" {
   set_time_limit(600s)
   tab = open_river()
+  expect tab.is_visible("Target for a weigh-in: under 2,000 grains") and tab.count(css(".met")) == 0
   seconds = pan_down([tab])
   before = ledger(tab)
   expect tab.has_text(css(".ring"), "Found: a ruby ring")
+  expect tab.has_text(css(".advice"), "light enough to weigh in") and tab.is_visible(css(".met"))
   press(tab, "Weigh in")
   expect ledger(tab) == before and column(tab, 2) == [before[0]] and column(tab, 3) == [before[2]]
   time = column(tab, 4)[0]

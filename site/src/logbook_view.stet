@@ -130,7 +130,7 @@ view EntryTable(rows: List<Row>, best: Text?) {
   ]
   live table = data_table.table(@lines, line => line.lot, @columns, is_paged: false)
 
-  <h3>"{rows.size.with_noun("pan", "pans")}, newest first"</h3>
+  <h3>"Entries, newest first"</h3>
   <data_table.Table table={@table} label="Entries" cards={false} class="entries">
     view cell(line, field) {
       match field {

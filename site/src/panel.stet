@@ -4,6 +4,7 @@ import shading { Vec2 }
 import ./input
 import ./layout { Layout, cutaway_size }
 import ./report { Report }
+import ./weighing { target_load }
 
 pub view Ledger(report: Report) {
   <dl class="ledger">
@@ -12,6 +13,9 @@ pub view Ledger(report: Report) {
     <Count label="Grains in the pan" count={report.in_pan}/>
     <Count label="Grains in the heap" count={report.in_heap}/>
   </dl>
+  <p class="target" class.met={report.can_weigh}>
+    "Target for a weigh-in: under {target_load.with_commas()} grains"
+  </p>
   <p class="ring" class.found={report.ring is not none} aria-live="polite">
     if report.ring is some(ring) {
       "Found: {ring.stone} ring, engraved " <q>{ring.inscription}</q>
@@ -42,7 +46,9 @@ pub view Controls(report: Report?) {
   <div class="controls">
     if report is some(now) { <PanButtons report={now}/> }
     <button on.click={input.open_logbook()}><Icon name={icons.book_open}/>"Logbook"</button>
-    if report is not none { <p class="keys">"Hold " <kbd>"S"</kbd> " to swirl, arrows to tilt."</p> }
+    if report is not none {
+      <p class="keys">"Hold " <kbd>"S"</kbd> " to swirl, arrows to tilt."</p>
+    }
   </div>
 }
 
@@ -58,7 +64,11 @@ view PanButtons(report: Report) {
     <Icon name={icons.shovel}/>"Scoop the heap"
   </button>
   <button on.click={input.ask_for(:new_gravel)}><Icon name={icons.waves}/>"New gravel"</button>
-  <button class.primary={report.can_weigh} disabled={not report.can_weigh} on.click={input.ask_for(:weigh_in)}>
+  <button
+    class.primary={report.can_weigh}
+    disabled={not report.can_weigh}
+    on.click={input.ask_for(:weigh_in)}
+  >
     <Icon name={icons.scale}/>"Weigh in"
   </button>
 }

@@ -1,6 +1,6 @@
 // What the page says about the world: a few counts, and what to try next.
 import ./keepsake { Keepsake }
-import ./lot { can_weigh }
+import ./lot { Lot, can_weigh }
 import ./world { World }
 
 // With fewer grains than this in the pan, the heavy ones can be fanned out.
@@ -17,6 +17,7 @@ pub table Advice | words: Str {
   fan_out        | "Mostly heavy grains now. Swirl to fan them out, and pour gently."
   rescoop        | "The ring went over the lip. Scoop the heap and pan it again."
   admire         | "There it is!"
+  weigh_in       | "It’s light enough to weigh in. Or scoop the heap for what you missed."
   glean          | "A good pan. Scoop the heap for what you missed, or try new gravel."
 }
 
@@ -31,7 +32,7 @@ pub data Report {
   advice: Advice,
 }
 
-pub fn Report.new(world: World, is_watching: Bool) -> Report {
+pub fn Report.new(world: World, lot: Lot, is_watching: Bool) -> Report {
   spec heap = world.sediment.gravel.heap
   claim result.in_heap == heap.size and result.in_pan + result.in_heap == 14_000
   claim result.gold_in_heap == heap.count(grain => grain.mineral == :gold)
@@ -40,6 +41,7 @@ pub fn Report.new(world: World, is_watching: Bool) -> Report {
   claim result.can_weigh == (not is_watching and world.to_scoop == 0 and result.in_pan < 2000)
 
   claim is_true_of_gravel(result.advice, world)
+  claim if result.advice == :weigh_in { result.can_weigh }
 
   gravel = world.sediment.gravel
   Report {
@@ -49,7 +51,11 @@ pub fn Report.new(world: World, is_watching: Bool) -> Report {
     gold_in_heap: gravel.count_in_heap(:gold),
     ring: if world.search.is_found() { world.keepsake } else { none },
     can_weigh: can_weigh(world, is_watching),
-    advice: advice_for(world),
+    advice: if is_watching or lot.work == :weighed {
+      advice_for(world)
+    } else {
+      advice_toward_weighing(world)
+    },
   }
 }
 
@@ -62,11 +68,21 @@ spec fn is_true_of_gravel(advice: Advice, world: World) -> Bool {
     :wait => not is_found
     :wait_again => is_found
     :rescoop => is_discarded
-    :admire => is_found and not is_discarded
+    :admire | :weigh_in => is_found and not is_discarded
     :fan_out => light * 2 < gravel.load()
     :glean => light * 2 < gravel.load() and is_found and not is_discarded
     :swirl | :tilt | :pour | :refill => true
   }
+}
+
+// A player who hasn't weighed in is led to that once the ring is theirs, and not to new gravel.
+fn advice_toward_weighing(world: World) -> Advice {
+  advice = advice_for(world)
+  if advice is :swirl | :tilt | :glean and world.search.is_found() and can_weigh(world, false) {
+    return :weigh_in
+  }
+
+  if advice == :glean { :fan_out } else { advice }
 }
 
 pub fn advice_for(world: World) -> Advice {

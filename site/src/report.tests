@@ -2,6 +2,7 @@ import ./deposit
 import ./hands { Hands, Key }
 import ./prospector { Prospector }
 import ./layout { Layout }
+import ./world { panned_down_to }
 
 fn hold(edit world: World, seconds: Int, keys: [Key]) -> Advice {
   for _ in 0..seconds * 60 { world.step(Hands { keys }) }
@@ -27,13 +28,13 @@ test "a ring that's carelessly poured out can be scooped back, with the gold tha
     if hold(edit world, 2, []) == :rescoop { break }
   }
 
-  lost = Report(world, false)
+  lost = Report(world, Lot {}, false)
   expect lost.advice == :rescoop
   world.scoop()
   _ = hold(edit world, 3, [])
   expect world.search.ring != :discarded
-  expect Report(world, false).in_pan == lost.in_pan + deposit.grain_count / 4
-  expect Report(world, false).gold_in_heap < lost.gold_in_heap / 2
+  expect Report(world, Lot {}, false).in_pan == lost.in_pan + deposit.grain_count / 4
+  expect Report(world, Lot {}, false).gold_in_heap < lost.gold_in_heap / 2
 }
 
 test "the advice follows a whole deposit, and the ring is named from the moment that it's found" {
@@ -47,7 +48,7 @@ test "the advice follows a whole deposit, and the ring is named from the moment 
       none => world.step(Hands { pointer: prospector.pointer })
     }
 
-    report = Report(world, true)
+    report = Report(world, Lot {}, true)
     if heard.last() != report.advice { heard.push(report.advice) }
     expect (report.ring is not none) == heard.has(:admire)
     if report.advice is :fan_out | :glean {
@@ -86,4 +87,24 @@ test "a scoop doesn't speak of a lost ring once the ring has been found" {
   world.scoop()
   expect not advice_for(world).words.contains("lost ring")
   expect advice_for(world) == :wait_again
+}
+
+test "weighing in is advised only when it would work, the ring is found and it's still to do" {
+  var world = panned_down_to(1999, 289, true)
+  expect Report(world, Lot {}, false).advice == :weigh_in and Report(world, Lot {}, false).can_weigh
+  expect Report(world, Lot {}, true).advice == :tilt and not Report(world, Lot {}, true).can_weigh
+  expect Report(world, Lot { work: :weighed }, false).advice == :tilt
+  expect Report(panned_down_to(2000, 289, true), Lot {}, false).advice == :tilt
+  expect Report(panned_down_to(1999, 289, false), Lot {}, false).advice == :tilt
+  world.scoop()
+  expect Report(world, Lot {}, false).advice == :wait_again
+}
+
+test "a player's good pan that's just too full to weigh is sent back to be poured" {
+  (full, light) =
+    (panned_down_to(2000, 289, true, rest: :garnet), panned_down_to(1999, 289, true, rest: :garnet))
+  expect Report(full, Lot {}, false).advice == :fan_out
+    and Report(full, Lot {}, true).advice == :glean
+  expect Report(light, Lot {}, false).advice == :weigh_in
+  expect Report(light, Lot { work: :weighed }, false).advice == :glean
 }

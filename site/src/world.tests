@@ -1,9 +1,10 @@
 import ./grain { Grain, Mineral }
 
 // A world whose pan holds just these counts. The ring is among them, under the rest.
-pub fn panned_down_to(grains: Int, gold: Int, is_found: Bool, seed: Int = 1) -> World {
+pub fn panned_down_to(grains: Int, gold: Int, is_found: Bool, rest: Mineral = :quartz) -> World {
+  seed = 1
   minerals = List.filled(300 - gold, Mineral.gold)
-    + List.filled(13_699, Mineral.quartz)
+    + List.filled(13_699, rest)
     + List.filled(gold, Mineral.gold)
     + [Mineral.ring]
   var sediment = Sediment(List.filled_by(14_000, id => Grain { id, mineral: minerals[id] }), seed)
