@@ -9,8 +9,9 @@ fn pan(gold: Int, grains: Int, ring: Keepsake? = none, seconds: Int = 127) -> We
 }
 
 // Opens the logbook, in a browser that has these saved, oldest first, and has no WebGPU.
-fn open_with(pans: [Weighing]) -> BrowserTab {
+fn open_with(pans: [Weighing], has_touch: Bool = false) -> BrowserTab {
   tab = open_blank_tab()
+  if has_touch { tab.add_touch_screen() }
   tab.visit("/")
   for index, weighing in pans {
     entry = Entry { weighing, weighed_at: Moment.from_seconds(index) }
@@ -81,4 +82,79 @@ test "a saved entry that can't be read, or has 301 gold, is left out, and the re
   tab.store_file("logbook/2", [0xff, 0])
   reopen(tab)
   expect tab.texts(lines) == ["Careless Best 240 900 2:07"] and tab.count(css(".jewel")) == 0
+}
+
+// These have long words and numbers, and each has its own count of grains.
+fn many_pans() -> List<Weighing> {
+  List.filled_by(200, k => Weighing {
+    ..pan(300, 1800 + k, ring: Keepsake.all[k % 5], seconds: 36_000),
+    is_helped: k != 100,
+  })
+}
+
+// The texts of the matches that show whole in the logbook, below its heading.
+fn readable(tab: BrowserTab, target: Str) -> List<Text> {
+  (book, heading) = (tab.bounding_box(css(".logbook")), tab.bounding_box(css(".logbook header")))
+  texts = tab.texts(target)
+  var found = List<Text>()
+  for index, box in tab.bounding_boxes(target) {
+    is_across = book.x <= box.x and box.x + box.width <= book.x + book.width
+    is_down = heading.y + heading.height <= box.y and box.y + box.height <= book.y + book.height
+    if is_across and is_down { found.push(texts[index]) }
+  }
+
+  found
+}
+
+test "on the smallest phones, five rings and 200 entries can all be read by scrolling down" {
+  set_time_limit(600s)
+  (width, height) = each((320, 500), (640, 320))
+  tab = open_with(many_pans(), has_touch: true)
+  tab.resize(width, height)
+  wait(100ms)
+  book = tab.bounding_box(css(".logbook"))
+  expect 0 <= book.x <= F64(width) - book.width and 0 <= book.y <= F64(height) - book.height
+
+  var rings = Set<Text>(), seen = Set<Text>()
+  for _ in 0..200 {
+    for ring in readable(tab, css(".tray li")) { rings.add(ring) }
+    for line in readable(tab, lines) { seen.add(line) }
+    expect not tab.overflows_horizontally(css(".logbook, .entries, .entries td, .tray li"))
+    if seen.size == 200 { break }
+
+    // A swipe is slow in a test, so the wheel takes over once it has reached the entries.
+    if seen.size < 10 {
+      tab.finger_down(css(".logbook"), 150, book.height - 20)
+      tab.finger_move(css(".logbook"), 150, book.height - 120)
+      tab.finger_up()
+    } else {
+      tab.scroll_by(css(".logbook"), 0, book.height - 140)
+    }
+
+    wait(100ms)
+  }
+
+  expect rings.size == 5 and seen.size == 200
+  expect tab.bounding_box(role(:button, "Close")).height >= 44
+  tab.tap("Close")
+  expect tab.count(role(:dialog)) == 0
+}
+
+test "the keyboard alone opens a long logbook, scrolls to its oldest entry and closes it" {
+  set_time_limit(600s)
+  tab = open_with(many_pans())
+  tab.reload()
+  tab.press("tab")
+  tab.press("enter")
+  wait(100ms)
+  oldest = "Every flake Helped 300 1,800 600:00"
+  expect tab.is_focused("Close") and not readable(tab, lines).has(oldest)
+  for _ in 0..30 {
+    tab.press("pagedown")
+    wait(200ms)
+  }
+
+  expect readable(tab, lines).has(oldest)
+  tab.press("enter")
+  expect tab.count(role(:dialog)) == 0
 }

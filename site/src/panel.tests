@@ -142,3 +142,36 @@ test "in any window that's large enough, the panels leave the whole scene clear"
     expect_nothing_covered(tab)
   }
 }
+
+// The pan's width in each of those windows, before there was a logbook.
+table earlier_pan_widths(device: Device) -> [Int] {
+  :touch_screen => [237, 237, 288, 288, 288, 487, 453, 432, 485, 623, 156, 190, 219, 286, 487, 487, 814]
+  :mouse        => [225, 225, 288, 288, 288, 487, 453, 432, 485, 623, 143, 178, 201, 286, 487, 487, 814]
+}
+
+test "the pan loses at most a tenth of its width to the target and the two buttons" {
+  set_time_limit(600s)
+  device = each(Device.touch_screen, Device.mouse)
+  tab = open_on(device, 640, 320)
+  for index, (width, height) in windows {
+    tab.resize(width, height)
+    wait(100ms)
+    pan = screen_of(tab).box_around(Vec2.zero(), vec2(2.14, 2.14))
+    expect pan.width >= F64(earlier_pan_widths(device)[index]) * 0.9
+  }
+}
+
+test "the question and its answers show whole in the smallest windows" {
+  set_time_limit(600s)
+  tab = open_on(each(Device.touch_screen, Device.mouse), 640, 320)
+  tab.press("s")
+  tab.click("New gravel")
+  for (width, height) in [(640, 320), (320, 500)] {
+    tab.resize(width, height)
+    wait(200ms)
+    dialog = tab.bounding_box(css("dialog"))
+    expect is_inside(dialog, screen_of(tab).window)
+      and not tab.overflows_horizontally(css("dialog"))
+    expect tab.bounding_boxes(css("dialog :is(h2, p, button)")).all(box => is_inside(box, dialog))
+  }
+}
