@@ -29,10 +29,8 @@ claim never uses Gravel.scoop except [Sediment.scoop_grain]
 // The game is told to throw a pan back only when the player has said so.
 claim before input.ask_for(act) { act != :throw_back or dialog.confirm returned true }
 
-// An entry is written only for a weighing that the game has made.
-claim before entries.write(_, written) {
-  last Game.advance returned outcome and outcome == :weighed(written)
-}
+// Only `advance` writes in the logbook.
+claim never uses entries.write except [advance]
 
 var screen: HTMLCanvasElement? = none
 var has_gpu: Bool? = none
@@ -70,6 +68,11 @@ fn layout_of(canvas: HTMLCanvasElement) -> Layout {
 }
 
 fn advance(edit game: Game, seconds: F32) {
+  // An entry is written only for a weighing that the game has just made.
+  claim before entries.write(_, written) {
+    last Game.advance returned outcome and outcome == :weighed(written)
+  }
+
   match game.advance(input.collect(@layout), seconds) {
     :played => {}
     :must_ask => input.ask_to_throw_back()
@@ -146,7 +149,9 @@ view Page() {
       if @fingertip is some(at) { <Fingertip at={at}/> }
     }
     <Controls report={if @has_gpu == false { none } else { @latest }}/>
-    if input.is_logbook_open { <OpenLogbook just_weighed={input.just_weighed} on.close={input.close_logbook()}/> }
+    if input.is_logbook_open {
+      <OpenLogbook just_weighed={input.just_weighed} on.close={input.close_logbook()}/>
+    }
     <dialog.ConfirmDialog/>
   </main>
 }

@@ -78,7 +78,12 @@ pub fn Game.advance(edit self, input: Input, seconds: F32) -> ignorable Outcome 
     @lot.is_told_by(weighing, @world) and input.requests.has(:weigh_in) and not input.is_watching
   }
 
-  // It moves no grain.
+  // Help is never forgotten, and a player who pans alone gets none.
+  claim if @world.seed == was.seed {
+    @lot.is_helped == old @lot.is_helped or (@lot.is_helped and input.is_watching)
+  }
+
+  // Neither a weighing nor a question moves a grain.
   claim if result != :played and @world.seed == was.seed {
     identical(@world.sediment, was.sediment)
   }
@@ -152,8 +157,15 @@ fn Game.step(edit self, input: Input) {
     @lot == Lot {}
   }
 
-  // Holding the pan is work.
-  claim if old @prospector is none and input.hands.is_holding() { @lot.work == :unweighed }
+  // Holding the pan is work, and watching isn't.
+  claim if @world.seed == old @world.seed {
+    @lot.work
+      == if old @prospector is none and input.hands.is_holding() {
+        :unweighed
+      } else {
+        old @lot.work
+      }
+  }
 
   var hands = input.hands, request: Request? = none
   if edit @prospector is some(prospector) {

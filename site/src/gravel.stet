@@ -168,6 +168,7 @@ pub fn Gravel.load(self) -> Int {
 }
 
 pub fn Gravel.count_in_pan(self, mineral: Mineral) -> Int {
+  claim result == @stacks.sum(stack => stack.grains.count(grain => grain.mineral == mineral))
   claim result + @count_in_heap(mineral) == @placed.count(grain => grain.mineral == mineral)
 
   @stacks.sum(stack => count_in(stack.grains, mineral))

@@ -14,13 +14,14 @@ var requests: List<Act> = []
 // The prospector has the pan until the player reaches for it.
 pub var is_watching = true
 
+var is_asking = false
 pub var is_logbook_open = false
 
 // The weighing that the logbook was opened to show, if any.
 pub var just_weighed: Weighing? = none
 
 // While something covers the scene, the game stands still, and nothing can take hold of the pan.
-pub live is_paused = @is_logbook_open or ask_to_throw_back.running
+pub live is_paused = @is_logbook_open or @is_asking
 
 // Hands over the requests that have been made since the last call.
 pub fn collect(layout: Layout) -> Input {
@@ -46,10 +47,15 @@ pub fn open_logbook(just_weighed: Weighing? = none) {
 
 pub fn close_logbook() { @is_logbook_open = false }
 
-pub action ask_to_throw_back() {
-  skip if running
-
+pub fn ask_to_throw_back() {
   @held = Pressed()
+  @is_asking = true
+}
+
+// This isn't an action, since a proof about the game's frames couldn't follow the call.
+task hear_answer {
+  run while @is_asking
+
   is_sure = await dialog.confirm(
     "Throw this pan back?",
     detail: "Your latest work on it hasn’t been weighed in.",
@@ -58,6 +64,7 @@ pub action ask_to_throw_back() {
     is_destructive: true,
   )
   if is_sure { ask_for(:throw_back) }
+  @is_asking = false
 }
 
 fn take_hold() {

@@ -35,11 +35,12 @@ pub fn Lot.weigh(self, world: World) -> Weighing {
   require world.sediment.gravel.load() < target_load
   claim @is_told_by(result, world)
 
-  (gravel, search) = (world.sediment.gravel, world.search)
+  gravel = world.sediment.gravel
+  has_ring = world.search.is_found() and gravel.count_in_pan(:ring) > 0
   Weighing {
     gold: gravel.count_in_pan(:gold),
     grains: gravel.load(),
-    ring: if search.is_found() and search.ring != :discarded { world.keepsake } else { none },
+    ring: if has_ring { world.keepsake } else { none },
     seconds: @steps / steps_per_second,
     is_helped: @is_helped,
   }
