@@ -1,0 +1,37 @@
+#!/usr/bin/env node
+// Opens the built page in a browser that refuses it any storage, which a page test can't arrange.
+// It needs no GPU.
+import assert from "node:assert/strict";
+import { setTimeout as sleep } from "node:timers/promises";
+import { withPage } from "./support/chromium.mjs";
+
+function refuseStorage() {
+  for (const name of ["indexedDB", "localStorage", "sessionStorage"]) {
+    Object.defineProperty(window, name, { get() { throw new DOMException("", "SecurityError"); } });
+  }
+
+  window.isRefused = true;
+}
+
+await withPage({ selector: ".controls" }, async ({ send, evaluate }) => {
+  async function until(expression) {
+    for (let tries = 0; !await evaluate(`Boolean(${expression})`); tries++) {
+      assert(tries < 600, `never true: ${expression}`);
+      await sleep(100);
+    }
+  }
+
+  async function readLogbook() {
+    await evaluate("document.querySelector('.controls button:last-of-type').click()");
+    await until("document.querySelector('.invitation')");
+    return evaluate("document.querySelector('.logbook').innerText");
+  }
+
+  assert.doesNotMatch(await readLogbook(), /isn’t saved/);
+
+  await send("Page.enable");
+  await send("Page.addScriptToEvaluateOnNewDocument", { source: `(${refuseStorage})()` });
+  await send("Page.reload");
+  await until("window.isRefused && document.querySelector('.controls')");
+  assert.match(await readLogbook(), /isn’t saved/);
+});
