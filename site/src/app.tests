@@ -531,6 +531,21 @@ test "the question lets go of the pan, and the game stands still behind it" {
   expect not ends_up_tilted(tab)
 }
 
+test "a mouse that was pouring when the logbook opened doesn't close it by letting go" {
+  set_time_limit(600s)
+  tab = open_unseen()
+  tab.resize(1000, 400)
+  tab.point_at(css("canvas"), 990, 200)
+  tab.pointer_down()
+  expect ends_up_tilted(tab)
+  tab.press_in("Logbook", "enter")
+  wait(200ms)
+  tab.pointer_up()
+  wait(200ms)
+  tab.click("Close")
+  expect not ends_up_tilted(tab)
+}
+
 const key_hint = "Hold S to swirl, arrows to tilt."
 
 test "a laptop's window that's zoomed to 150% says which keys to hold" {
