@@ -55,17 +55,17 @@ pub fn Game.advance(edit self, input: Input, seconds: F32) -> ignorable Outcome 
       or (input.is_watching and Prospector.step returned some(:new_gravel))
   }
 
-  // Whoever has the pan, the player's work stays until it's weighed or they say to throw it back.
-  claim if old @lot.work == :unweighed and not input.requests.has(:throw_back) {
-    @world.seed == was.seed and (@lot.work == :unweighed or result is :weighed(_))
-  }
-
   // Until then, the grains go on from where they were, by the four moves.
   claim if @world.seed == was.seed {
     @world.sediment.gravel.history.continues(was.sediment.gravel.history)
   }
 
-  // A scoop too comes only when it's asked for.
+  // Whoever has the pan, the player's work stays until it's weighed or they say to throw it back.
+  claim if old @lot.work == :unweighed and not input.requests.has(:throw_back) {
+    @world.seed == was.seed and (@lot.work == :unweighed or result is :weighed(_))
+  }
+
+  // A scoop comes only when it's asked for.
   claim before World.scoop(_) {
     input.requests.has(:scoop) or (input.is_watching and Prospector.step returned some(:scoop))
   }
@@ -77,6 +77,9 @@ pub fn Game.advance(edit self, input: Input, seconds: F32) -> ignorable Outcome 
   claim if result is :weighed(weighing) {
     @lot.is_told_by(weighing, @world) and input.requests.has(:weigh_in) and not input.is_watching
   }
+
+  // A lot's time is the steps that its world has taken.
+  claim if @world.seed == was.seed { @lot.steps == old @lot.steps + World.step.calls.size }
 
   // Help is never forgotten, and a player who pans alone gets none.
   claim if @world.seed == was.seed {
@@ -93,7 +96,7 @@ pub fn Game.advance(edit self, input: Input, seconds: F32) -> ignorable Outcome 
   for index, request in input.requests {
     invariant World.scoop.calls.size == input.requests[..index].count_of(:scoop)
 
-    // The page is about to show something of this gravel, so the gravel stays. A scoop can wait.
+    // Once there's something to show, this gravel has to stay. But no press of Scoop is lost.
     if outcome == :played {
       outcome = @answer(request, input)
     } else if request == :scoop {
@@ -160,11 +163,12 @@ fn Game.step(edit self, input: Input) {
   // Holding the pan is work, and watching isn't.
   claim if @world.seed == old @world.seed {
     @lot.work
-      == if old @prospector is none and input.hands.is_holding() {
-        :unweighed
-      } else {
-        old @lot.work
-      }
+      == if old @prospector is none
+          and (input.hands.pointer is not none or input.hands.keys.size > 0) {
+            :unweighed
+          } else {
+            old @lot.work
+          }
   }
 
   var hands = input.hands, request: Request? = none
@@ -189,6 +193,7 @@ fn Game.step(edit self, input: Input) {
 
 fn Game.grant(edit self, request: Request, layout: Layout) {
   claim if request == :new_gravel { @world.keepsake != old @world.keepsake }
+  claim @lot == if request == :new_gravel { Lot {} } else { old @lot }
   claim World.scoop.calls.size == if request == :scoop { 1 } else { 0 }
 
   match request {
