@@ -1,5 +1,7 @@
 # Panning for the Ring
 
+Two questions are open, and the rules below give the answers that were chosen. Should an entry's time include the time that the prospector had the pan? (It does.) Should a saved entry with an impossibly quick time be left out? (It's kept, since there's no exact least time.)
+
 A pan of river gravel, seen from above. Among its 14,000 grains are 300 flakes of gold and one lost ring. Swirl it and the heavy grains work downward. Tilt it and the water takes the top ones over the lip, to a heap on the sandbar. As the load thins, crescents of garnet, black sand and gold appear along its edge. A slice at the side shows what's going on under the surface.
 
 | To | With a pointer or a finger | With keys |
@@ -30,6 +32,8 @@ It's written in Stet, and needs a browser that has WebGPU. The smallest windows 
 - The time played since this gravel came, rounded down. That includes the prospector's time, and leaves out any for which the game stood still, as it does in a hidden tab.
 - "Helped", if any of this gravel went over the lip while the prospector had the pan. Scooping it back doesn't undo that.
 
+The target is always shown under the counts. The advice suggests weighing in once that would work and the ring is found and in the pan, unless you've just weighed it.
+
 You can then pan on. Each lot of gravel has at most one entry, so weighing it again replaces that, for better or worse, and makes it the newest. The prospector never weighs in.
 
 **Logbook** always works, even without WebGPU. It shows every entry, newest first, their total gold, the best pan and a place for each of the five rings. The best pan has the most gold, then the fewest grains, and then is the older. A helped entry counts toward the total and the rings, but is never the best.
@@ -38,7 +42,7 @@ The logbook is saved in the browser, and all its tabs add to the same one. The p
 
 **New gravel** asks "Throw this pan back?" if you've held the pan or scooped since this gravel came or was last weighed. The briefest touch counts, but pressing **Take the pan** doesn't. While the page is open, such work is thrown out only by **Throw it back**, which writes no entry.
 
-While the logbook or that question is open, the game and its time stand still, whatever held the pan is let go, and no key or pointer reaches it. Escape closes either one.
+While the logbook or that question is open, the game and its time stand still, whatever held the pan is let go, and no key or pointer reaches it. A key that's still down afterward takes hold again if it repeats. Escape closes either one.
 
 ## The rules
 
@@ -55,6 +59,11 @@ These are proved:
 - **The ring is found only while it's in the pan,** and a find is never undone.
 - **What the advice says of the ring and the load is true.** The ring is said to have gone over the lip only if it's in the heap, to be lost only until it's found, and to be "there" only while it's in the pan. A pan is called good, or mostly heavy, only if under half of it is quartz and slate.
 - **The prospector** scoops only for a ring that's in the heap, and asks for new gravel only after stopping to admire the pan. At that moment the ring has been found and is in the pan, with under 1,100 grains, of which under half are quartz and slate.
+- **A weighing says exactly what's in the pan:** its gold, its grains, and the ring exactly if that's found and there. It comes exactly when the player asks for it while they have the pan, with no scoop under way and under 2,000 grains, and it moves no grain. The grades go by the counts above, and the page asks for an entry only for a weighing.
+- **Each lot has its own time and help.** Its time is its count of the game's steps, at 60 to the second, rounded down. It's helped exactly if a grain has gone over the lip in a step for which the prospector had the pan.
+- **Unweighed work stays until it's weighed or thrown back,** whoever has the pan. Holding the pan and scooping count as work, and New gravel asks exactly when there is some. The page asks the game to throw a pan back only after a yes.
+- **Weighing in is advised only when it would work.**
+- **The logbook lists each entry that it's given once,** by when it was weighed, latest first. Its total, its rings and its best pan are as described above.
 - **The pan is held by the latest finger that's still down,** and by nothing that has let go. When that one lifts or is interrupted, the latest of the others takes over, from where it is now. A mouse or a pen counts as a finger. Losing the focus forgets them all, which is only tested.
 - **A key is let go when it comes up,** whatever letter it types by then. Pressing or releasing one changes no other, except that Command lets go of them all.
 - **The world's clock keeps time** to within 2%, however long it runs. It starts over each hour, when the trout and the leaves jump to new places.
@@ -66,6 +75,7 @@ This is where the proofs stop:
 - They go by each cell's list of neighbors. A test checks, for every cell, that those are the cells that touch it, and that one is missing only over the lip.
 - They don't say that anything ever moves, or which grains the physics loosens or washes.
 - They begin after the browser's events have become key events, places and requests, and end at the report. Passing on the events, what each key does, and showing the report are only tested.
+- The logbook's proofs begin with the entries that the browser gives back. Saving them, keeping one for each lot, and dating a new one after all the others are only tested.
 - The rule that new gravel has to be asked for knows `Gravel.new` as the only way to make gravel. If gravel.stet gets another, add it to the claims in world.stet and app.stet that name that one.
 - They're about calls that return. Indexes and sums that the compiler can't prove safe are checked at run time, and a failed check would stop the game.
 
@@ -76,9 +86,12 @@ These are only tested:
 - The pan's motion, which stays within its limits under generated gestures, windows and frame rates.
 - The controls. In the page, tests hold each arrow, use up to three fingers and both of a mouse's buttons, interrupt a touch, and take the focus away during a drag and while a key is held. A model of a Mac's keyboard tries modifiers, and letters that aren't Latin.
 - That no context menu opens while a pointer holds the pan, that asking for one doesn't let go, and that it's left to the browser at other times. A mouse lets go with its main button, even if another is still down. test/context_menu.mjs checks these in Chromium.
-- The rest of the advice, and that the prospector gets the job done.
+- The rest of the advice, that the prospector gets the job done, and that they hand the pan back.
+- That the game stands still behind the logbook and the question, that both let go of the pan, and that both work by keyboard.
+- Saving. Tests weigh in from two tabs at once, with the storage full and after a clock that was ahead, and damage saved entries. test/no_storage.mjs refuses the page any storage. An entry counts as one that no weighing could give if it has over 300 gold, 2,000 grains or more, more gold and ring than grains, an unknown ring or a negative number. A time that's merely too quick is believed.
+- What the logbook shows, and that 200 entries and five rings can be read on the smallest screens.
 - What the page shows. Tests open it with a GPU, read its text, and look for the river, the sandbar, the pan, quartz, black sand, gold, the heap, the spill, the slice, the ring, a trout and a leaf. They check that the game is drawn again after the GPU is lost, even behind a hidden tab.
-- That in a window that's large enough, all the words and buttons show whole, and none covers another, the resting pan, a full heap or the slice, apart from the slice's own caption. The scene shrinks to make room, but keeps its size as the words change, and a touch screen's buttons are 44 pixels tall. test/panels.mjs tries every piece of advice, every ring and the largest counts. That's in the fonts that Chromium has where the tests run, and a much wider font may take a line's height from the scene.
+- That in a window that's large enough, all the words and buttons show whole, and none covers another, the resting pan, a full heap or the slice, apart from the slice's own caption. The scene shrinks to make room, but keeps its size as the words change, and a touch screen's buttons are 44 pixels tall. The pan has at least nine tenths of the width that it had before there was a logbook. test/panels.mjs tries every piece of advice, every ring and the largest counts. That's in the fonts that Chromium has where the tests run, and a much wider font may take a line's height from the scene.
 - That each grain is shown where the rules have it, and that a discard never comes back across the top of the pan.
 
 Ripples and glints have only been looked at, on a GPU that's drawn in software. It hasn't been run on a real GPU or a touch screen.
@@ -89,8 +102,9 @@ It's all in site/src.
 
 - **The rules** are in whole numbers: grain.stet, stack.stet, gravel.stet and deposit.stet. moves.stet defines the four moves.
 - **The physics** is in dish.stet (the pan's shape), pan.stet (its motion and its water) and sediment.stet (what that does to the grains).
-- **The game** is in world.stet and game.stet, with search.stet, prospector.stet and report.stet.
+- **The game** is in world.stet and game.stet, with search.stet, prospector.stet and report.stet. lot.stet keeps what has been done with the gravel, and weighs it.
+- **The logbook** has its rules in weighing.stet and logbook.stet. entries.stet saves it, and logbook_view.stet shows it. saved/ records the layout of an entry, so run `stet accept` if that changes.
 - **The page** is app.stet, input.stet and panel.stet. What's held down is in pressed.stet, and hands.stet turns that into a grip on the pan. style.css leaves a clearing between the panels, and layout.stet fits the scene into it.
 - **The picture** is in scene/. Start with painter.stet. The scene only reads the world, so losing the GPU loses no grain.
 
-The page uses Stet's look and its icons. It leaves out the shortcuts widget, which runs a command on a key press, because the keys here are held. It leaves out toasts, because the advice has to stay for as long as it applies.
+The page uses Stet's look, its icons, its dialogs and its data table. It leaves out the shortcuts widget, which runs a command on a key press, because the keys here are held. It leaves out toasts, because the advice and the warning that the logbook isn't saved have to stay for as long as they apply.
