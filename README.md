@@ -1,6 +1,6 @@
 # Panning for the Ring
 
-Two questions are open, and the rules below give the answers that were chosen. Should an entry's time include the time that the prospector had the pan? (It does.) Should a saved entry with an impossibly quick time be left out? (It's kept, since there's no exact least time.)
+One question is open. Should **Pan for the sapphire** and its like throw out unweighed work without asking? (They ask, as New gravel does, since only Throw it back may throw such work out.)
 
 A pan of river gravel, seen from above. Among its 14,000 grains are 300 flakes of gold and one lost ring. Swirl it and the heavy grains work downward. Tilt it and the water takes the top ones over the lip, to a heap on the sandbar. As the load thins, crescents of garnet, black sand and gold appear along its edge. A slice at the side shows what's going on under the surface.
 
@@ -38,11 +38,19 @@ You can then pan on. Each lot of gravel has at most one entry, so weighing it ag
 
 **Logbook** always works, even without WebGPU. It shows every entry, newest first, their total gold, the best pan and a place for each of the five rings. The best pan has the most gold, then the fewest grains, and then is the older. A helped entry counts toward the total and the rings, but is never the best.
 
-The logbook is saved in the browser, and all its tabs add to the same one. The pan isn't saved, so a reload loses it. If the browser won't save, the logbook lasts for this visit and says so. A saved entry that can't be read, or that no weighing could give, is left out, and the rest are kept.
+The logbook is saved in the browser, and all its tabs add to the same one. The pan isn't saved, so a reload loses it. If the browser won't save, the logbook lasts for this visit and says so. A saved entry that can't be read, or that no weighing could give, is left out, and the rest are kept. A time that's merely too quick is believed.
 
 **New gravel** asks "Throw this pan back?" if you've held the pan or scooped since this gravel came or was last weighed. The briefest touch counts, but pressing **Take the pan** doesn't. While the page is open, such work is thrown out only by **Throw it back**, which writes no entry.
 
 While the logbook or that question is open, the game and its time stand still, whatever held the pan is let go, and no key or pointer reaches it. A key that's still down afterward takes hold again if it repeats. Escape closes either one.
+
+## Panning for a missing ring
+
+Each empty place in the logbook has a button that names its stone, such as **Pan for the sapphire**. The engraving stays a secret there until the ring is in an entry. There are no such buttons without WebGPU, or until the saved entries have been read.
+
+The button closes the logbook, and brings fresh gravel that hides that ring, even if the last hid it too. You have the pan, as after Take the pan. It's a new lot like any other: its time starts at 0:00, it isn't helped, and its ring gets into the logbook only by being found and weighed in. The choice is for that one lot, so New gravel and the prospector then move on to another ring.
+
+If the pan has your unweighed work in it, the button first asks "Throw this pan back?". **Throw it back** brings the ring that you chose. **Keep panning** forgets the choice, and leaves the pan with whoever had it.
 
 ## The rules
 
@@ -88,7 +96,7 @@ These are only tested:
 - That no context menu opens while a pointer holds the pan, that asking for one doesn't let go, and that it's left to the browser at other times. A mouse lets go with its main button, even if another is still down. test/context_menu.mjs checks these in Chromium.
 - The rest of the advice, that the prospector gets the job done, and that they hand the pan back.
 - That the game stands still behind the logbook and the question, that both let go of the pan, and that both work by keyboard.
-- Saving. Tests weigh in from two tabs at once, with the storage full and after a clock that was ahead, and damage saved entries. test/no_storage.mjs refuses the page any storage. An entry counts as one that no weighing could give if it has over 300 gold, 2,000 grains or more, more gold and ring than grains, an unknown ring or a negative number. A time that's merely too quick is believed.
+- Saving. Tests weigh in from two tabs at once, with the storage full and after a clock that was ahead, and damage saved entries. test/no_storage.mjs refuses the page any storage. An entry counts as one that no weighing could give if it has over 300 gold, 2,000 grains or more, more gold and ring than grains, an unknown ring or a negative number.
 - What the logbook shows, and that 200 entries and five rings can be read on the smallest screens.
 - What the page shows. Tests open it with a GPU, read its text, and look for the river, the sandbar, the pan, quartz, black sand, gold, the heap, the spill, the slice, the ring, a trout and a leaf. They check that the game is drawn again after the GPU is lost, even behind a hidden tab.
 - That in a window that's large enough, all the words and buttons show whole, and none covers another, the resting pan, a full heap or the slice, apart from the slice's own caption. The scene shrinks to make room, but keeps its size as the words change, and a touch screen's buttons are 44 pixels tall. The pan has at least nine tenths of the width that it had before there was a logbook. test/panels.mjs tries every piece of advice, every ring and the largest counts. That's in the fonts that Chromium has where the tests run, and a much wider font may take a line's height from the scene.
