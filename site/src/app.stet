@@ -27,7 +27,7 @@ claim never uses Sediment.scoop_grain except [World.new, World.step]
 claim never uses Gravel.scoop except [Sediment.scoop_grain]
 
 // The game is told to throw a pan back only when the player has said so.
-claim before input.ask_for(act) { act != :throw_back or dialog.confirm returned true }
+claim before input.ask_for(act) { act is not :throw_back(_) or dialog.confirm returned true }
 
 // Only `advance` writes in the logbook.
 claim never uses entries.write except [advance]
@@ -75,14 +75,14 @@ fn advance(edit game: Game, seconds: F32) {
 
   match game.advance(input.collect(@layout), seconds) {
     :played => {}
-    :must_ask => input.ask_to_throw_back()
+    :must_ask(ring) => input.ask_to_throw_back(ring)
     :weighed(weighing) => {
       entries.write(game.world.seed, weighing)
       input.open_logbook(just_weighed: weighing)
     }
   }
 
-  // The prospector may have handed the pan back.
+  // The prospector may have handed the pan back, or the player may have chosen a ring.
   if game.prospector is none { input.take_pan() }
 }
 

@@ -1,6 +1,7 @@
 // A visit to the river: one deposit after another, panned by the player or by the prospector.
 import ./gravel { Gravel }
 import ./hands { Hands }
+import ./keepsake { Keepsake }
 import ./layout { Layout }
 import ./lot { Lot, can_weigh }
 import ./prospector { Prospector }
@@ -17,12 +18,17 @@ pub type Game {
 }
 
 // What the player can do. `hold` is taking hold of the pan, even for less than a frame.
-// `throw_back` is saying yes when new gravel has asked.
-pub type Act = hold | scoop | new_gravel | throw_back | weigh_in
+// `throw_back` is saying yes when new gravel has asked. Each of those two has the ring that the
+// gravel is to hide, if the player has chosen one.
+pub type Act = hold | scoop | new_gravel(Keepsake?) | throw_back(Keepsake?) | weigh_in
+
+fn Act.is_for_gravel(self) -> Bool { self is :new_gravel(_) | :throw_back(_) }
+
+fn Act.has_chosen_ring(self) -> Bool { self is :new_gravel(some(_)) | :throw_back(some(_)) }
 
 // What came of a frame. Unless it was `played`, no time has passed, and the page has something to
-// show before any does.
-pub type Outcome = played | must_ask | weighed(Weighing)
+// show before any does. `must_ask` has the ring that was chosen, to be passed on with a yes.
+pub type Outcome = played | must_ask(Keepsake?) | weighed(Weighing)
 
 // All that the page has to tell the game on one frame.
 pub data Input {
@@ -45,13 +51,11 @@ pub fn Game.advance(edit self, input: Input, seconds: F32) -> ignorable Outcome 
   claim if @world.seed == was.seed { @world.sediment.gravel.placed == was.sediment.gravel.placed }
 
   claim if not input.is_watching and result == :played {
-    @world.seed
-      == was.seed + input.requests.count_of(:new_gravel) + input.requests.count_of(:throw_back)
+    @world.seed == seed_after(input.requests, was.seed)
   }
 
   claim before World.new(_, _) {
-    input.requests.has(:new_gravel)
-      or input.requests.has(:throw_back)
+    input.requests.any(act => act.is_for_gravel())
       or (input.is_watching and Prospector.step returned some(:new_gravel))
   }
 
@@ -61,7 +65,7 @@ pub fn Game.advance(edit self, input: Input, seconds: F32) -> ignorable Outcome 
   }
 
   // Whoever has the pan, the player's work stays until it's weighed or they say to throw it back.
-  claim if old @lot.work == :unweighed and not input.requests.has(:throw_back) {
+  claim if old @lot.work == :unweighed and not input.requests.any(act => act is :throw_back(_)) {
     @world.seed == was.seed and (@lot.work == :unweighed or result is :weighed(_))
   }
 
@@ -92,30 +96,45 @@ pub fn Game.advance(edit self, input: Input, seconds: F32) -> ignorable Outcome 
   }
 
   @world.resize(input.layout)
-  var outcome = Outcome.played
+  var outcome = Outcome.played, is_watching = input.is_watching
   for index, request in input.requests {
     invariant World.scoop.calls.size == input.requests[..index].count_of(:scoop)
 
     // Once there's something to show, this gravel has to stay. But no press of Scoop is lost.
     if outcome == :played {
       outcome = @answer(request, input)
+
+      // Gravel that the player has chosen is theirs to pan.
+      if outcome == :played and request.has_chosen_ring() { is_watching = false }
     } else if request == :scoop {
       _ = @answer(request, input)
     }
   }
 
-  @prospector = if input.is_watching { @prospector else Prospector() } else { none }
+  @prospector = if is_watching { @prospector else Prospector() } else { none }
   if outcome != :played { return outcome }
 
   @unspent += seconds
   while @unspent >= step_seconds {
-    invariant input.is_watching or @prospector is none
+    invariant is_watching or @prospector is none
 
     @step(input)
     @unspent -= step_seconds
   }
 
   :played
+}
+
+// Each request for gravel moves on to the next seed, or to the next that hides the chosen ring.
+spec fn seed_after(acts: [Act], seed: Int) -> Int {
+  act = acts.last() else return seed
+  before = seed_after(acts[..acts.size - 1], seed)
+  match act {
+    :new_gravel(some(ring)) | :throw_back(some(ring)) =>
+      before + 1 + (Int(ring) - before - 1).floor_mod(5)
+    :new_gravel(none) | :throw_back(none) => before + 1
+    else => before
+  }
 }
 
 // This is all that happens to the game while it stands still.
@@ -128,16 +147,16 @@ pub fn Game.resize(edit self, layout: Layout) {
 
 fn Game.answer(edit self, act: Act, input: Input) -> Outcome {
   claim (result is :weighed(_)) == (act == :weigh_in and can_weigh(old @world, input.is_watching))
-  claim (result == :must_ask) == (act == :new_gravel and old @lot.work == :unweighed)
+  claim (result is :must_ask(_)) == (act is :new_gravel(_) and old @lot.work == :unweighed)
   claim if act is :hold | :scoop { @lot.work == :unweighed }
-  claim if act is :hold | :weigh_in or result == :must_ask { identical(@world, old @world) }
+  claim if act is :hold | :weigh_in or result is :must_ask(_) { identical(@world, old @world) }
 
   if act is :hold | :scoop { @lot.work = :unweighed }
   match act {
     :hold => return :played
     :scoop => @grant(:scoop, input.layout)
-    :new_gravel if @lot.work == :unweighed => return :must_ask
-    :new_gravel | :throw_back => @grant(:new_gravel, input.layout)
+    :new_gravel(ring) if @lot.work == :unweighed => return :must_ask(ring)
+    :new_gravel(ring) | :throw_back(ring) => @grant(:new_gravel, input.layout, ring: ring)
     :weigh_in => {
       if not can_weigh(@world, input.is_watching) { return :played }
       @lot.work = :weighed
@@ -191,13 +210,28 @@ fn Game.step(edit self, input: Input) {
   }
 }
 
-fn Game.grant(edit self, request: Request, layout: Layout) {
-  claim if request == :new_gravel { @world.keepsake != old @world.keepsake }
+fn Game.grant(edit self, request: Request, layout: Layout, ring: Keepsake? = none) {
+  claim if request == :new_gravel {
+    if ring is some(chosen) {
+      @world.keepsake == chosen
+    } else {
+      @world.keepsake != old @world.keepsake
+    }
+  }
+
   claim @lot == if request == :new_gravel { Lot {} } else { old @lot }
   claim World.scoop.calls.size == if request == :scoop { 1 } else { 0 }
 
   match request {
     :scoop => @world.scoop()
-    :new_gravel => (@world, @lot) = (World(@world.seed + 1, layout), Lot {})
+    :new_gravel => {
+      seed = if ring is some(chosen) {
+        keepsake.next_seed_hiding(chosen, @world.seed)
+      } else {
+        @world.seed + 1
+      }
+
+      (@world, @lot) = (World(seed, layout), Lot {})
+    }
   }
 }

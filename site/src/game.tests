@@ -1,5 +1,6 @@
 import shading { vec2 }
 import ./hands { Key }
+import ./logbook { Entry, Logbook }
 import ./world { panned_down_to }
 
 test "the same time gives the same gravel, at any frame rate" {
@@ -17,7 +18,7 @@ test "the same time gives the same gravel, at any frame rate" {
 test "new gravel has other grains, and another ring" {
   var game = Game(1, Layout(1.6))
   first = World(1, Layout(1.6))
-  game.advance(Input { requests: [:new_gravel], layout: Layout(1.6) }, 0)
+  game.advance(Input { requests: [:new_gravel(none)], layout: Layout(1.6) }, 0)
   expect game.world.keepsake != first.keepsake
   expect game.world.sediment.gravel.placed != first.sediment.gravel.placed
 }
@@ -123,7 +124,7 @@ test "a weigh-in that was overtaken by a scoop or by the prospector does nothing
 
 test "of the presses that follow a weigh-in within its frame, only a scoop counts" {
   var game = Game { world: panned_down_to(1999, 289, true) }
-  expect game.ask([:weigh_in, :new_gravel, :scoop]) is :weighed(_)
+  expect game.ask([:weigh_in, :new_gravel(none), :scoop]) is :weighed(_)
   expect game.world.seed == 1 and game.world.to_scoop == 3500
 }
 
@@ -145,7 +146,7 @@ test "one that's taken later is, even with the heap scooped back, but the next g
   game.pan_down()
   expect game.weigh_in().is_helped
 
-  game.ask([:new_gravel])
+  game.ask([:new_gravel(none)])
   game.pan_down()
   second = game.weigh_in()
   expect not second.is_helped and (F32(second.seconds) - game.world.time).abs() < 1.5
@@ -164,7 +165,7 @@ test "new gravel asks once the player has held the pan or scooped, until it's th
   var game = Game(1, Layout(1.6))
   game.advance(watching_idly, 10)
   game.advance(playing, 1)
-  expect game.ask([:new_gravel]) == :played and game.world.seed == 2
+  expect game.ask([:new_gravel(none)]) == :played and game.world.seed == 2
 
   match each(0..4) {
     0 => game.hold(:swirl, 0.1)
@@ -174,11 +175,11 @@ test "new gravel asks once the player has held the pan or scooped, until it's th
   }
 
   for _ in 0..2 {
-    expect game.ask([:new_gravel]) == :must_ask and game.world.seed == 2
+    expect game.ask([:new_gravel(none)]) == :must_ask(none) and game.world.seed == 2
   }
 
-  expect game.ask([:throw_back]) == :played and game.world.seed == 3
-  expect game.ask([:new_gravel]) == :played and game.world.seed == 4
+  expect game.ask([:throw_back(none)]) == :played and game.world.seed == 3
+  expect game.ask([:new_gravel(none)]) == :played and game.world.seed == 4
 }
 
 test "straight after a weigh-in it doesn't ask, but after one more swirl it does" {
@@ -188,7 +189,7 @@ test "straight after a weigh-in it doesn't ask, but after one more swirl it does
   _ = game.weigh_in()
   game.advance(playing, 1)
   if swirls_again { game.hold(:swirl, 0.1) }
-  expect game.ask([:new_gravel]) == if swirls_again { :must_ask } else { :played }
+  expect game.ask([:new_gravel(none)]) == if swirls_again { :must_ask(none) } else { :played }
 }
 
 // Watches until the prospector either moves on or hands the pan back.
@@ -219,4 +220,69 @@ test "the prospector moves on from gravel that nobody has touched" {
   var game = Game(1, Layout(1.6))
   game.watch_to_the_end()
   expect game.world.seed == 2 and game.prospector is not none
+}
+
+// ## Panning for a missing ring
+
+test "whichever ring has been watched for, each choice brings fresh gravel that hides its own" {
+  set_time_limit(300s)
+  var watched = Game(each(0..5), Layout(1.6))
+  watched.advance(watching_idly, 20)
+  expect watched.lot.is_helped
+  for ring in Keepsake.all {
+    var game = copy watched
+    expect game.ask([:new_gravel(ring)], input: watching_idly) == :played
+    expect game.world.keepsake == ring and game.prospector is none and game.lot == Lot {}
+    expect game.world.sediment.gravel.placed != watched.world.sediment.gravel.placed
+    game.advance(playing, 3)
+    expect game.world.to_scoop == 0 and game.world.sediment.gravel.heap.is_empty()
+    expect not game.world.search.is_found()
+  }
+}
+
+test "a chosen diamond that's weighed in 127.9 seconds after it came says 2:07, and isn't helped" {
+  set_time_limit(300s)
+  var game = Game(1, Layout(1.6))
+  game.advance(watching_idly, 20)
+  game.advance(Input { ..watching_idly, requests: [:new_gravel(:diamond)] }, 0.1)
+  game.advance(playing, 9.9)
+  game.pan_down()
+  expect game.world.time < 127
+  while game.world.time < 127.89 { game.advance(playing, step_seconds) }
+  weighing = game.weigh_in()
+  expect weighing.ring == some(:diamond)
+    and weighing.time_text() == "2:07"
+    and not weighing.is_helped
+}
+
+test "296 gold with the ruby, and then 291 with a chosen emerald, are two entries that total 587" {
+  var game = Game { world: panned_down_to(1500, 296, true) }, entries = Map<Text, Entry>()
+  first = game.weigh_in()
+  entries["{game.world.seed}"] = logbook.entry_for(first, Clock.now(), entries)
+  expect game.ask([:new_gravel(:emerald)]) == :played
+  game.world = panned_down_to(1500, 291, true, seed: game.world.seed)
+  second = game.weigh_in()
+  entries["{game.world.seed}"] = logbook.entry_for(second, Clock.now(), entries)
+  book = Logbook(entries)
+  expect book.rows.map(row => (row.entry.weighing.gold, row.entry.weighing.ring))
+    == [(291, some(:emerald)), (296, some(:ruby))]
+  expect book.total_gold == 587
+}
+
+test "new gravel moves on from a chosen ring, even within the same frame" {
+  var game = Game(1, Layout(1.6))
+  game.ask([:new_gravel(:sapphire)], input: watching_idly)
+  game.ask([:new_gravel(none)])
+  expect game.world.keepsake == :amethyst
+  game.ask([:new_gravel(:sapphire), :new_gravel(none)])
+  expect game.world.keepsake == :amethyst and game.world.seed == 8
+}
+
+test "choosing a ring asks about unweighed work, and gives the player the pan only after a yes" {
+  var game = Game(1, Layout(1.6))
+  game.hold(:swirl, 0.1)
+  expect game.ask([:new_gravel(:diamond)], input: watching_idly) == :must_ask(:diamond)
+  expect game.world.seed == 1 and game.lot.work == :unweighed and game.prospector is not none
+  expect game.ask([:throw_back(:diamond)], input: watching_idly) == :played
+  expect game.world.keepsake == :diamond and game.lot == Lot {} and game.prospector is none
 }

@@ -4,6 +4,7 @@ import shading { Vec2, vec2 }
 import widgets/dialog
 import ./game { Act, Input }
 import ./hands { Hands }
+import ./keepsake { Keepsake }
 import ./layout { Layout }
 import ./pressed { Pressed }
 import ./weighing { Weighing }
@@ -15,6 +16,10 @@ var requests: List<Act> = []
 pub var is_watching = true
 
 var is_asking = false
+
+// The ring that a yes to the question would bring, if the player has chosen one.
+var chosen_ring: Keepsake? = none
+
 pub var is_logbook_open = false
 
 // The weighing that the logbook was opened to show, if any.
@@ -47,8 +52,9 @@ pub fn open_logbook(just_weighed: Weighing? = none) {
 
 pub fn close_logbook() { @is_logbook_open = false }
 
-pub fn ask_to_throw_back() {
+pub fn ask_to_throw_back(ring: Keepsake?) {
   @held = Pressed()
+  @chosen_ring = ring
   @is_asking = true
 }
 
@@ -63,7 +69,7 @@ task hear_answer {
     decline: "Keep panning",
     is_destructive: true,
   )
-  if is_sure { ask_for(:throw_back) }
+  if is_sure { ask_for(:throw_back(@chosen_ring)) }
   @is_asking = false
 }
 

@@ -63,7 +63,9 @@ view PanButtons(report: Report) {
   <button disabled={report.in_heap == 0} on.click={input.ask_for(:scoop)}>
     <Icon name={icons.shovel}/>"Scoop the heap"
   </button>
-  <button on.click={input.ask_for(:new_gravel)}><Icon name={icons.waves}/>"New gravel"</button>
+  <button on.click={input.ask_for(:new_gravel(none))}>
+    <Icon name={icons.waves}/>"New gravel"
+  </button>
   <button
     class.primary={report.can_weigh}
     disabled={not report.can_weigh}

@@ -1,8 +1,13 @@
 import ./grain { Grain, Mineral }
 
 // A world whose pan holds just these counts. The ring is among them, under the rest.
-pub fn panned_down_to(grains: Int, gold: Int, is_found: Bool, rest: Mineral = :quartz) -> World {
-  seed = 1
+pub fn panned_down_to(
+  grains: Int,
+  gold: Int,
+  is_found: Bool,
+  rest: Mineral = :quartz,
+  seed: Int = 1,
+) -> World {
   minerals = List.filled(300 - gold, Mineral.gold)
     + List.filled(13_699, rest)
     + List.filled(gold, Mineral.gold)
