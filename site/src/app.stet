@@ -126,6 +126,9 @@ task play {
 }
 
 view Page() {
+  // This is none while there's no game to play.
+  live playable = if @has_gpu == false { none } else { @latest }
+
   <main class="dark" on.keydown={input.press_key(event)} on.keyup={input.release_key(event)}>
     <canvas
       role="img"
@@ -148,9 +151,14 @@ view Page() {
       <CutawayCaption layout={@layout}/>
       if @fingertip is some(at) { <Fingertip at={at}/> }
     }
-    <Controls report={if @has_gpu == false { none } else { @latest }}/>
+    <Controls report={@playable}/>
     if input.is_logbook_open {
-      <OpenLogbook just_weighed={input.just_weighed} on.close={input.close_logbook()}/>
+      <OpenLogbook
+        just_weighed={input.just_weighed}
+        has_game={@playable is not none}
+        on.pan_for={input.pan_for(value)}
+        on.close={input.close_logbook()}
+      />
     }
     <dialog.ConfirmDialog/>
   </main>

@@ -1,6 +1,6 @@
 // These play the page until its pan can be weighed.
 import json
-import test_tabs { BrowserTab, css, open_blank_tab, role, wait }
+import test_tabs { BrowserTab, becomes_true, css, open_blank_tab, role, wait }
 
 with test_tabs
 
@@ -190,4 +190,113 @@ test "the prospector hands back a pan that the player has swirled, and writes no
   tab.press("escape")
   press(tab, "Weigh in")
   expect tab.has_text(css(".result"), "Helped") and tab.texts(css(".best p")) == ["None yet"]
+}
+
+// ## Panning for a missing ring
+
+fn pan_for(tab: BrowserTab, stone: Str) {
+  press(tab, "Logbook")
+  press(tab, "Pan for the {stone}")
+}
+
+const whole_load: List<Text> = ["300", "0", "14,000", "0"]
+
+test "a ring that's chosen while watching is the player's to find, and fills its place" {
+  set_time_limit(600s)
+  tab = open_river()
+  wait(20s)
+  expect ledger(tab) != whole_load
+  pan_for(tab, "diamond")
+  expect tab.count(role(:dialog)) == 0
+  wait(10s)
+  expect tab.is_visible("Just watch") and tab.count(css(".fingertip")) == 0
+  expect ledger(tab) == whole_load and tab.is_visible("The ring is still lost.")
+  press(tab, "Logbook")
+  expect tab.has_text(css(".invitation"), "No pans yet") and tab.count(css(".tray button")) == 5
+
+  // Pouring with no swirl would wash this ring over the lip.
+  tab.press("escape")
+  var seconds = 10
+  while tab.is_disabled("Weigh in") {
+    expect seconds < 300
+    hold_key(tab, "s", 2s)
+    hold_key(tab, "right", 6s)
+    seconds += 8
+  }
+
+  press(tab, "Weigh in")
+  expect tab.name_of(css(".entries .jewel")) == "diamond ring"
+  expect seconds_of(column(tab, 4)[0]) == seconds and column(tab, 1) == ["Hasty Best"]
+  expect tab.name_of(css(".tray .jewel")) == "diamond ring"
+  expect tab.texts(css(".tray q")) == ["Don’t lose this one, Albert"]
+  expect tab.count(css(".tray button")) == 4 and not tab.is_visible("Pan for the diamond")
+}
+
+test "a ring that's chosen straight after a weigh-in gets an entry of its own" {
+  set_time_limit(600s)
+  tab = open_river()
+  _ = pan_down([tab])
+  first = ledger(tab)[0]
+  press(tab, "Weigh in")
+
+  // The focus goes back to Weigh in, which is then disabled, and the keys have to work anyway.
+  press(tab, "Pan for the emerald")
+  expect tab.count(role(:dialog)) == 0 and tab.is_disabled("Weigh in")
+  _ = pan_down([tab])
+  second = ledger(tab)[0]
+  press(tab, "Weigh in")
+  expect column(tab, 2) == [second, first]
+  expect tab.name_of(css(".entries tr:has(td):not(:has(+ tr td)) .jewel")) == "ruby ring"
+  expect tab.name_of(css(".entries tr:has(+ tr td) .jewel")) == "emerald ring"
+  total = [first, second].sum(gold => gold.to_int() else panic("not a count"))
+  expect tab.texts(css(".total p")) == ["{total}"]
+}
+
+// Watches until the prospector finds the next ring, and returns what the page says of it.
+fn next_find(tab: BrowserTab) -> Text {
+  expect becomes_true(300s, () => tab.is_visible("The ring is still lost."))
+  expect becomes_true(300s, () => tab.is_visible(css(".ring.found")))
+  tab.texts(css(".ring"))[0]
+}
+
+test "the prospector finds a chosen ring, moves on to another and writes nothing" {
+  set_time_limit(600s)
+  tab = open_river()
+  pan_for(tab, "sapphire")
+  press(tab, "Just watch")
+  expect next_find(tab).contains("a sapphire ring")
+  expect next_find(tab).contains("an amethyst ring")
+  press(tab, "Logbook")
+  expect tab.has_text(css(".invitation"), "No pans yet") and tab.count(css(".tray button")) == 5
+}
+
+test "new gravel after a chosen ring has another" {
+  set_time_limit(600s)
+  tab = open_river()
+  pan_for(tab, "sapphire")
+  press(tab, "New gravel")
+  expect tab.count(role(:dialog)) == 0
+  press(tab, "Just watch")
+  expect next_find(tab).contains("an amethyst ring")
+}
+
+test "choosing a ring asks about unweighed work, and only a yes to that question brings it" {
+  set_time_limit(600s)
+  tab = open_river()
+  hold_key(tab, "right", 4s)
+  press(tab, "Just watch")
+  pan_for(tab, "diamond")
+  before = ledger(tab)
+  expect tab.is_visible("Throw this pan back?") and tab.count(css(".logbook")) == 0
+  press(tab, "Keep panning")
+  expect tab.count(role(:dialog)) == 0 and tab.is_visible("Take the pan")
+  expect before != whole_load and not tab.has_text(css(".advice"), "Gravel from the river")
+
+  is_chosen_again = each(false, true)
+  if is_chosen_again { pan_for(tab, "emerald") } else { press(tab, "New gravel") }
+  press(tab, "Throw it back")
+  expect tab.has_text(css(".advice"), "Gravel from the river")
+  expect tab.is_visible("Just watch") == is_chosen_again
+  if is_chosen_again { press(tab, "Just watch") }
+  expect next_find(tab).contains(if is_chosen_again { "an emerald" } else { "a sapphire" })
 }

@@ -52,6 +52,11 @@ pub fn open_logbook(just_weighed: Weighing? = none) {
 
 pub fn close_logbook() { @is_logbook_open = false }
 
+pub fn pan_for(ring: Keepsake) {
+  close_logbook()
+  ask_for(:new_gravel(ring))
+}
+
 pub fn ask_to_throw_back(ring: Keepsake?) {
   @held = Pressed()
   @chosen_ring = ring

@@ -8,7 +8,7 @@ import ./keepsake { Keepsake }
 import ./logbook { Row }
 import ./weighing { Weighing, target_load }
 
-pub view OpenLogbook(just_weighed: Weighing?, on.close) {
+pub view OpenLogbook(just_weighed: Weighing?, has_game: Bool, on.pan_for: Keepsake, on.close) {
   live book = entries.book
 
   <dialog.Dialog class="logbook light" aria-label="Logbook" on.close={on.close()}>
@@ -40,7 +40,12 @@ pub view OpenLogbook(just_weighed: Weighing?, on.close) {
         }
       </section>
     </div>
-    <RingTray rings={@book.rings}/>
+    // Until the entries have been read, a place may only seem empty.
+    <RingTray
+      rings={@book.rings}
+      can_pan={has_game and not entries.is_loading}
+      on.pan_for={on.pan_for(value)}
+    />
     if not @book.rows.is_empty() { <EntryTable rows={@book.rows} best={@book.best?.lot}/> }
   </dialog.Dialog>
 }
@@ -64,7 +69,7 @@ view Result(weighing: Weighing) {
   </section>
 }
 
-view RingTray(rings: List<Keepsake>) {
+view RingTray(rings: List<Keepsake>, can_pan: Bool, on.pan_for: Keepsake) {
   <section class="tray">
     <h3>"Rings: {rings.size} of {Keepsake.all.size}"</h3>
     <ul>
@@ -75,6 +80,9 @@ view RingTray(rings: List<Keepsake>) {
           <li class="vacant">
             <svg viewBox="0 0 40 48" aria-hidden="true"><circle cx="20" cy="31" r="13.5"/></svg>
             "Still lost"
+            if can_pan {
+              <button on.click={on.pan_for(ring)}>"Pan for the {ring.name}"</button>
+            }
           </li>
         }
       }

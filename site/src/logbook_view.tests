@@ -1,5 +1,5 @@
 import json
-import test_tabs { BrowserTab, css, open_blank_tab, role, wait }
+import test_tabs { BrowserTab, becomes_true, css, open_blank_tab, role, wait }
 import ./logbook { Entry }
 
 with test_tabs
@@ -8,22 +8,33 @@ fn pan(gold: Int, grains: Int, ring: Keepsake? = none, seconds: Int = 127) -> We
   Weighing { gold, grains, ring, seconds, is_helped: false }
 }
 
-// Opens the logbook, in a browser that has these saved, oldest first, and has no WebGPU.
-fn open_with(pans: [Weighing], has_touch: Bool = false) -> BrowserTab {
+// Opens the logbook, in a browser that has these saved, oldest first.
+fn open_with(pans: [Weighing], has_touch: Bool = false, has_gpu: Bool = false) -> BrowserTab {
   tab = open_blank_tab()
   if has_touch { tab.add_touch_screen() }
+  if has_gpu {
+    tab.add_gpu()
+    tab.resize(640, 400)
+    tab.set_frame_rate(10)
+  }
+
   tab.visit("/")
   for index, weighing in pans {
     entry = Entry { weighing, weighed_at: Moment.from_seconds(index) }
     tab.store_file("logbook/{index}", json.encode(entry).bytes)
   }
 
-  reopen(tab)
+  reopen(tab, has_gpu: has_gpu)
   tab
 }
 
-fn reopen(tab: BrowserTab) {
+fn reopen(tab: BrowserTab, has_gpu: Bool = false) {
   tab.reload()
+  if has_gpu {
+    tab.set_gpu_drawing(false)
+    wait(200ms)
+  }
+
   tab.click("Logbook")
   wait(100ms)
 }
@@ -35,6 +46,7 @@ test "an empty logbook says how to begin, and has five empty places" {
   expect tab.has_text(css(".invitation"), "under 2,000 grains")
   expect tab.texts(css(".tallies p")) == ["0", "None yet"] and tab.count(lines) == 0
   expect tab.count(css(".tray .vacant")) == 5 and tab.count(css(".tray .jewel")) == 0
+  expect tab.is_visible("This page needs WebGPU.") and tab.count(ring_buttons) == 0
   tab.press("escape")
   expect not tab.is_visible(role(:dialog)) and tab.is_focused("Logbook")
 }
@@ -157,4 +169,40 @@ test "the keyboard alone opens a long logbook, scrolls to its oldest entry and c
   expect readable(tab, lines).has(oldest)
   tab.press("enter")
   expect tab.count(role(:dialog)) == 0
+}
+
+// ## Panning for a missing ring
+
+const ring_buttons = css(".tray button")
+
+const five_buttons: List<Text> = [
+  "Pan for the emerald",
+  "Pan for the ruby",
+  "Pan for the sapphire",
+  "Pan for the amethyst",
+  "Pan for the diamond",
+]
+
+test "each empty place has a button that names its stone, and keeps its engraving secret" {
+  set_time_limit(600s)
+  tab = open_with([helped, pan(296, 1200, ring: :amethyst)], has_gpu: true)
+  expect tab.texts(ring_buttons)
+    == ["Pan for the emerald", "Pan for the sapphire", "Pan for the diamond"]
+  shown = Keepsake.all.filter(ring => tab.has_text(css(".logbook"), ring.inscription))
+  expect shown == [Keepsake.ruby, Keepsake.amethyst]
+}
+
+test "a logbook with all five rings has no buttons for them" {
+  set_time_limit(600s)
+  tab = open_with(Keepsake.all.map(ring => pan(296, 1200, ring: ring)), has_gpu: true)
+  expect tab.count(css(".tray .jewel")) == 5 and tab.count(ring_buttons) == 0
+}
+
+test "an empty logbook has five buttons, but only while there's a GPU" {
+  set_time_limit(600s)
+  tab = open_with([], has_gpu: true)
+  expect tab.texts(ring_buttons) == five_buttons
+  tab.lose_gpu(missing_for: 3s)
+  expect becomes_true(3s, () => tab.count(ring_buttons) == 0)
+  expect becomes_true(5s, () => tab.texts(ring_buttons) == five_buttons)
 }
