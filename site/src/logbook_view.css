@@ -54,10 +54,13 @@ small { color: var(--faded); }
 .tray svg { display: block; width: auto; height: clamp(3rem, 10vw, 4.4rem); margin: 0 auto 0.3rem; }
 .tray .jewel { filter: drop-shadow(0 0 7px rgb(255 210 122 / 0.4)); }
 .tray .vacant { color: #93aaa4; }
-.vacant button { width: 100%; margin-top: 0.4rem; padding: 0.25rem 0.1rem; border-color: #5d7a75; background: rgb(0 0 0 / 0.25); color: var(--gold); font: 0.75rem/1.2 var(--font-sans); white-space: normal; }
+.vacant button { width: 100%; margin-top: 0.4rem; padding: 0.25rem 0.1rem; border: 1px solid #5d7a75; background: rgb(0 0 0 / 0.25); color: var(--gold); font: 0.75rem/1.2 var(--font-sans); white-space: normal; }
 .vacant button:hover { border-color: var(--gold); }
 .vacant button:focus-visible { outline-color: var(--gold); }
 .vacant circle { fill: rgb(0 0 0 / 0.25); stroke: #5d7a75; stroke-dasharray: 3 3.06; }
+
+/* Tab scrolls a button clear of the heading, which would otherwise cover it. */
+.vacant button { scroll-margin-block: 4.5rem 0.8rem; }
 
 .jewel { width: auto; height: 1.5rem; vertical-align: middle; fill: none; stroke-linecap: round; stroke-linejoin: round; }
 .band { stroke: #d99a2b; stroke-width: 4.5; }

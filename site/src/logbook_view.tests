@@ -206,3 +206,61 @@ test "an empty logbook has five buttons, but only while there's a GPU" {
   expect becomes_true(3s, () => tab.count(ring_buttons) == 0)
   expect becomes_true(5s, () => tab.texts(ring_buttons) == five_buttons)
 }
+
+test "Enter closes a logbook that has just opened and keeps the gravel, and Tab reaches each ring" {
+  set_time_limit(600s)
+  tab = open_with([], has_gpu: true)
+  tab.press("escape")
+  wait(10s)
+  tab.click("Logbook")
+  wait(200ms)
+  expect tab.is_focused("Close") and tab.texts(ring_buttons) == five_buttons
+  tab.press("enter")
+  wait(200ms)
+  expect tab.count(role(:dialog)) == 0 and tab.is_visible("Take the pan")
+  expect not tab.has_text(css(".advice"), "Gravel from the river")
+
+  tab.press("enter")
+  wait(200ms)
+  for label in five_buttons {
+    tab.press("tab")
+    expect tab.is_focused(label)
+  }
+
+  tab.press("space")
+  wait(200ms)
+  expect tab.count(role(:dialog)) == 0 and tab.is_visible("Just watch")
+  expect tab.has_text(css(".advice"), "Gravel from the river")
+}
+
+test "a ring's button that gets the focus isn't left under the heading" {
+  set_time_limit(600s)
+  tab = open_with(List.filled(20, pan(296, 1200)), has_gpu: true)
+  (heading, button) = (tab.bounding_box(css(".logbook header")), tab.bounding_box(five_buttons[0]))
+  tab.scroll_by(css(".logbook"), 0, button.y - heading.y - 10)
+  wait(200ms)
+  expect readable(tab, ring_buttons).is_empty()
+  tab.press("tab")
+  wait(200ms)
+  expect tab.is_focused(five_buttons[0]) and readable(tab, ring_buttons) == five_buttons
+}
+
+test "on the smallest phones, each ring's button is 44 pixels tall, shows whole and can be tapped" {
+  set_time_limit(600s)
+  tab = open_with([], has_touch: true, has_gpu: true)
+  for (width, height) in [(320, 500), (640, 320)] {
+    tab.resize(width, height)
+    for label in five_buttons {
+      wait(200ms)
+      tab.scroll_by(css(".logbook"), 0, 500)
+      wait(200ms)
+      expect readable(tab, ring_buttons).has(label) and tab.bounding_box(label).height == 44
+      expect not tab.overflows_horizontally(css("html, .logbook, .tray li, .tray button"))
+      tab.tap(label)
+      wait(200ms)
+      expect tab.count(role(:dialog)) == 0 and tab.is_visible("Just watch")
+      tab.tap("Just watch")
+      tab.tap("Logbook")
+    }
+  }
+}
