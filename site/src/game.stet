@@ -59,6 +59,17 @@ pub fn Game.advance(edit self, input: Input, seconds: F32) -> ignorable Outcome 
       or (input.is_watching and Prospector.step returned some(:new_gravel))
   }
 
+  // Gravel that's brought for a ring hides that ring, and is the player's to pan alone.
+  claim if result == :played and last_choice(input.requests) is some(ring) {
+    @world.keepsake == ring
+      and @world.seed > was.seed
+      and @prospector is none
+      and not @lot.is_helped
+  }
+
+  // No lot gets an earlier one's seed, by which it would replace that one's entry.
+  claim @world.seed >= was.seed and (@world.seed == was.seed) == (World.new.calls.size == 0)
+
   // Until then, the grains go on from where they were, by the four moves.
   claim if @world.seed == was.seed {
     @world.sediment.gravel.history.continues(was.sediment.gravel.history)
@@ -82,6 +93,11 @@ pub fn Game.advance(edit self, input: Input, seconds: F32) -> ignorable Outcome 
     @lot.is_told_by(weighing, @world) and input.requests.has(:weigh_in) and not input.is_watching
   }
 
+  // Asking for a ring doesn't win it. One that's weighed in had been found in this same gravel.
+  claim if result is :weighed(weighing) and weighing.ring is some(ring) {
+    @world.seed == was.seed and was.keepsake == ring and was.search.is_found()
+  }
+
   // A lot's time is the steps that its world has taken.
   claim if @world.seed == was.seed { @lot.steps == old @lot.steps + World.step.calls.size }
 
@@ -99,6 +115,10 @@ pub fn Game.advance(edit self, input: Input, seconds: F32) -> ignorable Outcome 
   var outcome = Outcome.played, is_watching = input.is_watching
   for index, request in input.requests {
     invariant World.scoop.calls.size == input.requests[..index].count_of(:scoop)
+    invariant outcome != :played or @world.seed == seed_after(input.requests[..index], was.seed)
+    invariant if outcome == :played and last_choice(input.requests[..index]) is some(ring) {
+      @world.keepsake == ring and @world.seed > was.seed and not is_watching and not @lot.is_helped
+    }
 
     // Once there's something to show, this gravel has to stay. But no press of Scoop is lost.
     if outcome == :played {
@@ -137,6 +157,14 @@ spec fn seed_after(acts: [Act], seed: Int) -> Int {
   }
 }
 
+// The ring, if any, that the last request for gravel chose.
+spec fn last_choice(acts: [Act]) -> Keepsake? {
+  match try acts.last() {
+    :new_gravel(ring) | :throw_back(ring) => ring
+    else => last_choice(acts[..acts.size - 1])
+  }
+}
+
 // This is all that happens to the game while it stands still.
 pub fn Game.resize(edit self, layout: Layout) {
   claim identical(self, Game { ..old self, world: @world })
@@ -148,6 +176,11 @@ pub fn Game.resize(edit self, layout: Layout) {
 fn Game.answer(edit self, act: Act, input: Input) -> Outcome {
   claim (result is :weighed(_)) == (act == :weigh_in and can_weigh(old @world, input.is_watching))
   claim (result is :must_ask(_)) == (act is :new_gravel(_) and old @lot.work == :unweighed)
+  claim if result is :must_ask(ring) { act == :new_gravel(ring) }
+  claim if act.is_for_gravel() and result == :played {
+    @lot == Lot {} and not @world.search.is_found()
+  }
+
   claim if act is :hold | :scoop { @lot.work == :unweighed }
   claim if act is :hold | :weigh_in or result is :must_ask(_) { identical(@world, old @world) }
 
