@@ -57,7 +57,9 @@ If the pan has your unweighed work in it, the button first asks "Throw this pan 
 These are proved:
 
 - **The gold and the ring are placed at the start.** Whatever the seed, the world that's played has 14,000 distinct grains, of which exactly 300 are gold and exactly one is the ring. The ring starts in the pan.
-- **Only new gravel changes which grains were placed.** It comes only when the player or the prospector asks for it, and the next deposit always has another ring. Losing the GPU doesn't start a new game.
+- **Only new gravel changes which grains were placed.** It comes only when the player or the prospector asks for it, and the next deposit has another ring unless the player chose one. Losing the GPU doesn't start a new game.
+- **Gravel that's brought for a ring hides that ring, and no other.** It's a new lot, whose seed no earlier one in the game has had. It starts with no time, help or work and with its ring still lost, and the prospector doesn't start on it.
+- **A ring is weighed in only after it has been found in that same gravel,** so asking for one doesn't win it. The logbook has a ring only if an entry does.
 - **Every grain is in the pan or the heap.** None is lost, made or doubled. The report's four counts are those of the pan and the heap.
 - **A stack is short.** It never has more than 12 grains.
 - **Grains move only by sinking, washing, going over the lip or being scooped.** The next three rules say what those do.
@@ -69,7 +71,7 @@ These are proved:
 - **The prospector** scoops only for a ring that's in the heap, and asks for new gravel only after stopping to admire the pan. At that moment the ring has been found and is in the pan, with under 1,100 grains, of which under half are quartz and slate.
 - **A weighing says exactly what's in the pan:** its gold, its grains, and the ring exactly if that's found and there. It comes exactly when the player asks for it while they have the pan, with no scoop under way and under 2,000 grains, and it moves no grain. The grades go by the counts above, and the page asks for an entry only for a weighing.
 - **Each lot has its own time and help.** Its time is its count of the game's steps, at 60 to the second, rounded down. It's helped exactly if a grain has gone over the lip in a step for which the prospector had the pan.
-- **Unweighed work stays until it's weighed or thrown back,** whoever has the pan. Holding the pan and scooping count as work, and New gravel asks exactly when there is some. The page asks the game to throw a pan back only after a yes.
+- **Unweighed work stays until it's weighed or thrown back,** whoever has the pan. Holding the pan and scooping count as work, and New gravel or a ring's button asks exactly when there is some. The page asks the game to throw a pan back only after a yes.
 - **Weighing in is advised only when it would work.**
 - **The logbook lists each entry that it's given once,** by when it was weighed, latest first. Its total, its rings and its best pan are as described above.
 - **The pan is held by the latest finger that's still down,** and by nothing that has let go. When that one lifts or is interrupted, the latest of the others takes over, from where it is now. A mouse or a pen counts as a finger. Losing the focus forgets them all, which is only tested.
@@ -96,6 +98,7 @@ These are only tested:
 - That no context menu opens while a pointer holds the pan, that asking for one doesn't let go, and that it's left to the browser at other times. A mouse lets go with its main button, even if another is still down. test/context_menu.mjs checks these in Chromium.
 - The rest of the advice, that the prospector gets the job done, and that they hand the pan back.
 - That the game stands still behind the logbook and the question, that both let go of the pan, and that both work by keyboard.
+- The rings' buttons: which places have one, that each asks for the ring that it names, that the page carries the choice through the question and forgets it after a no, and that the page then leaves the pan with the player. Tests also use them by keyboard, and tap them in the smallest windows.
 - Saving. Tests weigh in from two tabs at once, with the storage full and after a clock that was ahead, and damage saved entries. test/no_storage.mjs refuses the page any storage. An entry counts as one that no weighing could give if it has over 300 gold, 2,000 grains or more, more gold and ring than grains, an unknown ring or a negative number.
 - What the logbook shows, and that 200 entries and five rings can be read on the smallest screens.
 - What the page shows. Tests open it with a GPU, read its text, and look for the river, the sandbar, the pan, quartz, black sand, gold, the heap, the spill, the slice, the ring, a trout and a leaf. They check that the game is drawn again after the GPU is lost, even behind a hidden tab.
@@ -110,7 +113,7 @@ It's all in site/src.
 
 - **The rules** are in whole numbers: grain.stet, stack.stet, gravel.stet and deposit.stet. moves.stet defines the four moves.
 - **The physics** is in dish.stet (the pan's shape), pan.stet (its motion and its water) and sediment.stet (what that does to the grains).
-- **The game** is in world.stet and game.stet, with search.stet, prospector.stet and report.stet. lot.stet keeps what has been done with the gravel, and weighs it.
+- **The game** is in world.stet and game.stet, with search.stet, prospector.stet and report.stet. keepsake.stet says which ring a seed hides. lot.stet keeps what has been done with the gravel, and weighs it.
 - **The logbook** has its rules in weighing.stet and logbook.stet. entries.stet saves it, and logbook_view.stet shows it. saved/ records the layout of an entry, so run `stet accept` if that changes.
 - **The page** is app.stet, input.stet and panel.stet. What's held down is in pressed.stet, and hands.stet turns that into a grip on the pan. style.css leaves a clearing between the panels, and layout.stet fits the scene into it.
 - **The picture** is in scene/. Start with painter.stet. The scene only reads the world, so losing the GPU loses no grain.
