@@ -19,6 +19,7 @@ fn open_with(pans: [Weighing], has_touch: Bool = false, has_gpu: Bool = false) -
   }
 
   tab.visit("/")
+  if has_gpu { tab.set_gpu_drawing(false) }
   for index, weighing in pans {
     entry = Entry { weighing, weighed_at: Moment.from_seconds(index) }
     tab.store_file("logbook/{index}", json.encode(entry).bytes)
