@@ -56,27 +56,27 @@ If the pan has your unweighed work in it, the button first asks "Throw this pan 
 
 These are proved:
 
-- **The gold and the ring are placed at the start.** Whatever the seed, the world that's played has 14,000 distinct grains, of which exactly 300 are gold and exactly one is the ring. The ring starts in the pan.
-- **Only new gravel changes which grains were placed.** It comes only when the player or the prospector asks for it, and the next deposit has another ring unless the player chose one. Losing the GPU doesn't start a new game.
-- **Gravel that's brought for a ring hides that ring, and no other.** It's a new lot, whose seed no earlier one in the game has had. It starts with no time, help or work and with its ring still lost, and the prospector doesn't start on it.
+- **The gold and the ring are placed at the start.** Every lot of gravel has 14,000 distinct grains, of which exactly 300 are gold and exactly one is the ring. The ring starts in the pan.
+- **Only new gravel changes which grains were placed.** It comes only when the player or the prospector asks for it, and it has another ring unless the player chose one.
+- **Gravel that's brought for a ring hides that ring, and no other.** It's a new lot, with no time, help or work and with its ring still lost, and the prospector doesn't start on it. Getting your choice from the button to the game is only tested.
 - **A ring is weighed in only after it has been found in that same gravel,** so asking for one doesn't win it. The logbook has a ring only if an entry does.
-- **Every grain is in the pan or the heap.** None is lost, made or doubled. The report's four counts are those of the pan and the heap.
+- **Every grain is in the pan or the heap.** None is lost, made or doubled. The four counts are those of the pan and the heap.
 - **A stack is short.** It never has more than 12 grains.
 - **Grains move only by sinking, washing, going over the lip or being scooped.** The next three rules say what those do.
-- **Only loosened grains change order, by their density.** When a grain is asked to sink, it trades places with the one beneath exactly if both are loose and it's the denser. Sinking never moves a packed grain or lifts gold. Loosening and packing move nothing.
+- **Only loosened grains change order, by their density.** A grain that's shaken trades places with the one beneath exactly if both are loose and it's the denser. Sinking never moves a packed grain or lifts gold. Loosening and packing move nothing.
 - **Water takes only the top of a stack.** It puts that on top of a neighboring stack or, from a cell at the lip, on top of the heap. Nothing else moves with it, and the heap grows in no other way.
 - **Only a scoop takes from the heap,** and from its top. After the opening one, a scoop comes only when it's asked for, and takes no more than a quarter of the gravel. While the player has the pan, each press is exactly one scoop.
 - **The ring is found only while it's in the pan,** and a find is never undone.
 - **What the advice says of the ring and the load is true.** The ring is said to have gone over the lip only if it's in the heap, to be lost only until it's found, and to be "there" only while it's in the pan. A pan is called good, or mostly heavy, only if under half of it is quartz and slate.
 - **The prospector** scoops only for a ring that's in the heap, and asks for new gravel only after stopping to admire the pan. At that moment the ring has been found and is in the pan, with under 1,100 grains, of which under half are quartz and slate.
-- **A weighing says exactly what's in the pan:** its gold, its grains, and the ring exactly if that's found and there. It comes exactly when the player asks for it while they have the pan, with no scoop under way and under 2,000 grains, and it moves no grain. The grades go by the counts above, and the page asks for an entry only for a weighing.
-- **Each lot has its own time and help.** Its time is its count of the game's steps, at 60 to the second, rounded down. It's helped exactly if a grain has gone over the lip in a step for which the prospector had the pan.
-- **Unweighed work stays until it's weighed or thrown back,** whoever has the pan. Holding the pan and scooping count as work, and New gravel or a ring's button asks exactly when there is some. The page asks the game to throw a pan back only after a yes.
+- **A weighing says exactly what's in the pan:** its gold, its grains, and the ring exactly if that's found and there. It comes only when the player asks for it, and is granted exactly if they have the pan, no scoop is under way and there are under 2,000 grains. It moves no grain. The grades go by the counts above, and only a weighing writes an entry.
+- **Each lot has its own time and help.** Its time is its count of the game's steps, at 60 to the second, rounded down. It's helped exactly if a grain has gone over the lip while the prospector had the pan.
+- **While the page is open, gravel with your unweighed work in it is replaced only after you've said yes,** whoever has the pan. Holding the pan and scooping count as work. New gravel or a ring's button asks exactly when there is some.
 - **Weighing in is advised only when it would work.**
 - **The logbook lists each entry that it's given once,** by when it was weighed, latest first. Its total, its rings and its best pan are as described above.
-- **The pan is held by the latest finger that's still down,** and by nothing that has let go. When that one lifts or is interrupted, the latest of the others takes over, from where it is now. A mouse or a pen counts as a finger. Losing the focus forgets them all, which is only tested.
+- **The pan is held by the latest finger that's still down,** and by nothing that has let go. When that one lifts or is interrupted, the latest of the others takes over, from where it is now. A mouse or a pen counts as a finger.
 - **A key is let go when it comes up,** whatever letter it types by then. Pressing or releasing one changes no other, except that Command lets go of them all.
-- **The world's clock keeps time** to within 2%, however long it runs. It starts over each hour, when the trout and the leaves jump to new places.
+- **The world's clock keeps time with the game's steps,** to within 2%, however long it runs. It starts over each hour, when the trout and the leaves jump to new places.
 
 The gravel has a history of its moves, which only proofs keep. It has to lead from the heap at the start to where each grain is now, every entry has to be one of the four moves, and no frame can take one back. So code that moved grains in any other way wouldn't pass `stet prove`, wherever it was written.
 
@@ -84,7 +84,9 @@ This is where the proofs stop:
 
 - They go by each cell's list of neighbors. A test checks, for every cell, that those are the cells that touch it, and that one is missing only over the lip.
 - They don't say that anything ever moves, or which grains the physics loosens or washes.
-- They begin after the browser's events have become key events, places and requests, and end at the report. Passing on the events, what each key does, and showing the report are only tested.
+- They begin once a press or a key has reached the game, and end with the counts and the advice that it gives back. Passing on the browser's events, what each key does, and showing the results are only tested.
+- They say how the game answers a button, but not that it answers every press. Presses wait while the GPU is away. If one of them then leads to the question or a weighing, the later ones are dropped, apart from scoops. So a chosen ring can be lost, as REVIEWS.md shows.
+- They count time in the game's steps, and not by a real clock. Below 10 frames a second the game slows down, so an entry's time is less than the time that passed.
 - The logbook's proofs begin with the entries that the browser gives back. Saving them, keeping one for each lot, and dating a new one after all the others are only tested.
 - The rule that new gravel has to be asked for knows `Gravel.new` as the only way to make gravel. If gravel.stet gets another, add it to the claims in world.stet and app.stet that name that one.
 - They're about calls that return. Indexes and sums that the compiler can't prove safe are checked at run time, and a failed check would stop the game.
@@ -96,6 +98,7 @@ These are only tested:
 - The pan's motion, which stays within its limits under generated gestures, windows and frame rates.
 - The controls. In the page, tests hold each arrow, use up to three fingers and both of a mouse's buttons, interrupt a touch, and take the focus away during a drag and while a key is held. A model of a Mac's keyboard tries modifiers, and letters that aren't Latin.
 - That no context menu opens while a pointer holds the pan, that asking for one doesn't let go, and that it's left to the browser at other times. A mouse lets go with its main button, even if another is still down. test/context_menu.mjs checks these in Chromium.
+- That losing the GPU doesn't start a new game, and that losing the focus lets go of the pan.
 - The rest of the advice, that the prospector gets the job done, and that they hand the pan back.
 - That the game stands still behind the logbook and the question, that both let go of the pan, and that both work by keyboard.
 - The rings' buttons: which places have one, that each asks for the ring that it names, that the page carries the choice through the question and forgets it after a no, and that the page then leaves the pan with the player. Tests also use them by keyboard, and tap them in the smallest windows.
