@@ -28,3 +28,40 @@ Each of these was seen, and none is counted as a bug.
 - A logbook of 2,001 entries opened in about 50 ms, with the right total.
 
 All of this was on a GPU in software, mostly with drawing turned off.
+
+## 2027-01-08, of 901e8d5
+
+A second review, which looked where the first didn't. The code is the same, so the bug above is still open.
+
+### Bug: on a phone, zooming in on the logbook can leave every button out of reach
+
+- **Input.** On a 390x844 touch screen, open the **Logbook** and spread two fingers in the middle of it, as you would to look at a ring or read its engraving. At 1.8 times, tap **Pan for the ruby**. Then pinch to zoom out, or drag toward the buttons.
+- **Right answer.** The whole page comes back, by itself or by that pinch, which does zoom out while the logbook is open. README.md says that the buttons all show on such a screen, and that "Logbook always works".
+- **What it did.** The page stayed zoomed in, with all five buttons and the advice off the screen. Pinches and swipes at four heights, and a double tap, neither zoomed nor scrolled it. They moved the pan, and poured gravel out. It was still zoomed after a reload.
+- **It can cost a finished pan,** and a slight zoom is enough. With 203 gold and a found ring in 1,928 grains, I opened the logbook, zoomed to 1.24 times near its top, slid it over to **Close** and tapped that. Weigh in couldn't be reached. Trying to zoom out poured away 321 grains, 2 of them gold, and reloading lost the pan.
+
+That's the built page, in Chromium's phone emulation with its touch events. A real phone may have a way out that this doesn't, such as turning it on its side.
+
+### Small bug: with the browser's larger text, the buttons cover the ring's line
+
+- **Input.** Set the browser's font size to 24, which is Chromium's "Very large", and open the page at 1366x650, as on a small laptop.
+- **Right answer.** No words are covered. README.md says that of any window from 640x320 up, and warns only that a wider font may take some room from the scene.
+- **What it did.** Take the pan and Scoop the heap lie over "The ring is still lost.", which is where a found ring is named. At size 20 ("Large"), Take the pan overlaps that panel at 1280x600. At size 24 on a 360x640 phone, the counts' panel, the advice and Logbook run 9 pixels off the right edge.
+
+### For the owner to decide
+
+Both were seen, and neither is counted as a bug.
+
+- **Wide circles inside the pan pour its water out.** The advice is to "drag in circles inside the pan". At nine tenths of the way to the rim and a turn every 1.5 seconds, it said "The pan is dry" after 20 seconds. At eight tenths it stayed full. No gold was lost.
+- **A double click on Close counts as work,** since the second click lands on the scene. So New gravel asks "Throw this pan back?" of a pan that has just been weighed.
+
+### Tried, with nothing wrong
+
+- The prospector on 25 lots in an upright window, and on 12 that had been swirled and poured at once, 4 of them with the ring in the heap, up to 3,400 grains down. All were finished, the slowest in 243 seconds.
+- Clearing the site's data during play, and then weighing in: the entry outlasted a reload. Leaving the page and coming Back kept the pan, and showed an entry that another tab had made meanwhile.
+- Logbooks of 60 to 5,000 entries, by the End key, the scroll bar and a jump to the middle. The total of the 5,000 was right, and its oldest entry could be read at 320x500. One jump showed no rows after 0.7 seconds on a busy machine, and 12 more tries didn't repeat that.
+- Enter held on New gravel didn't throw the pan back, and Throw it back isn't under New gravel in any of 14 windows. Double clicks on Weigh in and Logbook left the logbook open. A click on a disabled button didn't take the pan, and a mouse that was released outside the window let go.
+- Ten minutes of the game's time, and 100 presses of New gravel, didn't grow the script's memory. The browser's own stayed about level over 6,600 frames.
+- Windows from 1x1 to 9000x500, forced colors, and plain HTTP, where the page says that it needs WebGPU and the logbook opens.
+
+All of this was on a GPU in software, with drawing turned off except for pictures.
