@@ -300,3 +300,46 @@ test "choosing a ring asks about unweighed work, and only a yes to that question
   if is_chosen_again { press(tab, "Just watch") }
   expect next_find(tab).contains(if is_chosen_again { "an emerald" } else { "a sapphire" })
 }
+
+// ## Presses that come before the game has answered another
+
+// The button may be disabled by now.
+fn try_click(tab: BrowserTab, button: Str) {
+  if tab.is_enabled(button) { tab.click(button) }
+}
+
+fn try_without_gpu_then_open_logbook(tab: BrowserTab, button: Str) {
+  tab.lose_gpu(missing_for: 1s)
+  wait(300ms)
+  try_click(tab, button)
+  wait(700ms)
+  tab.click("Logbook")
+  wait(5s)
+}
+
+test "New gravel, tried while the GPU was away, isn't answered in place of a chosen diamond" {
+  set_time_limit(600s)
+  tab = open_river()
+  hold_key(tab, "right", 4s)
+  try_without_gpu_then_open_logbook(tab, "New gravel")
+  press(tab, "Pan for the diamond")
+  wait(1s)
+  press(tab, "Throw it back")
+  press(tab, "Just watch")
+  expect next_find(tab).contains("a diamond ring")
+}
+
+test "nor is Weigh in" {
+  set_time_limit(600s)
+  tab = open_river()
+  _ = pan_down([tab])
+  try_without_gpu_then_open_logbook(tab, "Weigh in")
+  press(tab, "Pan for the diamond")
+  expect tab.count(css(".logbook")) == 0
+  press(tab, "Throw it back")
+  press(tab, "Logbook")
+  expect tab.has_text(css(".invitation"), "No pans yet")
+  tab.press("escape")
+  press(tab, "Just watch")
+  expect next_find(tab).contains("a diamond ring")
+}
