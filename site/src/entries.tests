@@ -343,3 +343,24 @@ test "nor is Weigh in" {
   press(tab, "Just watch")
   expect next_find(tab).contains("a diamond ring")
 }
+
+type Delay = gpu_is_away | frame_is_late
+
+test "a press that the game hasn't answered doesn't come back when the logbook closes" {
+  set_time_limit(600s)
+  tab = open_river()
+  hold_key(tab, "s", 1s)
+  if each(Delay.all) == :gpu_is_away {
+    try_without_gpu_then_open_logbook(tab, "New gravel")
+  } else {
+    tab.click("New gravel")
+    tab.click("Logbook")
+    wait(1s)
+  }
+
+  expect tab.count(role(:dialog)) == 1
+  press(tab, "Close")
+  expect tab.count(role(:dialog)) == 0
+  press(tab, "New gravel")
+  expect tab.is_visible("Throw this pan back?")
+}

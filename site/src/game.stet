@@ -67,6 +67,15 @@ pub fn Game.advance(edit self, input: Input, seconds: F32) -> ignorable Outcome 
       and not @lot.is_helped
   }
 
+  // However many presses have waited, an earlier one is never answered in place of the latest.
+  claim match latest_press(input.requests) {
+    some(:new_gravel(ring)) =>
+      result == :must_ask(ring) or (result == :played and @world.seed > was.seed)
+    some(:throw_back(_)) => result == :played and @world.seed > was.seed
+    some(_) => result is not :must_ask(_) or not can_weigh(@world, input.is_watching)
+    none => result == :played
+  }
+
   // No lot gets an earlier one's seed, by which it would replace that one's entry.
   claim @world.seed >= was.seed and (@world.seed == was.seed) == (World.new.calls.size == 0)
 
@@ -163,6 +172,12 @@ spec fn last_choice(acts: [Act]) -> Keepsake? {
     :new_gravel(ring) | :throw_back(ring) => ring
     else => last_choice(acts[..acts.size - 1])
   }
+}
+
+// The last request that's for gravel or for a weighing.
+spec fn latest_press(acts: [Act]) -> Act? {
+  act = try acts.last()
+  if act is :hold | :scoop { latest_press(acts[..acts.size - 1]) } else { act }
 }
 
 // This is all that happens to the game while it stands still.

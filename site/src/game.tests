@@ -286,3 +286,24 @@ test "choosing a ring asks about unweighed work, and gives the player the pan on
   expect game.ask([:throw_back(:diamond)], input: watching_idly) == :played
   expect game.world.keepsake == :diamond and game.lot == Lot {} and game.prospector is none
 }
+
+// ## Several presses in one frame
+
+type Presses = List<Act> where it.size <= 3
+
+test "whatever was pressed before it, a ring's button brings that ring and weighs nothing" (
+  earlier: Presses,
+  ring: Keepsake,
+  has_work: Bool,
+) {
+  set_time_limit(300s)
+  var game = Game { world: panned_down_to(1999, 289, true) }
+  if has_work { game.ask([:hold]) }
+  outcome = game.ask(earlier + [Act.new_gravel(ring)])
+  if outcome != :played {
+    expect outcome == :must_ask(ring)
+    game.ask([:throw_back(ring)])
+  }
+
+  expect game.world.keepsake == ring and game.world.seed > 1
+}
