@@ -1,7 +1,5 @@
 # Panning for the Ring
 
-One question is open. Should **Pan for the sapphire** and its like throw out unweighed work without asking? (They ask, as New gravel does, since only Throw it back may throw such work out.)
-
 A pan of river gravel, seen from above. Among its 14,000 grains are 300 flakes of gold and one lost ring. Swirl it and the heavy grains work downward. Tilt it and the water takes the top ones over the lip, to a heap on the sandbar. As the load thins, crescents of garnet, black sand and gold appear along its edge. A slice at the side shows what's going on under the surface.
 
 | To | With a pointer or a finger | With keys |
@@ -51,6 +49,12 @@ Each empty place in the logbook has a button that names its stone, such as **Pan
 The button closes the logbook, and brings fresh gravel that hides that ring, even if the last hid it too. You have the pan, as after Take the pan. It's a new lot like any other: its time starts at 0:00, it isn't helped, and its ring gets into the logbook only by being found and weighed in. The choice is for that one lot, so New gravel and the prospector then move on to another ring.
 
 If the pan has your unweighed work in it, the button first asks "Throw this pan back?". **Throw it back** brings the ring that you chose. **Keep panning** forgets the choice, and leaves the pan with whoever had it.
+
+## Presses
+
+A press is answered on the next frame, even while the game stands still. While the GPU is away, the buttons that need the game are disabled. Logbook still works, and so does a question that's already open.
+
+If several buttons are pressed within one frame, a weigh-in or a question gives way to a later press for gravel or a weigh-in, and no question is asked over the logbook.
 
 ## The rules
 

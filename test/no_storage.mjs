@@ -2,7 +2,6 @@
 // Opens the built page in a browser that refuses it any storage, which a page test can't arrange.
 // It needs no GPU.
 import assert from "node:assert/strict";
-import { setTimeout as sleep } from "node:timers/promises";
 import { withPage } from "./support/chromium.mjs";
 
 function refuseStorage() {
@@ -13,14 +12,7 @@ function refuseStorage() {
   window.isRefused = true;
 }
 
-await withPage({ selector: ".controls" }, async ({ send, evaluate }) => {
-  async function until(expression) {
-    for (let tries = 0; !await evaluate(`Boolean(${expression})`); tries++) {
-      assert(tries < 600, `never true: ${expression}`);
-      await sleep(100);
-    }
-  }
-
+await withPage({ selector: ".controls" }, async ({ send, evaluate, until }) => {
   async function readLogbook() {
     await evaluate("document.querySelector('.controls button:last-of-type').click()");
     await until("document.querySelector('.invitation')");
@@ -29,7 +21,6 @@ await withPage({ selector: ".controls" }, async ({ send, evaluate }) => {
 
   assert.doesNotMatch(await readLogbook(), /isn’t saved/);
 
-  await send("Page.enable");
   await send("Page.addScriptToEvaluateOnNewDocument", { source: `(${refuseStorage})()` });
   await send("Page.reload");
   await until("window.isRefused && document.querySelector('.controls')");

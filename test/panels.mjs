@@ -58,10 +58,7 @@ function findFaults(advice, rings, hasTouch) {
   return [...faults];
 }
 
-const softwareGpu = ["--enable-unsafe-webgpu", "--use-webgpu-adapter=swiftshader",
-  "--enable-features=Vulkan", "--use-vulkan=swiftshader", "--use-angle=swiftshader"];
-
-await withPage({ selector: ".ledger", flags: softwareGpu }, async ({ send, evaluate }) => {
+await withPage({ selector: ".ledger", hasGpu: true }, async ({ send, evaluate }) => {
   // The panels come with the first frame. Any more would be slow, and would change the words.
   await evaluate("requestAnimationFrame = () => 0");
 

@@ -107,15 +107,22 @@ task play {
 
     // A hidden tab gets no frames, so the gap is limited.
     gap = min(now - replace(edit last_frame, now), 100.0)
-    seconds: F32 = if input.is_paused { 0 } else { F32(gap / 1000.0) }
+    is_still = input.is_paused or @has_gpu != true
+    seconds: F32 = if is_still { 0 } else { F32(gap / 1000.0) }
+    if @has_gpu == true { @layout = layout_of(canvas) }
+
+    // Even while the game stands still, no press is left waiting for a later one to overtake.
+    if is_still and not input.has_requests {
+      game.resize(@layout)
+    } else {
+      advance(edit game, seconds)
+    }
 
     // A painter is lost with its GPU, and another GPU may have come since the last frame.
     if replace(edit losses_seen, @gpus_lost) != @gpus_lost { painter = none }
     if @has_gpu != true { continue }
 
     graphics.resize_to_display(canvas)
-    @layout = layout_of(canvas)
-    if input.is_paused { game.resize(@layout) } else { advance(edit game, seconds) }
     if painter is none { painter = Painter(game.world) }
     if edit painter is some(ready) { ready.draw(game.world, canvas, seconds) }
 
@@ -151,11 +158,12 @@ view Page() {
       <CutawayCaption layout={@layout}/>
       if @fingertip is some(at) { <Fingertip at={at}/> }
     }
-    <Controls report={@playable}/>
+    <Controls report={@playable} is_ready={@has_gpu == true}/>
     if input.is_logbook_open {
       <OpenLogbook
         just_weighed={input.just_weighed}
         has_game={@playable is not none}
+        is_ready={@has_gpu == true}
         on.pan_for={input.pan_for(value)}
         on.close={input.close_logbook()}
       />

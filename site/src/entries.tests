@@ -344,23 +344,32 @@ test "nor is Weigh in" {
   expect next_find(tab).contains("a diamond ring")
 }
 
-type Delay = gpu_is_away | frame_is_late
-
+// test/one_frame.mjs tries this with presses that come within a frame.
 test "a press that the game hasn't answered doesn't come back when the logbook closes" {
   set_time_limit(600s)
   tab = open_river()
   hold_key(tab, "s", 1s)
-  if each(Delay.all) == :gpu_is_away {
-    try_without_gpu_then_open_logbook(tab, "New gravel")
-  } else {
-    tab.click("New gravel")
-    tab.click("Logbook")
-    wait(1s)
-  }
-
+  try_without_gpu_then_open_logbook(tab, "New gravel")
   expect tab.count(role(:dialog)) == 1
   press(tab, "Close")
   expect tab.count(role(:dialog)) == 0
   press(tab, "New gravel")
   expect tab.is_visible("Throw this pan back?")
+}
+
+test "while the GPU is away only Logbook can be pressed, and a yes still brings the chosen ring" {
+  set_time_limit(600s)
+  tab = open_river()
+  hold_key(tab, "right", 4s)
+  pan_for(tab, "diamond")
+  tab.lose_gpu(missing_for: 1s)
+  wait(100ms)
+  press(tab, "Throw it back")
+  expect tab.texts(css(".controls button:enabled")) == ["Logbook"]
+  press(tab, "Logbook")
+  wait(3s)
+  expect tab.has_text(css(".advice"), "Gravel from the river")
+  press(tab, "Close")
+  press(tab, "Just watch")
+  expect next_find(tab).contains("a diamond ring")
 }

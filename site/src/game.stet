@@ -24,6 +24,9 @@ pub type Act = hold | scoop | new_gravel(Keepsake?) | throw_back(Keepsake?) | we
 
 fn Act.is_for_gravel(self) -> Bool { self is :new_gravel(_) | :throw_back(_) }
 
+// Whether it could lead to a question or a weighing, of which a frame can show only one.
+fn Act.is_decisive(self) -> Bool { self is not :hold | :scoop }
+
 fn Act.has_chosen_ring(self) -> Bool { self is :new_gravel(some(_)) | :throw_back(some(_)) }
 
 // What came of a frame. Unless it was `played`, no time has passed, and the page has something to
@@ -129,15 +132,19 @@ pub fn Game.advance(edit self, input: Input, seconds: F32) -> ignorable Outcome 
       @world.keepsake == ring and @world.seed > was.seed and not is_watching and not @lot.is_helped
     }
 
-    // Once there's something to show, this gravel has to stay. But no press of Scoop is lost.
-    if outcome == :played {
-      outcome = @answer(request, input)
-
-      // Gravel that the player has chosen is theirs to pan.
-      if outcome == :played and request.has_chosen_ring() { is_watching = false }
-    } else if request == :scoop {
-      _ = @answer(request, input)
+    // A weighing can't be taken back, so it gives way to a later press before it's made.
+    if request == :weigh_in and input.requests[index + 1..].any(act => act.is_decisive()) {
+      continue
     }
+
+    if request == :hold and outcome is :weighed(_) { continue }
+
+    // A later press withdraws an earlier one's question, unless it's a weigh-in that's refused.
+    answer = @answer(request, input)
+    if answer != :played or request.is_for_gravel() { outcome = answer }
+
+    // Gravel that the player has chosen is theirs to pan.
+    if answer == :played and request.has_chosen_ring() { is_watching = false }
   }
 
   @prospector = if is_watching { @prospector else Prospector() } else { none }

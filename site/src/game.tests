@@ -122,10 +122,17 @@ test "a weigh-in that was overtaken by a scoop or by the prospector does nothing
   expect game.ask([:scoop, :weigh_in]) == :played
 }
 
-test "of the presses that follow a weigh-in within its frame, only a scoop counts" {
+test "a scoop that follows a weigh-in within its frame counts too, but a touch doesn't" {
   var game = Game { world: panned_down_to(1999, 289, true) }
-  expect game.ask([:weigh_in, :new_gravel(none), :scoop]) is :weighed(_)
+  expect game.ask([:weigh_in, :hold]) is :weighed(_) and game.lot.work == :weighed
+  expect game.ask([:weigh_in, :scoop]) is :weighed(_)
   expect game.world.seed == 1 and game.world.to_scoop == 3500
+}
+
+test "of Weigh in and New gravel within one frame, the later is answered" {
+  var game = Game { world: panned_down_to(1999, 289, true) }
+  expect game.ask([:hold, :weigh_in, :new_gravel(none)]) == :must_ask(none)
+  expect game.ask([:new_gravel(none), :weigh_in]) is :weighed(_) and game.world.seed == 1
 }
 
 test "a pan that's taken before the prospector has poured isn't helped" {

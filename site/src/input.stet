@@ -28,6 +28,8 @@ pub var just_weighed: Weighing? = none
 // While something covers the scene, the game stands still, and nothing can take hold of the pan.
 pub live is_paused = @is_logbook_open or @is_asking
 
+pub live has_requests = not @requests.is_empty()
+
 // Hands over the requests that have been made since the last call.
 pub fn collect(layout: Layout) -> Input {
   Input {
@@ -58,6 +60,8 @@ pub fn pan_for(ring: Keepsake) {
 }
 
 pub fn ask_to_throw_back(ring: Keepsake?) {
+  // Logbook was pressed later, within the same frame.
+  if @is_logbook_open { return }
   @held = Pressed()
   @chosen_ring = ring
   @is_asking = true

@@ -8,7 +8,13 @@ import ./keepsake { Keepsake }
 import ./logbook { Row }
 import ./weighing { Weighing, target_load }
 
-pub view OpenLogbook(just_weighed: Weighing?, has_game: Bool, on.pan_for: Keepsake, on.close) {
+pub view OpenLogbook(
+  just_weighed: Weighing?,
+  has_game: Bool,
+  is_ready: Bool,
+  on.pan_for: Keepsake,
+  on.close,
+) {
   live book = entries.book
 
   <dialog.Dialog class="logbook light" aria-label="Logbook" on.close={on.close()}>
@@ -44,6 +50,7 @@ pub view OpenLogbook(just_weighed: Weighing?, has_game: Bool, on.pan_for: Keepsa
     <RingTray
       rings={@book.rings}
       can_pan={has_game and not entries.is_loading}
+      is_ready={is_ready}
       on.pan_for={on.pan_for(value)}
     />
     if not @book.rows.is_empty() { <EntryTable rows={@book.rows} best={@book.best?.lot}/> }
@@ -69,7 +76,7 @@ view Result(weighing: Weighing) {
   </section>
 }
 
-view RingTray(rings: List<Keepsake>, can_pan: Bool, on.pan_for: Keepsake) {
+view RingTray(rings: List<Keepsake>, can_pan: Bool, is_ready: Bool, on.pan_for: Keepsake) {
   <section class="tray">
     <h3>"Rings: {rings.size} of {Keepsake.all.size}"</h3>
     <ul>
@@ -81,7 +88,9 @@ view RingTray(rings: List<Keepsake>, can_pan: Bool, on.pan_for: Keepsake) {
             <svg viewBox="0 0 40 48" aria-hidden="true"><circle cx="20" cy="31" r="13.5"/></svg>
             "Still lost"
             if can_pan {
-              <button on.click={on.pan_for(ring)}>"Pan for the {ring.name}"</button>
+              <button disabled={not is_ready} on.click={on.pan_for(ring)}>
+                "Pan for the {ring.name}"
+              </button>
             }
           </li>
         }

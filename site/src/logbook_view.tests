@@ -204,8 +204,11 @@ test "an empty logbook has five buttons, but only while there's a GPU" {
   tab = open_with([], has_gpu: true)
   expect tab.texts(ring_buttons) == five_buttons
   tab.lose_gpu(missing_for: 3s)
+  wait(100ms)
+  expect five_buttons.all(label => tab.is_disabled(label))
   expect becomes_true(3s, () => tab.count(ring_buttons) == 0)
   expect becomes_true(5s, () => tab.texts(ring_buttons) == five_buttons)
+  expect five_buttons.all(label => tab.is_enabled(label))
 }
 
 test "Enter closes a logbook that has just opened and keeps the gravel, and Tab reaches each ring" {

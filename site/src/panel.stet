@@ -42,9 +42,10 @@ pub view Fingertip(at: Vec2) {
 }
 
 // `report` is none while there's no game to play, when there's still the logbook to read.
-pub view Controls(report: Report?) {
+// `is_ready` is false while the game waits for a GPU.
+pub view Controls(report: Report?, is_ready: Bool) {
   <div class="controls">
-    if report is some(now) { <PanButtons report={now}/> }
+    if report is some(now) { <PanButtons report={now} is_ready={is_ready}/> }
     <button on.click={input.open_logbook()}><Icon name={icons.book_open}/>"Logbook"</button>
     if report is not none {
       <p class="keys">"Hold " <kbd>"S"</kbd> " to swirl, arrows to tilt."</p>
@@ -52,23 +53,27 @@ pub view Controls(report: Report?) {
   </div>
 }
 
-view PanButtons(report: Report) {
-  <button class.primary={input.is_watching} on.click={input.toggle_watching()}>
+view PanButtons(report: Report, is_ready: Bool) {
+  <button
+    class.primary={input.is_watching}
+    disabled={not is_ready}
+    on.click={input.toggle_watching()}
+  >
     if input.is_watching {
       <Icon name={icons.hand}/>"Take the pan"
     } else {
       <Icon name={icons.eye}/>"Just watch"
     }
   </button>
-  <button disabled={report.in_heap == 0} on.click={input.ask_for(:scoop)}>
+  <button disabled={not is_ready or report.in_heap == 0} on.click={input.ask_for(:scoop)}>
     <Icon name={icons.shovel}/>"Scoop the heap"
   </button>
-  <button on.click={input.ask_for(:new_gravel(none))}>
+  <button disabled={not is_ready} on.click={input.ask_for(:new_gravel(none))}>
     <Icon name={icons.waves}/>"New gravel"
   </button>
   <button
     class.primary={report.can_weigh}
-    disabled={not report.can_weigh}
+    disabled={not is_ready or not report.can_weigh}
     on.click={input.ask_for(:weigh_in)}
   >
     <Icon name={icons.scale}/>"Weigh in"

@@ -16,15 +16,20 @@ function serveSite(request, response) {
   response.writeHead(200, { "content-type": types[extname(file)] ?? "" }).end(readFileSync(file));
 }
 
-// Calls `steps` once the page has an element that matches `selector`.
-export async function withPage({ selector, flags = [] }, steps) {
+const softwareGpu = ["--enable-unsafe-webgpu", "--use-webgpu-adapter=swiftshader",
+  "--enable-features=Vulkan", "--use-vulkan=swiftshader", "--use-angle=swiftshader"];
+
+// Calls `steps` once the page has an element that matches `selector`. A GPU draws nothing, since that
+// would be slow in software.
+export async function withPage({ selector, hasGpu = false }, steps) {
   const server = createServer(serveSite);
   await once(server.listen(0, "127.0.0.1"), "listening");
 
   const profile = mkdtempSync(join(tmpdir(), "panning-"));
   const chromium = spawn(
     process.env.CHROME ?? process.env.CHROME_PATH ?? "chromium",
-    ["--headless", "--no-sandbox", "--remote-debugging-pipe", `--user-data-dir=${profile}`, ...flags],
+    ["--headless", "--no-sandbox", "--remote-debugging-pipe", `--user-data-dir=${profile}`,
+      ...hasGpu ? softwareGpu : []],
     { stdio: ["ignore", "ignore", "ignore", "pipe", "pipe"], timeout: 500_000 },
   );
   const gone = once(chromium, "exit");
@@ -48,17 +53,29 @@ export async function withPage({ selector, flags = [] }, steps) {
   }
 
   async function evaluate(expression) {
-    const reply = await send("Runtime.evaluate", { expression, returnByValue: true });
+    const reply = await send("Runtime.evaluate", { expression, returnByValue: true, awaitPromise: true });
     assert(!reply.exceptionDetails, reply.result.description);
     return reply.result.value;
   }
 
+  async function until(expression) {
+    for (let tries = 0; !await evaluate(`Boolean(${expression})`); tries++) {
+      assert(tries < 3000, `never true: ${expression}`);
+      await sleep(100);
+    }
+  }
+
+  const frames = () => evaluate(
+    "new Promise(done => requestAnimationFrame(() => requestAnimationFrame(() => setTimeout(done))))");
+
   try {
     const { targetId } = await send("Target.createTarget", { url: "about:blank" });
     ({ sessionId } = await send("Target.attachToTarget", { targetId, flatten: true }));
+    await send("Page.enable");
+    if (hasGpu) await send("Page.addScriptToEvaluateOnNewDocument", { source: "GPURenderPassEncoder.prototype.draw = () => {}" });
     await send("Page.navigate", { url: `http://127.0.0.1:${server.address().port}/` });
-    while (!await evaluate(`document.querySelector("${selector}") !== null`)) await sleep(100);
-    await steps({ send, evaluate });
+    await until(`document.querySelector("${selector}")`);
+    await steps({ send, evaluate, until, frames });
   } finally {
     chromium.kill();
     await gone;
