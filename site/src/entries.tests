@@ -53,7 +53,9 @@ fn seconds_of(time: Str) -> Int? {
   (try minutes.to_int()) * 60 + (try (try seconds).to_int())
 }
 
-test "a weigh-in shows what's in the pan, and a second one of the same gravel replaces it" {
+const ring_question = "Weigh in without the ring?"
+
+test "a weigh-in shows what's in the pan, and a second replaces it, asking if the ring would go" {
   set_time_limit(600s)
   tab = open_river()
   expect tab.is_visible("Target for a weigh-in: under 2,000 grains") and tab.count(css(".met")) == 0
@@ -69,6 +71,11 @@ test "a weigh-in shows what's in the pan, and a second one of the same gravel re
     == ["Careless", "{before[0]} gold in {before[2]} grains, after {time}"]
   expect tab.name_of(css(".result .jewel")) == "ruby ring" and tab.count(role(:alert)) == 0
 
+  // With the ring still in the pan, there's nothing to ask.
+  tab.press("escape")
+  press(tab, "Weigh in")
+  expect column(tab, 3) == [before[2]] and tab.is_visible("Rings: 1 of 5")
+
   // The heavy grains lie away from the lip, so swirling while pouring that way loses the ring.
   tab.press("escape")
   for round in 0..20 {
@@ -80,10 +87,36 @@ test "a weigh-in shows what's in the pan, and a second one of the same gravel re
     wait(2s)
   }
 
+  // It asks even though another entry has that ring, and a no changes nothing.
+  weighing = Weighing { gold: 0, grains: 1, ring: :ruby, seconds: 90, is_helped: false }
+  other = json.encode(Entry { weighing, weighed_at: Moment.from_seconds(0) })
+  tab.store_file("logbook/other", other.bytes)
+  for key in ["enter", "escape"] {
+    press(tab, "Weigh in")
+    expect tab.is_visible(ring_question) and tab.is_focused("Keep panning")
+    behind = ledger(tab)
+    hold_key(tab, "left", 3s)
+    expect ledger(tab) == behind
+    tab.press(key)
+    press(tab, "Logbook")
+    expect column(tab, 2) == [before[0], "0"] and tab.count(css(".entries .jewel")) == 2
+    tab.press("escape")
+    press(tab, "New gravel")
+    expect tab.is_visible("Throw this pan back?")
+    tab.press("escape")
+  }
+
+  tab.store_file("logbook/other", none)
   after = ledger(tab)
   press(tab, "Weigh in")
+  press(tab, "Weigh it anyway")
   expect column(tab, 1) == ["Careless Best"] and column(tab, 2) == [after[0]]
   expect tab.texts(css(".total p")) == [after[0]] and tab.count(css(".tray .vacant")) == 5
+
+  // The entry has no ring to lose now.
+  tab.press("escape")
+  press(tab, "Weigh in")
+  expect tab.is_visible("Rings: 0 of 5")
 
   // There's no unweighed work to ask about, and the next gravel has no entry until it's weighed.
   tab.click("Close")
