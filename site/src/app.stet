@@ -26,8 +26,14 @@ claim never uses Gravel.discard except [Sediment.step]
 claim never uses Sediment.scoop_grain except [World.new, World.step]
 claim never uses Gravel.scoop except [Sediment.scoop_grain]
 
-// The game is told to throw a pan back only when the player has said so.
-claim before input.ask_for(act) { act is not :throw_back(_) or dialog.confirm returned true }
+// The game is told to throw a pan back, or to give up a ring, only after a yes to that question.
+claim before input.ask_for(act) {
+  match act {
+    :throw_back(_) => dialog.confirm(title: "Throw this pan back?") returned true
+    :weigh_anyway => dialog.confirm(title: "Weigh in without the ring?") returned true
+    else => true
+  }
+}
 
 // Only `advance` writes in the logbook.
 claim never uses entries.write except [advance]
@@ -73,7 +79,14 @@ fn advance(edit game: Game, seconds: F32) {
     last Game.advance returned outcome and outcome == :weighed(written)
   }
 
-  match game.advance(input.collect(@layout), seconds) {
+  // It takes the place of one that has a ring only if it has one too, or the player has said yes.
+  claim before entries.write(lot, written) {
+    written.ring is not none
+      or last entries.has_ring(lot) returned false
+      or (last input.collect returned given and given.requests.has(:weigh_anyway))
+  }
+
+  match game.advance(input.collect(@layout, entries.has_ring(game.world.seed)), seconds) {
     :played => {}
     :must_ask(ring) => input.ask_to_throw_back(ring)
     :weighed(weighing) => {

@@ -15,6 +15,10 @@ pub live book = Logbook(@saved.all)
 pub live is_loading = @saved.is_loading
 pub live is_unsaved = @saved.has_failed or @saved.is_unavailable
 
+fn key_of(seed: Int) -> Text { "{@visit}-{seed}" }
+
+pub fn has_ring(seed: Int) -> Bool { @saved.all.get(key_of(seed))?.weighing.ring is not none }
+
 pub fn write(seed: Int, weighing: Weighing) {
-  @saved.set("{@visit}-{seed}", logbook.entry_for(weighing, Clock.now(), @saved.all))
+  @saved.set(key_of(seed), logbook.entry_for(weighing, Clock.now(), @saved.all))
 }

@@ -19,10 +19,19 @@ pub type Game {
 
 // What the player can do. `hold` is taking hold of the pan, even for less than a frame.
 // `throw_back` is saying yes when new gravel has asked. Each of those two has the ring that the
-// gravel is to hide, if the player has chosen one.
-pub type Act = hold | scoop | new_gravel(Keepsake?) | throw_back(Keepsake?) | weigh_in
+// gravel is to hide, if the player has chosen one. `weigh_anyway` is saying yes when a weigh-in has
+// asked.
+pub type Act =
+  | hold
+  | scoop
+  | new_gravel(Keepsake?)
+  | throw_back(Keepsake?)
+  | weigh_in
+  | weigh_anyway
 
 fn Act.is_for_gravel(self) -> Bool { self is :new_gravel(_) | :throw_back(_) }
+
+fn Act.is_for_weighing(self) -> Bool { self is :weigh_in | :weigh_anyway }
 
 // Whether it could lead to a question or a weighing, of which a frame can show only one.
 fn Act.is_decisive(self) -> Bool { self is not :hold | :scoop }
@@ -33,11 +42,13 @@ fn Act.has_chosen_ring(self) -> Bool { self is :new_gravel(some(_)) | :throw_bac
 // show before any does. `must_ask` has the ring that was chosen, to be passed on with a yes.
 pub type Outcome = played | must_ask(Keepsake?) | weighed(Weighing)
 
-// All that the page has to tell the game on one frame.
+// All that the page has to tell the game on one frame. `entry_has_ring` is whether the logbook has
+// an entry for this gravel, with its ring.
 pub data Input {
   hands: Hands = Hands {},
   requests: List<Act> = [],
   is_watching: Bool = false,
+  entry_has_ring: Bool = false,
   layout: Layout,
 }
 
@@ -102,7 +113,18 @@ pub fn Game.advance(edit self, input: Input, seconds: F32) -> ignorable Outcome 
 
   // A weighing says exactly what's in the pan, and comes only when the player asks for it.
   claim if result is :weighed(weighing) {
-    @lot.is_told_by(weighing, @world) and input.requests.has(:weigh_in) and not input.is_watching
+    @lot.is_told_by(weighing, @world)
+      and latest_press(input.requests) is some(:weigh_in | :weigh_anyway)
+      and not input.is_watching
+  }
+
+  // It's of the gravel that the frame began with, and costs that gravel's entry its ring only after
+  // a yes.
+  claim if result is :weighed(weighing) {
+    @world.seed == was.seed
+      and (weighing.ring is not none
+        or not input.entry_has_ring
+        or input.requests.has(:weigh_anyway))
   }
 
   // Asking for a ring doesn't win it. One that's weighed in had been found in this same gravel.
@@ -133,7 +155,7 @@ pub fn Game.advance(edit self, input: Input, seconds: F32) -> ignorable Outcome 
     }
 
     // A weighing can't be taken back, so it gives way to a later press before it's made.
-    if request == :weigh_in and input.requests[index + 1..].any(act => act.is_decisive()) {
+    if request.is_for_weighing() and input.requests[index + 1..].any(act => act.is_decisive()) {
       continue
     }
 
@@ -212,7 +234,7 @@ fn Game.answer(edit self, act: Act, input: Input) -> Outcome {
     :scoop => @grant(:scoop, input.layout)
     :new_gravel(ring) if @lot.work == :unweighed => return :must_ask(ring)
     :new_gravel(ring) | :throw_back(ring) => @grant(:new_gravel, input.layout, ring: ring)
-    :weigh_in => {
+    :weigh_in | :weigh_anyway => {
       if not can_weigh(@world, input.is_watching) { return :played }
       @lot.work = :weighed
       return :weighed(@lot.weigh(@world))

@@ -314,3 +314,17 @@ test "whatever was pressed before it, a ring's button brings that ring and weigh
 
   expect game.world.keepsake == ring and game.world.seed > 1
 }
+
+// ## Weighing in without the ring
+
+test "whatever is pressed, only a yes gives a weighing that would cost an entry its ring" (
+  presses: Presses,
+  is_found: Bool,
+  is_ring_in_heap: Bool,
+) {
+  set_time_limit(300s)
+  var game = Game { world: panned_down_to(900, 135, is_found, is_ring_in_heap: is_ring_in_heap) }
+  if game.ask(presses, input: Input { ..playing, entry_has_ring: true }) is :weighed(weighing) {
+    expect weighing.ring == some(:ruby) or presses.has(:weigh_anyway)
+  }
+}

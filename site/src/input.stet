@@ -31,11 +31,12 @@ pub live is_paused = @is_logbook_open or @is_asking
 pub live has_requests = not @requests.is_empty()
 
 // Hands over the requests that have been made since the last call.
-pub fn collect(layout: Layout) -> Input {
+pub fn collect(layout: Layout, entry_has_ring: Bool) -> Input {
   Input {
     hands: Hands { pointer: @held.at().map(uv => layout.place_at(uv)), keys: @held.keys() },
     requests: replace(edit @requests, []),
     is_watching: @is_watching,
+    entry_has_ring,
     layout,
   }
 }

@@ -7,11 +7,12 @@ pub fn panned_down_to(
   is_found: Bool,
   rest: Mineral = :quartz,
   seed: Int = 1,
+  is_ring_in_heap: Bool = false,
 ) -> World {
-  minerals = List.filled(300 - gold, Mineral.gold)
+  var minerals = List.filled(300 - gold, Mineral.gold)
     + List.filled(13_699, rest)
     + List.filled(gold, Mineral.gold)
-    + [Mineral.ring]
+  minerals.insert(if is_ring_in_heap { 0 } else { minerals.size }, :ring)
   var sediment = Sediment(List.filled_by(14_000, id => Grain { id, mineral: minerals[id] }), seed)
   while sediment.gravel.load() < grains { sediment.scoop_grain() }
 
