@@ -34,13 +34,15 @@ The target is always shown under the counts. The advice suggests weighing in onc
 
 You can then pan on. Each lot of gravel has at most one entry, so weighing it again replaces that, for better or worse, and makes it the newest. The prospector never weighs in.
 
+If that would replace an entry that has a ring by one that has none, it first asks "Weigh in without the ring?", even if another entry has that ring. **Weigh it anyway** weighs it. **Keep panning** writes nothing, and the work stays unweighed. No other weigh-in asks.
+
 **Logbook** always works, even without WebGPU. It shows every entry, newest first, their total gold, the best pan and a place for each of the five rings. The best pan has the most gold, then the fewest grains, and then is the older. A helped entry counts toward the total and the rings, but is never the best.
 
 The logbook is saved in the browser, and all its tabs add to the same one. The pan isn't saved, so a reload loses it. If the browser won't save, the logbook lasts for this visit and says so. A saved entry that can't be read, or that no weighing could give, is left out, and the rest are kept. A time that's merely too quick is believed.
 
 **New gravel** asks "Throw this pan back?" if you've held the pan or scooped since this gravel came or was last weighed. The briefest touch counts, but pressing **Take the pan** doesn't. While the page is open, such work is thrown out only by **Throw it back**, which writes no entry.
 
-While the logbook or that question is open, the game and its time stand still, whatever held the pan is let go, and no key or pointer reaches it. A key that's still down afterward takes hold again if it repeats. Escape closes either one.
+While the logbook or a question is open, the game and its time stand still, whatever held the pan is let go, and no key or pointer reaches it. A key that's still down afterward takes hold again if it repeats. Escape closes the logbook, and answers a question as Keep panning does.
 
 ## Panning for a missing ring
 

@@ -88,7 +88,7 @@ fn advance(edit game: Game, seconds: F32) {
 
   match game.advance(input.collect(@layout, entries.has_ring(game.world.seed)), seconds) {
     :played => {}
-    :must_ask(ring) => input.ask_to_throw_back(ring)
+    :must_ask(question) => input.open_question(question)
     :weighed(weighing) => {
       entries.write(game.world.seed, weighing)
       input.open_logbook(just_weighed: weighing)

@@ -38,9 +38,12 @@ fn Act.is_decisive(self) -> Bool { self is not :hold | :scoop }
 
 fn Act.has_chosen_ring(self) -> Bool { self is :new_gravel(some(_)) | :throw_back(some(_)) }
 
+// `throw_back` has the ring that was chosen, to be passed on with a yes.
+pub type Question = throw_back(Keepsake?) | weigh_without_ring
+
 // What came of a frame. Unless it was `played`, no time has passed, and the page has something to
-// show before any does. `must_ask` has the ring that was chosen, to be passed on with a yes.
-pub type Outcome = played | must_ask(Keepsake?) | weighed(Weighing)
+// show before any does.
+pub type Outcome = played | must_ask(Question) | weighed(Weighing)
 
 // All that the page has to tell the game on one frame. `entry_has_ring` is whether the logbook has
 // an entry for this gravel, with its ring.
@@ -84,9 +87,9 @@ pub fn Game.advance(edit self, input: Input, seconds: F32) -> ignorable Outcome 
   // However many presses have waited, an earlier one is never answered in place of the latest.
   claim match latest_press(input.requests) {
     some(:new_gravel(ring)) =>
-      result == :must_ask(ring) or (result == :played and @world.seed > was.seed)
+      result == :must_ask(:throw_back(ring)) or (result == :played and @world.seed > was.seed)
     some(:throw_back(_)) => result == :played and @world.seed > was.seed
-    some(_) => result is not :must_ask(_) or not can_weigh(@world, input.is_watching)
+    some(_) => result is not :must_ask(:throw_back(_)) or not can_weigh(@world, input.is_watching)
     none => result == :played
   }
 
@@ -218,26 +221,38 @@ pub fn Game.resize(edit self, layout: Layout) {
 }
 
 fn Game.answer(edit self, act: Act, input: Input) -> Outcome {
-  claim (result is :weighed(_)) == (act == :weigh_in and can_weigh(old @world, input.is_watching))
-  claim (result is :must_ask(_)) == (act is :new_gravel(_) and old @lot.work == :unweighed)
-  claim if result is :must_ask(ring) { act == :new_gravel(ring) }
+  spec is_granted = act.is_for_weighing() and can_weigh(old @world, input.is_watching)
+  spec has_ring =
+    old @world.search.is_found() and old @world.sediment.gravel.count_in_pan(:ring) > 0
+  spec must_warn = act == :weigh_in and input.entry_has_ring and not has_ring
+  claim (result is :weighed(_)) == (is_granted and not must_warn)
+  claim (result == :must_ask(:weigh_without_ring)) == (is_granted and must_warn)
+  claim (result is :must_ask(:throw_back(_)))
+    == (act is :new_gravel(_) and old @lot.work == :unweighed)
+  claim if result is :must_ask(:throw_back(ring)) { act == :new_gravel(ring) }
+  claim if result is :must_ask(_) { identical(self, old self) }
   claim if act.is_for_gravel() and result == :played {
     @lot == Lot {} and not @world.search.is_found()
   }
 
   claim if act is :hold | :scoop { @lot.work == :unweighed }
-  claim if act is :hold | :weigh_in or result is :must_ask(_) { identical(@world, old @world) }
+  claim if act == :hold or act.is_for_weighing() { identical(@world, old @world) }
 
   if act is :hold | :scoop { @lot.work = :unweighed }
   match act {
     :hold => return :played
     :scoop => @grant(:scoop, input.layout)
-    :new_gravel(ring) if @lot.work == :unweighed => return :must_ask(ring)
+    :new_gravel(ring) if @lot.work == :unweighed => return :must_ask(:throw_back(ring))
     :new_gravel(ring) | :throw_back(ring) => @grant(:new_gravel, input.layout, ring: ring)
     :weigh_in | :weigh_anyway => {
       if not can_weigh(@world, input.is_watching) { return :played }
+      weighing = @lot.weigh(@world)
+      if act == :weigh_in and input.entry_has_ring and weighing.ring is none {
+        return :must_ask(:weigh_without_ring)
+      }
+
       @lot.work = :weighed
-      return :weighed(@lot.weigh(@world))
+      return :weighed(weighing)
     }
   }
 

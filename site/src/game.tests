@@ -131,7 +131,7 @@ test "a scoop that follows a weigh-in within its frame counts too, but a touch d
 
 test "of Weigh in and New gravel within one frame, the later is answered" {
   var game = Game { world: panned_down_to(1999, 289, true) }
-  expect game.ask([:hold, :weigh_in, :new_gravel(none)]) == :must_ask(none)
+  expect game.ask([:hold, :weigh_in, :new_gravel(none)]) == :must_ask(:throw_back(none))
   expect game.ask([:new_gravel(none), :weigh_in]) is :weighed(_) and game.world.seed == 1
 }
 
@@ -182,7 +182,7 @@ test "new gravel asks once the player has held the pan or scooped, until it's th
   }
 
   for _ in 0..2 {
-    expect game.ask([:new_gravel(none)]) == :must_ask(none) and game.world.seed == 2
+    expect game.ask([:new_gravel(none)]) == :must_ask(:throw_back(none)) and game.world.seed == 2
   }
 
   expect game.ask([:throw_back(none)]) == :played and game.world.seed == 3
@@ -196,7 +196,8 @@ test "straight after a weigh-in it doesn't ask, but after one more swirl it does
   _ = game.weigh_in()
   game.advance(playing, 1)
   if swirls_again { game.hold(:swirl, 0.1) }
-  expect game.ask([:new_gravel(none)]) == if swirls_again { :must_ask(none) } else { :played }
+  expect game.ask([:new_gravel(none)])
+    == if swirls_again { :must_ask(:throw_back(none)) } else { :played }
 }
 
 // Watches until the prospector either moves on or hands the pan back.
@@ -288,7 +289,7 @@ test "new gravel moves on from a chosen ring, even within the same frame" {
 test "choosing a ring asks about unweighed work, and gives the player the pan only after a yes" {
   var game = Game(1, Layout(1.6))
   game.hold(:swirl, 0.1)
-  expect game.ask([:new_gravel(:diamond)], input: watching_idly) == :must_ask(:diamond)
+  expect game.ask([:new_gravel(:diamond)], input: watching_idly) == :must_ask(:throw_back(:diamond))
   expect game.world.seed == 1 and game.lot.work == :unweighed and game.prospector is not none
   expect game.ask([:throw_back(:diamond)], input: watching_idly) == :played
   expect game.world.keepsake == :diamond and game.lot == Lot {} and game.prospector is none
@@ -308,7 +309,7 @@ test "whatever was pressed before it, a ring's button brings that ring and weigh
   if has_work { game.ask([:hold]) }
   outcome = game.ask(earlier + [Act.new_gravel(ring)])
   if outcome != :played {
-    expect outcome == :must_ask(ring)
+    expect outcome == :must_ask(:throw_back(ring))
     game.ask([:throw_back(ring)])
   }
 
@@ -327,4 +328,22 @@ test "whatever is pressed, only a yes gives a weighing that would cost an entry 
   if game.ask(presses, input: Input { ..playing, entry_has_ring: true }) is :weighed(weighing) {
     expect weighing.ring == some(:ruby) or presses.has(:weigh_anyway)
   }
+}
+
+test "135 gold with no ring replaces 295 with the ruby only after a yes, and is unweighed till then" {
+  var game = Game { world: panned_down_to(900, 135, true, is_ring_in_heap: true) }
+  entered = Input { ..playing, entry_has_ring: true }
+  expect game.ask([:hold, :weigh_in], input: entered) == :must_ask(:weigh_without_ring)
+  expect game.ask([:new_gravel(none)], input: entered) == :must_ask(:throw_back(none))
+  expect game.ask([:weigh_anyway], input: entered)
+    == :weighed(Weighing { gold: 135, grains: 900, ring: none, seconds: 0, is_helped: false })
+  expect game.ask([:new_gravel(none)]) == :played
+}
+
+test "a weigh-in doesn't ask if it has the ring, or if there's no entry with one" {
+  (is_ring_in_heap, entry_has_ring) = each((false, true), (false, false), (true, false))
+  var game = Game { world: panned_down_to(900, 233, true, is_ring_in_heap: is_ring_in_heap) }
+  ring: Keepsake? = if is_ring_in_heap { none } else { :ruby }
+  expect game.ask([:weigh_in], input: Input { ..playing, entry_has_ring })
+    == :weighed(Weighing { gold: 233, grains: 900, ring, seconds: 0, is_helped: false })
 }

@@ -2,7 +2,7 @@
 import browser
 import shading { Vec2, vec2 }
 import widgets/dialog
-import ./game { Act, Input }
+import ./game { Act, Input, Question }
 import ./hands { Hands }
 import ./keepsake { Keepsake }
 import ./layout { Layout }
@@ -15,10 +15,7 @@ var requests: List<Act> = []
 // The prospector has the pan until the player reaches for it.
 pub var is_watching = true
 
-var is_asking = false
-
-// The ring that a yes to the question would bring, if the player has chosen one.
-var chosen_ring: Keepsake? = none
+var question: Question? = none
 
 pub var is_logbook_open = false
 
@@ -26,7 +23,7 @@ pub var is_logbook_open = false
 pub var just_weighed: Weighing? = none
 
 // While something covers the scene, the game stands still, and nothing can take hold of the pan.
-pub live is_paused = @is_logbook_open or @is_asking
+pub live is_paused = @is_logbook_open or @question is not none
 
 pub live has_requests = not @requests.is_empty()
 
@@ -60,27 +57,41 @@ pub fn pan_for(ring: Keepsake) {
   ask_for(:new_gravel(ring))
 }
 
-pub fn ask_to_throw_back(ring: Keepsake?) {
+pub fn open_question(asked: Question) {
   // Logbook was pressed later, within the same frame.
   if @is_logbook_open { return }
   @held = Pressed()
-  @chosen_ring = ring
-  @is_asking = true
+  @question = asked
 }
 
 // This isn't an action, since a proof about the game's frames couldn't follow the call.
 task hear_answer {
-  run while @is_asking
+  run while @question is some(asked)
 
-  is_sure = await dialog.confirm(
-    "Throw this pan back?",
-    detail: "Your latest work on it hasn’t been weighed in.",
-    accept: "Throw it back",
-    decline: "Keep panning",
-    is_destructive: true,
-  )
-  if is_sure { ask_for(:throw_back(@chosen_ring)) }
-  @is_asking = false
+  match asked {
+    :throw_back(ring) => {
+      is_sure = await dialog.confirm(
+        "Throw this pan back?",
+        detail: "Your latest work on it hasn’t been weighed in.",
+        accept: "Throw it back",
+        decline: "Keep panning",
+        is_destructive: true,
+      )
+      if is_sure { ask_for(:throw_back(ring)) }
+    }
+    :weigh_without_ring => {
+      is_sure = await dialog.confirm(
+        "Weigh in without the ring?",
+        detail: "This pan’s entry has the ring, and the new one won’t.",
+        accept: "Weigh it anyway",
+        decline: "Keep panning",
+        is_destructive: true,
+      )
+      if is_sure { ask_for(:weigh_anyway) }
+    }
+  }
+
+  @question = none
 }
 
 fn take_hold() {
