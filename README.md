@@ -54,6 +54,8 @@ If the pan has your unweighed work in it, the button first asks "Throw this pan 
 
 ## Presses
 
+A click or a tap does nothing if it begins within **half a second and 30 pixels** of one that opened or closed the logbook or a question, even if it goes on to a drag. So a double click neither answers a question nor takes hold of the pan. Keys aren't held up, and two quick presses of Scoop the heap are two scoops.
+
 A press is answered on the next frame, even while the game stands still. While the GPU is away, the buttons that need the game are disabled. Logbook still works, and so does a question that's already open.
 
 If several buttons are pressed within one frame, a weigh-in or a question gives way to a later press for gravel or a weigh-in, and no question is asked over the logbook.

@@ -5,6 +5,7 @@ import graphics
 import page
 import shading { Vec2, vec2 }
 import widgets/dialog
+import ./clicks
 import ./entries
 import ./game { Game }
 import ./gravel { Gravel }
@@ -149,7 +150,7 @@ view Page() {
   // This is none while there's no game to play.
   live playable = if @has_gpu == false { none } else { @latest }
 
-  <main class="dark" on.keydown={input.press_key(event)} on.keyup={input.release_key(event)}>
+  <main class="dark" on.keydown={input.press_key(event)} on.keyup={input.release_key(event)} on.pointerdown={clicks.time_press(event)}>
     <canvas
       role="img"
       aria-label="A pan of gravel over a shallow river, with a discard heap on a sandbar."

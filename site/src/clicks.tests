@@ -38,7 +38,7 @@ fn click_again(tab: BrowserTab) {
   tab.pointer_up()
 }
 
-fn click_twice(tab: BrowserTab, button: Str) {
+pub fn click_twice(tab: BrowserTab, button: Str) {
   tab.hover(button)
   click_again(tab)
   wait(200ms)

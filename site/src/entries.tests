@@ -1,6 +1,7 @@
 // These play the page until its pan can be weighed.
 import json
 import test_tabs { BrowserTab, becomes_true, css, open_blank_tab, role, wait }
+import ./clicks { click_twice }
 
 with test_tabs
 
@@ -108,8 +109,8 @@ test "a weigh-in shows what's in the pan, and a second replaces it, asking if th
 
   tab.store_file("logbook/other", none)
   after = ledger(tab)
-  press(tab, "Weigh in")
-  press(tab, "Weigh it anyway")
+  click_twice(tab, "Weigh in")
+  click_twice(tab, "Weigh it anyway")
   expect column(tab, 1) == ["Careless Best"] and column(tab, 2) == [after[0]]
   expect tab.texts(css(".total p")) == [after[0]] and tab.count(css(".tray .vacant")) == 5
 
@@ -119,7 +120,7 @@ test "a weigh-in shows what's in the pan, and a second replaces it, asking if th
   expect tab.is_visible("Rings: 0 of 5")
 
   // There's no unweighed work to ask about, and the next gravel has no entry until it's weighed.
-  tab.click("Close")
+  click_twice(tab, "Close")
   press(tab, "New gravel")
   expect tab.count(role(:dialog)) == 0 and tab.is_disabled("Weigh in")
   hold_key(tab, "s", 1s)

@@ -2,6 +2,7 @@
 import browser
 import shading { Vec2, vec2 }
 import widgets/dialog
+import ./clicks
 import ./game { Act, Input, Question }
 import ./hands { Hands }
 import ./keepsake { Keepsake }
@@ -24,6 +25,13 @@ pub var just_weighed: Weighing? = none
 
 // While something covers the scene, the game stands still, and nothing can take hold of the pan.
 pub live is_paused = @is_logbook_open or @question is not none
+
+// Whatever opens or closes, the click that did it can't be followed by the rest of a double click.
+task guard_against_double_clicks {
+  restart on @is_logbook_open, @question
+
+  clicks.guard_latest()
+}
 
 pub live has_requests = not @requests.is_empty()
 
@@ -102,7 +110,7 @@ fn take_hold() {
 }
 
 pub fn press(event: PointerEvent) {
-  if @is_paused or event.button != 0 { return }
+  if @is_paused or event.button != 0 or clicks.is_echo(event) { return }
   take_hold()
   @held.press(event.id, place_of(event))
 }

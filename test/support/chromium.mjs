@@ -60,7 +60,7 @@ export async function withPage({ selector, hasGpu = false }, steps) {
 
   async function until(expression) {
     for (let tries = 0; !await evaluate(`Boolean(${expression})`); tries++) {
-      assert(tries < 3000, `never true: ${expression}`);
+      assert(tries < 1200, `never true: ${expression}`);
       await sleep(100);
     }
   }
