@@ -80,12 +80,62 @@ await withPage({ selector: ".ledger", hasGpu: true }, async ({ send, evaluate, u
     assert(await scale() > 1.3, "it can still be zoomed");
   }
 
-  await frames();
+  // Pours by the keys, with each frame counted as a tenth of a second.
+  async function panDown() {
+    await evaluate(`{
+      const request = requestAnimationFrame;
+      let ahead = 0;
+      window.requestAnimationFrame = callback => request(now => callback(now + (ahead += 100)));
+    }`);
+    const key = type => send("Input.dispatchKeyEvent", { type, key: "ArrowRight", code: "ArrowRight" });
+    while (!await has("button:enabled", "Weigh in")) {
+      await key("keyDown");
+      for (let pair = 0; pair < 30; pair++) await frames();
+      await key("keyUp");
+      for (let pair = 0; pair < 10; pair++) await frames();
+    }
+  }
+
+  // However the page was left zoomed, a pinch at any height brings it back and doesn't take the pan.
+  async function pinchBack(after, y) {
+    assert(!await has("dialog h2", "Logbook") && await scale() > 1, `${after} leaves the page zoomed`);
+    await pinch(160, 30, y);
+    assert(await showsWhole(), `a pinch brings the page back after ${after}`);
+  }
+
+  async function asksForNewGravel() {
+    await tap("New gravel");
+    return has("dialog h2", "Throw this pan back?");
+  }
+
+  await panDown();
+  await tap("Weigh in");
+  await zoomIn();
+  await tap("Close");
+  await pinchBack("Close");
+  assert(!await asksForNewGravel(), "that pinch isn't work");
+
   await tap("Logbook");
   await zoomIn();
-  await tap("Pan for the ruby");
-  await pinch(160, 30);
-  assert(await showsWhole(), "a pinch brings the page back");
-  await tap("New gravel");
-  assert(!await has("h2", "Throw this pan back?"), "that pinch isn't work");
+  await tap((await boxes(".tray button"))[1].words);
+  await pinchBack("a ring's button", 60);
+  assert(!await asksForNewGravel(), "nor is that one");
+
+  await pinch(70, 125);
+  assert.equal(await scale(), 1, "unzoomed, two fingers on the scene don't zoom it");
+  assert(await asksForNewGravel(), "and they hold the pan");
+  await zoomIn();
+  await tap("Keep panning");
+  await tap("Just watch");
+  await pinchBack("Keep panning", height - 30);
+  assert(await has("button", "Take the pan"), "the prospector keeps the pan");
+
+  await tap("Logbook");
+  await pinch(100, 125);
+  await evaluate("window.isOld = true");
+  await send("Page.reload");
+  await until("!window.isOld && document.querySelector('.ledger')");
+  await frames();
+  await pinchBack("a reload");
+  assert(await has("button", "Take the pan"), "the prospector keeps the pan after a reload");
 });
