@@ -60,6 +60,8 @@ A press is answered on the next frame, even while the game stands still. While t
 
 If several buttons are pressed within one frame, a weigh-in or a question gives way to a later press for gravel or a weigh-in, and no question is asked over the logbook.
 
+The logbook and the questions can be zoomed with two fingers, and the page stays zoomed when they close. While it is, fingers and pens slide and zoom the page, and neither hold the pan nor count as work. Pinch it back to its full size to pan on.
+
 ## The rules
 
 These are proved:

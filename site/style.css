@@ -7,8 +7,12 @@
   --font-heading: "Iowan Old Style", Palatino, Georgia, serif;
 }
 
-html, body { height: 100%; overflow: hidden; background: #0b2626; }
+/* Sliding the logbook or a zoomed page too far mustn't reload it, which would lose the pan. */
+html, body { height: 100%; overflow: hidden; overscroll-behavior-y: none; background: #0b2626; }
 p, h1, dl, dd { margin: 0; }
+
+/* One finger can slide a zoomed dialog over to its buttons. */
+dialog { overscroll-behavior: auto; }
 
 /* The scene is fitted into the clearing. The other tracks have room for the longest words, so that
    it keeps its size as they change. If a font needs more, the clearing gives way. --summary,
@@ -38,6 +42,7 @@ main {
 .clearing { grid-area: clearing; margin: calc(-1 * var(--edge)); }
 
 canvas { position: fixed; inset: 0; width: 100%; height: 100%; touch-action: none; cursor: grab; }
+canvas.zoomed { touch-action: auto; }
 canvas:active { cursor: grabbing; }
 
 /* A drag passes through the panels to the pan, unless it begins on a control. */

@@ -150,8 +150,14 @@ view Page() {
   // This is none while there's no game to play.
   live playable = if @has_gpu == false { none } else { @latest }
 
-  <main class="dark" on.keydown={input.press_key(event)} on.keyup={input.release_key(event)} on.pointerdown={clicks.time_press(event)}>
+  <main
+    class="dark"
+    on.keydown={input.press_key(event)}
+    on.keyup={input.release_key(event)}
+    on.pointerdown={clicks.time_press(event)}
+  >
     <canvas
+      class.zoomed={input.is_zoomed}
       role="img"
       aria-label="A pan of gravel over a shallow river, with a discard heap on a sandbar."
       on.mount={@screen = element}

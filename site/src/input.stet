@@ -23,6 +23,10 @@ pub var is_logbook_open = false
 // The weighing that the logbook was opened to show, if any.
 pub var just_weighed: Weighing? = none
 
+// Whether a pinch has left only part of the page showing. Fingers are then left to the browser, so
+// that they can slide the page and zoom out.
+pub var is_zoomed = false
+
 // While something covers the scene, the game stands still, and nothing can take hold of the pan.
 pub live is_paused = @is_logbook_open or @question is not none
 
@@ -111,6 +115,7 @@ fn take_hold() {
 
 pub fn press(event: PointerEvent) {
   if @is_paused or event.button != 0 or clicks.is_echo(event) { return }
+  if @is_zoomed and (event.touch or event.pen) { return }
   take_hold()
   @held.press(event.id, place_of(event))
 }
@@ -144,6 +149,16 @@ task let_go_on_blur {
   loop {
     await Window.wait_for(["blur"])
     @held = Pressed()
+  }
+}
+
+// A reload keeps the zoom, so the page may start with one.
+task follow_zoom {
+  viewport = window.visual_viewport else return
+  loop {
+    // A scale that's been zoomed back may be a hair over 1.
+    @is_zoomed = viewport.scale > 1.001
+    _ = await viewport.next_resize()
   }
 }
 

@@ -10,7 +10,6 @@
   max-height: calc(100dvh - clamp(0.75rem, 100dvh - 30rem, 3rem));
   padding: 0 var(--inset) var(--inset);
   overflow-y: auto;
-  overscroll-behavior: contain;
   border: 0;
   border-left: clamp(0.35rem, 2vw, 0.9rem) solid #7a4324;
   border-radius: 4px 14px 14px 4px;
