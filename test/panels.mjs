@@ -24,6 +24,11 @@ const heights = [320, 331, 420, 421, 500, 553, 560, 561, 639, 800, 1000, 1001, 1
 const windows = widths.flatMap(width => heights.map(height => ({ width, height })))
   .filter(({ width, height }) => width > height ? width >= 640 : height >= 500);
 
+const trials = [true, false].flatMap(hasTouch => windows.map(window => ({ ...window, hasTouch, fontSize: 16 })));
+for (const [width, height] of [[1366, 650], [1280, 600], [1024, 700], [360, 640], [390, 844], [844, 390]]) {
+  for (const fontSize of [20, 24]) trials.push({ width, height, hasTouch: width < 1000, fontSize });
+}
+
 // This runs in the page.
 function findFaults(advice, rings, hasTouch) {
   const all = selector => [...document.querySelectorAll(selector)];
@@ -63,11 +68,12 @@ await withPage({ selector: ".ledger", hasGpu: true }, async ({ send, evaluate })
   await evaluate("requestAnimationFrame = () => 0");
 
   const faults = [];
-  for (const hasTouch of [true, false]) for (const { width, height } of windows) {
+  for (const { width, height, hasTouch, fontSize } of trials) {
+    await send("Page.setFontSizes", { fontSizes: { standard: fontSize } });
     await send("Emulation.setTouchEmulationEnabled", { enabled: hasTouch });
     await send("Emulation.setDeviceMetricsOverride", { width, height, deviceScaleFactor: 1, mobile: false });
     const found = await evaluate(`(${findFaults})(...${JSON.stringify([advice, rings, hasTouch])})`);
-    faults.push(...found.map(fault => `${width}x${height}, ${hasTouch ? "touch" : "mouse"}: ${fault}`));
+    faults.push(...found.map(fault => `${width}x${height}, ${hasTouch ? "touch" : "mouse"}, size ${fontSize}: ${fault}`));
   }
 
   assert(faults.length === 0, faults.join("\n"));
