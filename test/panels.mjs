@@ -1,6 +1,6 @@
 #!/usr/bin/env node
 // Puts every piece of advice, every ring and the largest counts in the panels, in windows of many
-// sizes. A page test would have to play for a long time to see them all.
+// sizes and with larger text. A page test would have to play for a long time to see them all.
 import assert from "node:assert/strict";
 import { execFileSync } from "node:child_process";
 import { withPage } from "./support/chromium.mjs";
@@ -22,12 +22,12 @@ const rings = [
 const widths = [320, 375, 500, 640, 667, 683, 844, 1000, 1001, 1280, 3000];
 const heights = [320, 331, 420, 421, 500, 553, 560, 561, 639, 800, 1000, 1001, 1900];
 const windows = widths.flatMap(width => heights.map(height => ({ width, height })))
-  .filter(({ width, height }) => width > height ? width >= 640 : height >= 500);
+  .filter(({ width, height }) => width > height ? width >= 640 : height >= 500)
+  .concat([[1366, 650], [1280, 600], [1024, 700], [360, 640], [390, 844], [844, 390], [720, 360], [360, 563]]
+    .map(([width, height]) => ({ width, height })));
 
-const trials = [true, false].flatMap(hasTouch => windows.map(window => ({ ...window, hasTouch, fontSize: 16 })));
-for (const [width, height] of [[1366, 650], [1280, 600], [1024, 700], [360, 640], [390, 844], [844, 390]]) {
-  for (const fontSize of [20, 24]) trials.push({ width, height, hasTouch: width < 1000, fontSize });
-}
+// The first is the browser's usual one.
+const fontSizes = [16, 20, 24];
 
 // This runs in the page.
 function findFaults(advice, rings, hasTouch) {
@@ -63,17 +63,31 @@ function findFaults(advice, rings, hasTouch) {
   return [...faults];
 }
 
+// So does this.
+function textSizes() {
+  const words = document.querySelectorAll("h1, dt, dd, p, button");
+  return [...words].map(element => parseFloat(getComputedStyle(element).fontSize));
+}
+
 await withPage({ selector: ".ledger", hasGpu: true }, async ({ send, evaluate }) => {
   // The panels come with the first frame. Any more would be slow, and would change the words.
   await evaluate("requestAnimationFrame = () => 0");
 
   const faults = [];
-  for (const { width, height, hasTouch, fontSize } of trials) {
-    await send("Page.setFontSizes", { fontSizes: { standard: fontSize } });
+  for (const hasTouch of [true, false]) for (const { width, height } of windows) {
     await send("Emulation.setTouchEmulationEnabled", { enabled: hasTouch });
     await send("Emulation.setDeviceMetricsOverride", { width, height, deviceScaleFactor: 1, mobile: false });
-    const found = await evaluate(`(${findFaults})(...${JSON.stringify([advice, rings, hasTouch])})`);
-    faults.push(...found.map(fault => `${width}x${height}, ${hasTouch ? "touch" : "mouse"}, size ${fontSize}: ${fault}`));
+    const hasRoomToGrow = width > height ? width >= 720 && height >= 360 : width >= 360 && height >= 563;
+    let usual;
+    for (const standard of fontSizes) {
+      await send("Page.setFontSizes", { fontSizes: { standard } });
+      const found = await evaluate(`(${findFaults})(...${JSON.stringify([advice, rings, hasTouch])})`);
+      const sizes = await evaluate(`(${textSizes})()`);
+      usual ??= sizes;
+      const growth = Math.min(...sizes.map((size, index) => size / usual[index]));
+      if (growth < (hasRoomToGrow && standard >= 20 ? 1.12 : 1)) found.push(`some words grow by only ${growth}`);
+      faults.push(...found.map(fault => `${width}x${height}, ${hasTouch ? "touch" : "mouse"}, size ${standard}: ${fault}`));
+    }
   }
 
   assert(faults.length === 0, faults.join("\n"));
