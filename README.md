@@ -16,6 +16,8 @@ A find counts only the ring's cell and the six around it. The ring is found when
 
 It's written in Stet, and needs a browser that has WebGPU. The smallest windows are **320x500** upright and **640x320** on their side, with a touch screen or a mouse. In a smaller one the panels may overlap, and at 280 pixels tall or less the scene lies under them.
 
+Text follows the browser's font size, up to 24, as far as the window has room for it, and is never smaller than usual. The smallest windows for larger text are **360x563** upright and **720x360** on their side, where it's an eighth larger. Below those it shrinks back to the usual size, so that nothing is covered. It reaches a size of 24 at 480x750 or 960x480, or at 1152x672 in a window that's over 1000x560, where the type is larger to begin with.
+
     stet run      # serves it at http://127.0.0.1:8080
     stet prove    # proves the rules
     stet test     # runs the tests, which take some minutes in Chromium. --scripts adds test/

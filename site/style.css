@@ -7,6 +7,10 @@
   --font-heading: "Iowan Old Style", Palatino, Georgia, serif;
 }
 
+/* Everything is sized by the browser's font size, as far as the window has room for that. --room is
+   the size at which the window is just large enough: 40rem by 20rem, unless it's set below. */
+html { --room: min(100vw / 40, 100dvh / 20); font-size: min(1rem, max(16px, var(--room))); }
+
 /* Sliding the logbook or a zoomed page too far mustn't reload it, which would lose the pan. */
 html, body { height: 100%; overflow: hidden; overscroll-behavior-y: none; background: #0b2626; }
 p, h1, dl, dd { margin: 0; }
@@ -77,7 +81,7 @@ h1 { color: var(--gold); font: italic 1.7rem/1.1 var(--font-heading); }
 .controls button:not(.primary) { background: var(--glass); }
 .keys { font-size: 0.78rem; text-align: center; text-shadow: 0 1px 4px black; }
 .keys kbd { background: var(--glass); color: inherit; }
-.caption { position: fixed; translate: -50% 0.3em; color: #b5c8c2; font: italic clamp(0.7rem, 1.1vw, 1rem) var(--font-heading); white-space: nowrap; }
+.caption { position: fixed; translate: -50% 0.3em; color: #b5c8c2; font: italic clamp(0.7rem, 1.1vw + 1rem - 16px, 1rem) var(--font-heading); white-space: nowrap; }
 
 .fingertip {
   position: fixed;
@@ -99,18 +103,27 @@ h1 { color: var(--gold); font: italic 1.7rem/1.1 var(--font-heading); }
   text-align: center;
 }
 
-@media (max-width: 1000px), (max-height: 560px) {
-  main { --edge: 0.5rem; --side: clamp(10.5rem, 18vw, 16rem); --advice: 3.2rem; --summary: 9.5rem; }
-  .summary { gap: 0.4rem; padding: 0.55rem 0.7rem; font-size: 0.72rem; }
-  h1 { font-size: 1.15rem; }
+/* The panels close up in a window that's small, or small for its text. */
+@media (max-width: 1000px), (max-height: 560px), (max-width: 62.5em), (max-height: 35em) {
+  main { --edge: 0.5rem; --side: 15rem; }
+  .summary { gap: 0.4rem; padding: 0.55rem 0.7rem; }
   .target { margin-top: -0.2rem; }
   .ring { padding-top: 0.35rem; }
   .controls { gap: 0.3rem; }
-  .controls button { padding-block: 0; font-size: 0.78rem; line-height: 1.15; white-space: normal; }
+  .controls button { padding-block: 0; line-height: 1.15; white-space: normal; }
   .controls button:nth-of-type(n + 2) { grid-column: auto; }
   .controls svg { display: none; }
   .keys { position: fixed; right: var(--edge); bottom: var(--edge); max-width: var(--corner); }
-  .advice { padding: 0.35rem 0.8rem; font-size: 0.85rem; }
+  .advice { padding: 0.35rem 0.8rem; }
+}
+
+/* Smaller type goes only by pixels, so that asking for larger text never brings it. */
+@media (max-width: 1000px), (max-height: 560px) {
+  main { --side: clamp(10.5rem, 18vw, 16rem); --advice: 3.2rem; --summary: 9.5rem; }
+  .summary { font-size: 0.72rem; }
+  h1 { font-size: 1.15rem; }
+  .controls button { font-size: 0.78rem; }
+  .advice { font-size: 0.85rem; }
 }
 
 /* A title of one line leaves room for the target. */
@@ -119,7 +132,9 @@ h1 { color: var(--gold); font: italic 1.7rem/1.1 var(--font-heading); }
 }
 
 /* Here the buttons don't fit under the ledger, so they go in a row. */
-@media (max-height: 420px) and (min-width: 560px), (orientation: portrait) {
+@media (max-height: 420px) and (min-width: 560px), (orientation: portrait),
+  (max-height: 26.25em) and (min-width: 560px) and (max-width: 1000px),
+  (max-height: 26.25em) and (min-width: 560px) and (max-height: 560px) {
   main {
     grid-template:
       "summary clearing clearing" minmax(0, 1fr)
@@ -133,6 +148,8 @@ h1 { color: var(--gold); font: italic 1.7rem/1.1 var(--font-heading); }
 }
 
 @media (orientation: portrait) {
+  html { --room: min(100vw / 20, 100dvh / 31.25); }
+
   main {
     grid-template:
       "summary" minmax(var(--summary), auto)
@@ -142,6 +159,11 @@ h1 { color: var(--gold); font: italic 1.7rem/1.1 var(--font-heading); }
   }
 
   .ledger { grid-template-columns: 4fr 5fr; grid-template-rows: auto auto; grid-auto-flow: column; column-gap: 0.8rem; }
+}
+
+/* The larger type needs more room. */
+@media (min-width: 1001px) and (min-height: 561px) {
+  html { --room: min(100vw / 48, 100dvh / 28); }
 }
 
 /* A phone has no keys, and needs the room. */
