@@ -67,7 +67,7 @@ pub fn Game.advance(edit self, input: Input, seconds: F32) -> ignorable Outcome 
   // The placed grains change only with new gravel, which comes only when it's asked for.
   claim if @world.seed == was.seed { @world.sediment.gravel.placed == was.sediment.gravel.placed }
 
-  claim if not input.is_watching and result == :played {
+  claim if not input.is_watching and not Game.answer returned :must_ask(_) {
     @world.seed == seed_after(input.requests, was.seed)
   }
 
@@ -85,13 +85,12 @@ pub fn Game.advance(edit self, input: Input, seconds: F32) -> ignorable Outcome 
   }
 
   // However many presses have waited, an earlier one is never answered in place of the latest.
-  claim match latest_press(input.requests) {
-    some(:new_gravel(ring)) =>
-      result == :must_ask(:throw_back(ring)) or (result == :played and @world.seed > was.seed)
-    some(:throw_back(_)) => result == :played and @world.seed > was.seed
-    some(_) => result is not :must_ask(:throw_back(_)) or not can_weigh(@world, input.is_watching)
-    none => result == :played
-  }
+  claim answers(
+    result,
+    latest_press(input.requests),
+    @world.seed > was.seed,
+    can_weigh(@world, input.is_watching),
+  )
 
   // No lot gets an earlier one's seed, by which it would replace that one's entry.
   claim @world.seed >= was.seed and (@world.seed == was.seed) == (World.new.calls.size == 0)
@@ -152,7 +151,38 @@ pub fn Game.advance(edit self, input: Input, seconds: F32) -> ignorable Outcome 
   var outcome = Outcome.played, is_watching = input.is_watching
   for index, request in input.requests {
     invariant World.scoop.calls.size == input.requests[..index].count_of(:scoop)
-    invariant outcome != :played or @world.seed == seed_after(input.requests[..index], was.seed)
+    invariant Game.answer returned :must_ask(_)
+      or @world.seed == seed_after(input.requests[..index], was.seed)
+    invariant @world.seed >= was.seed
+    invariant (@world.seed == was.seed) == (World.new.calls.size == 0)
+    invariant if @world.seed == was.seed {
+      identical(@world.sediment, was.sediment)
+        and identical(@world.search, was.search)
+        and @lot.is_helped == old @lot.is_helped
+    } else {
+      @world.to_scoop > 0
+    }
+
+    invariant if old @lot.work == :unweighed
+        and not input.requests.any(act => act is :throw_back(_)) {
+      @world.seed == was.seed and (@lot.work == :unweighed or outcome is :weighed(_))
+    }
+
+    invariant input.is_watching or not is_watching
+    invariant outcome is not :weighed(_) or @world.seed == was.seed
+    invariant @world.seed != was.seed
+      or @world.sediment.gravel.history.continues(was.sediment.gravel.history)
+    invariant outcome is not :weighed(_)
+      or not input.requests[index..].any(act => act.is_decisive())
+    invariant outcome is not :weighed(_)
+      or latest_press(input.requests[..index]) is some(:weigh_in | :weigh_anyway)
+    invariant input.requests[index..].any(act => act.is_decisive())
+      or answers(
+        outcome,
+        latest_press(input.requests[..index]),
+        @world.seed > was.seed,
+        can_weigh(@world, input.is_watching),
+      )
     invariant if outcome == :played and last_choice(input.requests[..index]) is some(ring) {
       @world.keepsake == ring and @world.seed > was.seed and not is_watching and not @lot.is_helped
     }
@@ -175,9 +205,19 @@ pub fn Game.advance(edit self, input: Input, seconds: F32) -> ignorable Outcome 
   @prospector = if is_watching { @prospector else Prospector() } else { none }
   if outcome != :played { return outcome }
 
+  spec (seed, is_helped, work) = (@world.seed, @lot.is_helped, @lot.work)
   @unspent += seconds
   while @unspent >= step_seconds {
-    invariant is_watching or @prospector is none
+    invariant is_watching
+      or (@prospector is none and @world.seed == seed and @lot.is_helped == is_helped)
+    invariant @world.seed >= seed
+    invariant if work == :unweighed { @world.seed == seed and @lot.work == :unweighed }
+    invariant if @world.seed == was.seed {
+      @world.sediment.gravel.placed == was.sediment.gravel.placed
+        and @world.sediment.gravel.history.continues(was.sediment.gravel.history)
+    }
+
+    invariant (@world.seed == was.seed) == (World.new.calls.size == 0)
 
     @step(input)
     @unspent -= step_seconds
@@ -212,6 +252,18 @@ spec fn latest_press(acts: [Act]) -> Act? {
   if act is :hold | :scoop { latest_press(acts[..acts.size - 1]) } else { act }
 }
 
+// Whether an outcome is the answer to a press. A weigh-in that's refused is as if it wasn't
+// pressed.
+spec fn answers(outcome: Outcome, press: Act?, is_new_gravel: Bool, can_be_weighed: Bool) -> Bool {
+  match press {
+    some(:new_gravel(ring)) =>
+      outcome == :must_ask(:throw_back(ring)) or (outcome == :played and is_new_gravel)
+    some(:throw_back(_)) => outcome == :played and is_new_gravel
+    some(_) => outcome is not :must_ask(:throw_back(_)) or not can_be_weighed
+    none => outcome == :played
+  }
+}
+
 // This is all that happens to the game while it stands still.
 pub fn Game.resize(edit self, layout: Layout) {
   claim identical(self, Game { ..old self, world: @world })
@@ -232,7 +284,12 @@ fn Game.answer(edit self, act: Act, input: Input) -> Outcome {
   claim if result is :must_ask(:throw_back(ring)) { act == :new_gravel(ring) }
   claim if result is :must_ask(_) { identical(self, old self) }
   claim if act.is_for_gravel() and result == :played {
-    @lot == Lot {} and not @world.search.is_found()
+    @lot == Lot {}
+      and not @world.search.is_found()
+      and @world.to_scoop > 0
+      and @world.seed > old @world.seed
+  } else {
+    @world.seed == old @world.seed and identical(@world.sediment, old @world.sediment)
   }
 
   claim if act is :hold | :scoop { @lot.work == :unweighed }
@@ -262,6 +319,17 @@ fn Game.answer(edit self, act: Act, input: Input) -> Outcome {
 }
 
 fn Game.step(edit self, input: Input) {
+  claim @world.seed >= old @world.seed
+  claim if old @lot.work == :unweighed {
+    @world.seed == old @world.seed and @lot.work == :unweighed
+  }
+
+  claim (@world.seed == old @world.seed) == (World.new.calls.size == 0)
+  claim if @world.seed == old @world.seed {
+    @world.sediment.gravel.placed == old @world.sediment.gravel.placed
+      and @world.sediment.gravel.history.continues(old @world.sediment.gravel.history)
+  }
+
   // Each lot has its own time, and is helped exactly if the prospector has spilled a grain.
   claim if @world.seed == old @world.seed {
     @lot.steps == old @lot.steps + 1
