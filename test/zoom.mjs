@@ -76,8 +76,9 @@ await withPage({ selector: ".ledger", hasGpu: true }, async ({ send, evaluate, u
   }
 
   async function zoomIn() {
+    const before = await scale();
     await pinch(70, 125);
-    assert(await scale() > 1.3, "it can still be zoomed");
+    assert(await scale() > before * 1.3, "it can still be zoomed");
   }
 
   // Pours by the keys, with each frame counted as a tenth of a second.
@@ -98,7 +99,7 @@ await withPage({ selector: ".ledger", hasGpu: true }, async ({ send, evaluate, u
 
   // However the page was left zoomed, a pinch at any height brings it back and doesn't take the pan.
   async function pinchBack(after, y) {
-    assert(!await has("dialog h2", "Logbook") && await scale() > 1, `${after} leaves the page zoomed`);
+    assert(!await has("dialog h2", "Logbook") && !await showsWhole(), `${after} leaves the page zoomed`);
     await pinch(160, 30, y);
     assert(await showsWhole(), `a pinch brings the page back after ${after}`);
   }
@@ -138,4 +139,12 @@ await withPage({ selector: ".ledger", hasGpu: true }, async ({ send, evaluate, u
   await frames();
   await pinchBack("a reload");
   assert(await has("button", "Take the pan"), "the prospector keeps the pan after a reload");
+
+  // A phone that's asked for the desktop site shows the whole page at a scale of under 1.
+  await evaluate("document.querySelector('meta[name=viewport]').content = 'width=980'");
+  await until("visualViewport.scale < 0.5");
+  await tap("Logbook");
+  await zoomIn();
+  await tap("Close");
+  await pinchBack("Close, on the desktop site");
 });

@@ -156,8 +156,8 @@ task let_go_on_blur {
 task follow_zoom {
   viewport = window.visual_viewport else return
   loop {
-    // A scale that's been zoomed back may be a hair over 1.
-    @is_zoomed = viewport.scale > 1.001
+    // The scale wouldn't do, since a phone may show the whole page at under 1.
+    @is_zoomed = viewport.width < F64(document.document_element.client_width) - 1
     _ = await viewport.next_resize()
   }
 }
