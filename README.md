@@ -81,7 +81,9 @@ These are proved:
 - **The ring is found only while it's in the pan,** and a find is never undone.
 - **What the advice says of the ring and the load is true.** The ring is said to have gone over the lip only if it's in the heap, to be lost only until it's found, and to be "there" only while it's in the pan. A pan is called good, or mostly heavy, only if under half of it is quartz and slate.
 - **The prospector** scoops only for a ring that's in the heap, and asks for new gravel only after stopping to admire the pan. At that moment the ring has been found and is in the pan, with under 1,100 grains, of which under half are quartz and slate.
-- **A weighing says exactly what's in the pan:** its gold, its grains, and the ring exactly if that's found and there. It comes only when the player asks for it, and is granted exactly if they have the pan, no scoop is under way and there are under 2,000 grains. It moves no grain. The grades go by the counts above, and only a weighing writes an entry.
+- **A weighing says exactly what's in the pan:** its gold, its grains, and the ring exactly if that's found and there. It comes only when the player asks for it, and is granted exactly if they have the pan, no scoop is under way, there are under 2,000 grains and it needn't ask first. It moves no grain. The grades go by the counts above, and only a weighing writes an entry.
+- **An entry loses its ring only after a yes to "Weigh in without the ring?".** A weigh-in asks exactly when it would otherwise do that, and asking changes nothing in the game. Looking up whether the gravel's entry has a ring is only tested.
+- **An earlier press is never answered in place of a later one,** among the presses for gravel or a weigh-in that reach the game in one frame. If the latest is for gravel, it brings that gravel or asks about that very choice, and nothing is weighed.
 - **Each lot has its own time and help.** Its time is its count of the game's steps, at 60 to the second, rounded down. It's helped exactly if a grain has gone over the lip while the prospector had the pan.
 - **While the page is open, gravel with your unweighed work in it is replaced only after you've said yes,** whoever has the pan. Holding the pan and scooping count as work. New gravel or a ring's button asks exactly when there is some.
 - **Weighing in is advised only when it would work.**
@@ -97,7 +99,7 @@ This is where the proofs stop:
 - They go by each cell's list of neighbors. A test checks, for every cell, that those are the cells that touch it, and that one is missing only over the lip.
 - They don't say that anything ever moves, or which grains the physics loosens or washes.
 - They begin once a press or a key has reached the game, and end with the counts and the advice that it gives back. Passing on the browser's events, what each key does, and showing the results are only tested.
-- They say how the game answers a button, but not that it answers every press. Presses wait while the GPU is away. If one of them then leads to the question or a weighing, the later ones are dropped, apart from scoops. So a chosen ring can be lost, as REVIEWS.md shows.
+- They don't put Just watch in order with the other presses. If it's pressed within the same frame as a ring is chosen, the player gets the pan.
 - They count time in the game's steps, and not by a real clock. Below 10 frames a second the game slows down, so an entry's time is less than the time that passed.
 - The logbook's proofs begin with the entries that the browser gives back. Saving them, keeping one for each lot, and dating a new one after all the others are only tested.
 - The rule that new gravel has to be asked for knows `Gravel.new` as the only way to make gravel. If gravel.stet gets another, add it to the claims in world.stet and app.stet that name that one.
@@ -112,12 +114,15 @@ These are only tested:
 - That no context menu opens while a pointer holds the pan, that asking for one doesn't let go, and that it's left to the browser at other times. A mouse lets go with its main button, even if another is still down. test/context_menu.mjs checks these in Chromium.
 - That losing the GPU doesn't start a new game, and that losing the focus lets go of the pan.
 - The rest of the advice, that the prospector gets the job done, and that they hand the pan back.
-- That the game stands still behind the logbook and the question, that both let go of the pan, and that both work by keyboard.
+- That no press is left waiting while the GPU is away or the logbook is open, and which buttons are disabled. test/one_frame.mjs presses several within a frame.
+- That the game stands still behind the logbook and the questions, that they let go of the pan, and that they work by keyboard.
+- Double clicks. Tests follow each way to open or close the logbook or "Throw this pan back?" with more clicks and taps, inside the limits. They try some just outside them, and double-click Weigh in and Weigh it anyway.
+- Zooming. In Chromium's phone emulation, test/zoom.mjs pinches the page back after Close, a ring's button, Keep panning and a reload. A pen hasn't been tried.
 - The rings' buttons: which places have one, that each asks for the ring that it names, that the page carries the choice through the question and forgets it after a no, and that the page then leaves the pan with the player. Tests also use them by keyboard, and tap them in the smallest windows.
 - Saving. Tests weigh in from two tabs at once, with the storage full and after a clock that was ahead, and damage saved entries. test/no_storage.mjs refuses the page any storage. An entry counts as one that no weighing could give if it has over 300 gold, 2,000 grains or more, more gold and ring than grains, an unknown ring or a negative number.
 - What the logbook shows, and that 200 entries and five rings can be read on the smallest screens.
 - What the page shows. Tests open it with a GPU, read its text, and look for the river, the sandbar, the pan, quartz, black sand, gold, the heap, the spill, the slice, the ring, a trout and a leaf. They check that the game is drawn again after the GPU is lost, even behind a hidden tab.
-- That in a window that's large enough, all the words and buttons show whole, and none covers another, the resting pan, a full heap or the slice, apart from the slice's own caption. The scene shrinks to make room, but keeps its size as the words change, and a touch screen's buttons are 44 pixels tall. The pan has at least nine tenths of the width that it had before there was a logbook. test/panels.mjs tries every piece of advice, every ring and the largest counts. That's in the fonts that Chromium has where the tests run, and a much wider font may take a line's height from the scene.
+- That in a window that's large enough, all the words and buttons show whole, and none covers another, the resting pan, a full heap or the slice, apart from the slice's own caption. The scene shrinks to make room, but keeps its size as the words change, and a touch screen's buttons are 44 pixels tall. The pan has at least nine tenths of the width that it had before there was a logbook. test/panels.mjs tries every piece of advice, every ring and the largest counts, at font sizes of 16, 20 and 24, and checks that the words grow. test/large_text.mjs tries the caption, a question and an empty logbook at the larger two. That's in the fonts that Chromium has where the tests run, and a much wider font may take a line's height from the scene.
 - That each grain is shown where the rules have it, and that a discard never comes back across the top of the pan.
 
 Ripples and glints have only been looked at, on a GPU that's drawn in software. It hasn't been run on a real GPU or a touch screen.
@@ -130,7 +135,7 @@ It's all in site/src.
 - **The physics** is in dish.stet (the pan's shape), pan.stet (its motion and its water) and sediment.stet (what that does to the grains).
 - **The game** is in world.stet and game.stet, with search.stet, prospector.stet and report.stet. keepsake.stet says which ring a seed hides. lot.stet keeps what has been done with the gravel, and weighs it.
 - **The logbook** has its rules in weighing.stet and logbook.stet. entries.stet saves it, and logbook_view.stet shows it. saved/ records the layout of an entry, so run `stet accept` if that changes.
-- **The page** is app.stet, input.stet and panel.stet. What's held down is in pressed.stet, and hands.stet turns that into a grip on the pan. style.css leaves a clearing between the panels, and layout.stet fits the scene into it.
+- **The page** is app.stet, input.stet and panel.stet. What's held down is in pressed.stet, and hands.stet turns that into a grip on the pan. clicks.stet ignores the rest of a double click. style.css leaves a clearing between the panels, and layout.stet fits the scene into it.
 - **The picture** is in scene/. Start with painter.stet. The scene only reads the world, so losing the GPU loses no grain.
 
 The page uses Stet's look, its icons, its dialogs and its data table. It leaves out the shortcuts widget, which runs a command on a key press, because the keys here are held. It leaves out toasts, because the advice and the warning that the logbook isn't saved have to stay for as long as they apply.

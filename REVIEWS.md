@@ -1,5 +1,7 @@
 # Reviews
 
+These say what was found at the time. The three bugs below have since been fixed, as have the double click on Close and the ring that a second weigh-in took without warning. README.md says what holds today.
+
 ## 2027-01-08, of 617798d
 
 ### Bug: "Pan for the diamond" can bring another ring
