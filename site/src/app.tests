@@ -493,7 +493,9 @@ test "new gravel asks only once the pan has been held, and keeps it unless told 
   hold_key(tab, "s", 3s)
   expect asks_for_new_gravel(tab)
   tab.press("escape")
-  wait(200ms)
+
+  // Any sooner, the next click would be the second half of a double click.
+  wait(400ms)
   expect not tab.is_visible(question) and ledger(tab) == [300, 0, 14_000, 0]
 
   expect asks_for_new_gravel(tab) and tab.is_focused("Keep panning")
