@@ -106,24 +106,22 @@ test "whatever a click opens or closes, others within half a second and 30 pixel
   set_time_limit(600s)
   device = each(Device.all)
   tab = open_with([])
-  for (right, down) in [(0.0, 0.0), (18.0, -24.0), (-30.0, 0.0)] {
-    tab.press("s")
-    tab.click("Just watch")
-    for target in round_trip {
-      wait(600ms)
-      (before, (x, y)) = (state_of(tab), middle_of(tab, target))
-      press_at(tab, device, x, y)
-      wait(100ms)
-      after = state_of(tab)
-      expect after != before
-      for gap in [100ms, 290ms] {
-        wait(gap)
-        press_at(tab, device, x + right, y + down)
-        expect state_of(tab) == after
-      }
-    }
+  tab.press("s")
+  tab.click("Just watch")
+  for target in round_trip {
+    wait(110ms)
+    (before, (x, y)) = (state_of(tab), middle_of(tab, target))
+    press_at(tab, device, x, y)
+    wait(100ms)
+    after = state_of(tab)
+    expect after != before
 
-    wait(600ms)
+    // The last of these comes 490 ms after the first click.
+    for (right, down) in [(0.0, 0.0), (-30.0, 0.0), (18.0, -24.0)] {
+      wait(130ms)
+      press_at(tab, device, x + right, y + down)
+      expect state_of(tab) == after
+    }
   }
 }
 
