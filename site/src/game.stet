@@ -155,6 +155,8 @@ pub fn Game.advance(edit self, input: Input, seconds: F32) -> ignorable Outcome 
       or @world.seed == seed_after(input.requests[..index], was.seed)
     invariant @world.seed >= was.seed
     invariant (@world.seed == was.seed) == (World.new.calls.size == 0)
+
+    // New gravel begins with a scoop, so it can't be weighed in the frame that brings it.
     invariant if @world.seed == was.seed {
       identical(@world.sediment, was.sediment)
         and identical(@world.search, was.search)
@@ -169,13 +171,16 @@ pub fn Game.advance(edit self, input: Input, seconds: F32) -> ignorable Outcome 
     }
 
     invariant input.is_watching or not is_watching
-    invariant outcome is not :weighed(_) or @world.seed == was.seed
     invariant @world.seed != was.seed
       or @world.sediment.gravel.history.continues(was.sediment.gravel.history)
-    invariant outcome is not :weighed(_)
-      or not input.requests[index..].any(act => act.is_decisive())
-    invariant outcome is not :weighed(_)
-      or latest_press(input.requests[..index]) is some(:weigh_in | :weigh_anyway)
+
+    // Only the latest press weighs, and once that has been reached, the outcome is its answer.
+    invariant if outcome is :weighed(_) {
+      @world.seed == was.seed
+        and not input.requests[index..].any(act => act.is_decisive())
+        and latest_press(input.requests[..index]) is some(:weigh_in | :weigh_anyway)
+    }
+
     invariant input.requests[index..].any(act => act.is_decisive())
       or answers(
         outcome,
@@ -192,6 +197,7 @@ pub fn Game.advance(edit self, input: Input, seconds: F32) -> ignorable Outcome 
       continue
     }
 
+    // The logbook is about to open, which lets go of the pan.
     if request == :hold and outcome is :weighed(_) { continue }
 
     // A later press withdraws an earlier one's question, unless it's a weigh-in that's refused.
