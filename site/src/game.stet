@@ -1,11 +1,11 @@
 // A visit to the river: one deposit after another, panned by the player or by the prospector.
+import ./acts { Act, Outcome, is_outcome_of, last_choice, latest_press, seed_after }
 import ./gravel { Gravel }
 import ./hands { Hands }
 import ./keepsake { Keepsake }
 import ./layout { Layout }
 import ./lot { Lot, can_weigh }
 import ./prospector { Prospector }
-import ./weighing { Weighing }
 import ./world { Request, World, step_seconds }
 
 // `prospector` is none while the player has the pan. `unspent` is time that's too short for a step.
@@ -16,34 +16,6 @@ pub type Game {
   pub readonly prospector: Prospector? = none,
   unspent: F32 = step_seconds / 4,
 }
-
-// What the player can do. `hold` is taking hold of the pan, even for less than a frame.
-// `throw_back` is saying yes when new gravel has asked. Each of those two has the ring that the
-// gravel is to hide, if the player has chosen one. `weigh_anyway` is saying yes when a weigh-in has
-// asked.
-pub type Act =
-  | hold
-  | scoop
-  | new_gravel(Keepsake?)
-  | throw_back(Keepsake?)
-  | weigh_in
-  | weigh_anyway
-
-fn Act.is_for_gravel(self) -> Bool { self is :new_gravel(_) | :throw_back(_) }
-
-fn Act.is_for_weighing(self) -> Bool { self is :weigh_in | :weigh_anyway }
-
-// Whether it could lead to a question or a weighing, of which a frame can show only one.
-fn Act.is_decisive(self) -> Bool { self is not :hold | :scoop }
-
-fn Act.has_chosen_ring(self) -> Bool { self is :new_gravel(some(_)) | :throw_back(some(_)) }
-
-// `throw_back` has the ring that was chosen, to be passed on with a yes.
-pub type Question = throw_back(Keepsake?) | weigh_without_ring
-
-// What came of a frame. Unless it was `played`, no time has passed, and the page has something to
-// show before any does.
-pub type Outcome = played | must_ask(Question) | weighed(Weighing)
 
 // All that the page has to tell the game on one frame. `entry_has_ring` is whether the logbook has
 // an entry for this gravel, with its ring.
@@ -85,7 +57,7 @@ pub fn Game.advance(edit self, input: Input, seconds: F32) -> ignorable Outcome 
   }
 
   // However many presses have waited, an earlier one is never answered in place of the latest.
-  claim answers(
+  claim is_outcome_of(
     result,
     latest_press(input.requests),
     @world.seed > was.seed,
@@ -182,7 +154,7 @@ pub fn Game.advance(edit self, input: Input, seconds: F32) -> ignorable Outcome 
     }
 
     invariant input.requests[index..].any(act => act.is_decisive())
-      or answers(
+      or is_outcome_of(
         outcome,
         latest_press(input.requests[..index]),
         @world.seed > was.seed,
@@ -230,44 +202,6 @@ pub fn Game.advance(edit self, input: Input, seconds: F32) -> ignorable Outcome 
   }
 
   :played
-}
-
-// Each request for gravel moves on to the next seed, or to the next that hides the chosen ring.
-spec fn seed_after(acts: [Act], seed: Int) -> Int {
-  act = acts.last() else return seed
-  before = seed_after(acts[..acts.size - 1], seed)
-  match act {
-    :new_gravel(some(ring)) | :throw_back(some(ring)) =>
-      before + 1 + (Int(ring) - before - 1).floor_mod(5)
-    :new_gravel(none) | :throw_back(none) => before + 1
-    else => before
-  }
-}
-
-// The ring, if any, that the last request for gravel chose.
-spec fn last_choice(acts: [Act]) -> Keepsake? {
-  match try acts.last() {
-    :new_gravel(ring) | :throw_back(ring) => ring
-    else => last_choice(acts[..acts.size - 1])
-  }
-}
-
-// The last request that's for gravel or for a weighing.
-spec fn latest_press(acts: [Act]) -> Act? {
-  act = try acts.last()
-  if act is :hold | :scoop { latest_press(acts[..acts.size - 1]) } else { act }
-}
-
-// Whether an outcome is the answer to a press. A weigh-in that's refused is as if it wasn't
-// pressed.
-spec fn answers(outcome: Outcome, press: Act?, is_new_gravel: Bool, can_be_weighed: Bool) -> Bool {
-  match press {
-    some(:new_gravel(ring)) =>
-      outcome == :must_ask(:throw_back(ring)) or (outcome == :played and is_new_gravel)
-    some(:throw_back(_)) => outcome == :played and is_new_gravel
-    some(_) => outcome is not :must_ask(:throw_back(_)) or not can_be_weighed
-    none => outcome == :played
-  }
 }
 
 // This is all that happens to the game while it stands still.

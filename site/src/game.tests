@@ -1,6 +1,7 @@
 import shading { vec2 }
 import ./hands { Key }
 import ./logbook { Entry, Logbook }
+import ./weighing { Weighing }
 import ./world { panned_down_to }
 
 test "the same time gives the same gravel, at any frame rate" {

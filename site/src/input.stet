@@ -2,8 +2,9 @@
 import browser
 import shading { Vec2, vec2 }
 import widgets/dialog
+import ./acts { Act, Question }
 import ./clicks
-import ./game { Act, Input, Question }
+import ./game { Input }
 import ./hands { Hands }
 import ./keepsake { Keepsake }
 import ./layout { Layout }
