@@ -18,17 +18,30 @@ pub fn Act.is_for_gravel(self) -> Bool { self is :new_gravel(_) | :throw_back(_)
 
 pub fn Act.is_for_weighing(self) -> Bool { self is :weigh_in | :weigh_anyway }
 
-// Whether it could lead to a question or a weighing, of which a frame can show only one.
-pub fn Act.is_decisive(self) -> Bool { self is not :hold | :scoop }
-
-pub fn Act.has_chosen_ring(self) -> Bool { self is :new_gravel(some(_)) | :throw_back(some(_)) }
-
 // `throw_back` has the ring that was chosen, to be passed on with a yes.
 pub type Question = throw_back(Keepsake?) | weigh_without_ring
 
 // What came of a frame. Unless it was `played`, no time has passed, and the page has something to
 // show before any does.
 pub type Outcome = played | must_ask(Question) | weighed(Weighing)
+
+// ## Several acts in one frame
+
+// Whether an act is left unanswered, given the frame's outcome so far and the acts that follow it.
+pub fn Act.gives_way(self, so_far: Outcome, later: [Act]) -> Bool {
+  match self {
+    // A weighing can't be taken back, so it gives way to a later press before it's made.
+    :weigh_in | :weigh_anyway => has_press(later)
+    // The logbook is about to open, which lets go of the pan.
+    :hold => so_far is :weighed(_)
+    :scoop | :new_gravel(_) | :throw_back(_) => false
+  }
+}
+
+// A press is an act that has an outcome.
+pub fn has_press(acts: [Act]) -> Bool {
+  acts.any(act => act.is_for_gravel() or act.is_for_weighing())
+}
 
 // ## What the game's claims say of a frame's acts
 

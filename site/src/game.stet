@@ -1,5 +1,5 @@
 // A visit to the river: one deposit after another, panned by the player or by the prospector.
-import ./acts { Act, Outcome, is_outcome_of, last_choice, latest_press, seed_after }
+import ./acts { Act, Outcome, has_press, is_outcome_of, last_choice, latest_press, seed_after }
 import ./gravel { Gravel }
 import ./hands { Hands }
 import ./keepsake { Keepsake }
@@ -33,20 +33,27 @@ pub fn Game.new(seed: Int, layout: Layout) -> Game {
   Game { world: World(seed, layout) }
 }
 
+// Plays one frame: first what the player has asked for, and then `seconds` of panning.
 pub fn Game.advance(edit self, input: Input, seconds: F32) -> ignorable Outcome {
   spec was = old @world
 
-  // The placed grains change only with new gravel, which comes only when it's asked for.
-  claim if @world.seed == was.seed { @world.sediment.gravel.placed == was.sediment.gravel.placed }
+  // ## The gravel
 
-  claim if not input.is_watching and not Game.answer returned :must_ask(_) {
-    @world.seed == seed_after(input.requests, was.seed)
-  }
-
+  // New gravel comes only when it's asked for.
   claim before World.new(_, _) {
     input.requests.any(act => act.is_for_gravel())
       or (input.is_watching and Prospector.step returned some(:new_gravel))
   }
+
+  claim if not input.is_watching and not Game.answer returned some(:must_ask(_)) {
+    @world.seed == seed_after(input.requests, was.seed)
+  }
+
+  // No lot gets an earlier one's seed, by which it would replace that one's entry.
+  claim @world.seed >= was.seed and (@world.seed == was.seed) == (World.new.calls.size == 0)
+
+  // Until new gravel comes, the same grains go on from where they were, by the four moves.
+  claim if @world.seed == was.seed { has_same_grains(@world, was) }
 
   // Gravel that's brought for a ring hides that ring, and is the player's to pan alone.
   claim if result == :played and last_choice(input.requests) is some(ring) {
@@ -56,6 +63,13 @@ pub fn Game.advance(edit self, input: Input, seconds: F32) -> ignorable Outcome 
       and not @lot.is_helped
   }
 
+  // Whoever has the pan, the player's work stays until it's weighed or they say to throw it back.
+  claim if old @lot.work == :unweighed and not input.requests.any(act => act is :throw_back(_)) {
+    @world.seed == was.seed and (@lot.work == :unweighed or result is :weighed(_))
+  }
+
+  // ## The presses
+
   // However many presses have waited, an earlier one is never answered in place of the latest.
   claim is_outcome_of(
     result,
@@ -64,46 +78,34 @@ pub fn Game.advance(edit self, input: Input, seconds: F32) -> ignorable Outcome 
     can_weigh(@world, input.is_watching),
   )
 
-  // No lot gets an earlier one's seed, by which it would replace that one's entry.
-  claim @world.seed >= was.seed and (@world.seed == was.seed) == (World.new.calls.size == 0)
-
-  // Until then, the grains go on from where they were, by the four moves.
-  claim if @world.seed == was.seed {
-    @world.sediment.gravel.history.continues(was.sediment.gravel.history)
-  }
-
-  // Whoever has the pan, the player's work stays until it's weighed or they say to throw it back.
-  claim if old @lot.work == :unweighed and not input.requests.any(act => act is :throw_back(_)) {
-    @world.seed == was.seed and (@lot.work == :unweighed or result is :weighed(_))
-  }
-
-  // A scoop comes only when it's asked for.
+  // A scoop comes only when it's asked for, and each press of the button is one scoop.
   claim before World.scoop(_) {
     input.requests.has(:scoop) or (input.is_watching and Prospector.step returned some(:scoop))
   }
 
-  // Each press of the button is one scoop.
   claim if not input.is_watching { World.scoop.calls.size == input.requests.count_of(:scoop) }
 
-  // A weighing says exactly what's in the pan, and comes only when the player asks for it.
+  // Neither a weighing nor a question moves a grain.
+  claim if result != :played and @world.seed == was.seed {
+    identical(@world.sediment, was.sediment)
+  }
+
+  // ## Weighing in
+
   claim if result is :weighed(weighing) {
+    // It says exactly what's in the pan, of the gravel that the frame began with.
     @lot.is_told_by(weighing, @world)
-      and latest_press(input.requests) is some(:weigh_in | :weigh_anyway)
+      and @world.seed == was.seed
+      // It comes only when the player has the pan, and asks for it.
       and not input.is_watching
-  }
-
-  // It's of the gravel that the frame began with, and costs that gravel's entry its ring only after
-  // a yes.
-  claim if result is :weighed(weighing) {
-    @world.seed == was.seed
-      and (weighing.ring is not none
-        or not input.entry_has_ring
-        or input.requests.has(:weigh_anyway))
-  }
-
-  // Asking for a ring doesn't win it. One that's weighed in had been found in this same gravel.
-  claim if result is :weighed(weighing) and weighing.ring is some(ring) {
-    @world.seed == was.seed and was.keepsake == ring and was.search.is_found()
+      and latest_press(input.requests) is some(:weigh_in | :weigh_anyway)
+      and if weighing.ring is some(ring) {
+        // Asking for a ring doesn't win it. It had been found in this same gravel.
+        was.keepsake == ring and was.search.is_found()
+      } else {
+        // The gravel's entry loses its ring only after a yes.
+        not input.entry_has_ring or input.requests.has(:weigh_anyway)
+      }
   }
 
   // A lot's time is the steps that its world has taken.
@@ -114,16 +116,36 @@ pub fn Game.advance(edit self, input: Input, seconds: F32) -> ignorable Outcome 
     @lot.is_helped == old @lot.is_helped or (@lot.is_helped and input.is_watching)
   }
 
-  // Neither a weighing nor a question moves a grain.
-  claim if result != :played and @world.seed == was.seed {
-    identical(@world.sediment, was.sediment)
-  }
-
   @world.resize(input.layout)
-  var outcome = Outcome.played, is_watching = input.is_watching
-  for index, request in input.requests {
+  @prospector = if input.is_watching { @prospector else Prospector() } else { none }
+  outcome = @answer_all(input)
+  if outcome == :played { @play_for(seconds, input) }
+  outcome
+}
+
+spec fn has_same_grains(world: World, earlier: World) -> Bool {
+  (gravel, before) = (world.sediment.gravel, earlier.sediment.gravel)
+  gravel.placed == before.placed and gravel.history.continues(before.history)
+}
+
+// This is all that happens to the game while it stands still.
+pub fn Game.resize(edit self, layout: Layout) {
+  claim identical(self, Game { ..old self, world: @world })
+  claim identical(@world.sediment, old @world.sediment) and @world.seed == old @world.seed
+
+  @world.resize(layout)
+}
+
+// ## Answering the player
+
+// A frame can show only one outcome, so each answer takes the place of the one before.
+fn Game.answer_all(edit self, input: Input) -> Outcome {
+  spec was = old @world
+
+  var outcome = Outcome.played
+  for index, act in input.requests {
     invariant World.scoop.calls.size == input.requests[..index].count_of(:scoop)
-    invariant Game.answer returned :must_ask(_)
+    invariant Game.answer returned some(:must_ask(_))
       or @world.seed == seed_after(input.requests[..index], was.seed)
     invariant @world.seed >= was.seed
     invariant (@world.seed == was.seed) == (World.new.calls.size == 0)
@@ -138,22 +160,18 @@ pub fn Game.advance(edit self, input: Input, seconds: F32) -> ignorable Outcome 
     }
 
     invariant if old @lot.work == :unweighed
-        and not input.requests.any(act => act is :throw_back(_)) {
+        and not input.requests.any(other => other is :throw_back(_)) {
       @world.seed == was.seed and (@lot.work == :unweighed or outcome is :weighed(_))
     }
-
-    invariant input.is_watching or not is_watching
-    invariant @world.seed != was.seed
-      or @world.sediment.gravel.history.continues(was.sediment.gravel.history)
 
     // Only the latest press weighs, and once that has been reached, the outcome is its answer.
     invariant if outcome is :weighed(_) {
       @world.seed == was.seed
-        and not input.requests[index..].any(act => act.is_decisive())
+        and not has_press(input.requests[index..])
         and latest_press(input.requests[..index]) is some(:weigh_in | :weigh_anyway)
     }
 
-    invariant input.requests[index..].any(act => act.is_decisive())
+    invariant has_press(input.requests[index..])
       or is_outcome_of(
         outcome,
         latest_press(input.requests[..index]),
@@ -161,69 +179,33 @@ pub fn Game.advance(edit self, input: Input, seconds: F32) -> ignorable Outcome 
         can_weigh(@world, input.is_watching),
       )
     invariant if outcome == :played and last_choice(input.requests[..index]) is some(ring) {
-      @world.keepsake == ring and @world.seed > was.seed and not is_watching and not @lot.is_helped
+      @world.keepsake == ring
+        and @world.seed > was.seed
+        and @prospector is none
+        and not @lot.is_helped
     }
 
-    // A weighing can't be taken back, so it gives way to a later press before it's made.
-    if request.is_for_weighing() and input.requests[index + 1..].any(act => act.is_decisive()) {
-      continue
+    if not act.gives_way(outcome, input.requests[index + 1..]) {
+      outcome = @answer(act, input) else outcome
     }
-
-    // The logbook is about to open, which lets go of the pan.
-    if request == :hold and outcome is :weighed(_) { continue }
-
-    // A later press withdraws an earlier one's question, unless it's a weigh-in that's refused.
-    answer = @answer(request, input)
-    if answer != :played or request.is_for_gravel() { outcome = answer }
-
-    // Gravel that the player has chosen is theirs to pan.
-    if answer == :played and request.has_chosen_ring() { is_watching = false }
   }
 
-  @prospector = if is_watching { @prospector else Prospector() } else { none }
-  if outcome != :played { return outcome }
-
-  spec (seed, is_helped, work) = (@world.seed, @lot.is_helped, @lot.work)
-  @unspent += seconds
-  while @unspent >= step_seconds {
-    invariant is_watching
-      or (@prospector is none and @world.seed == seed and @lot.is_helped == is_helped)
-    invariant @world.seed >= seed
-    invariant if work == :unweighed { @world.seed == seed and @lot.work == :unweighed }
-    invariant if @world.seed == was.seed {
-      @world.sediment.gravel.placed == was.sediment.gravel.placed
-        and @world.sediment.gravel.history.continues(was.sediment.gravel.history)
-    }
-
-    invariant (@world.seed == was.seed) == (World.new.calls.size == 0)
-
-    @step(input)
-    @unspent -= step_seconds
-  }
-
-  :played
+  outcome
 }
 
-// This is all that happens to the game while it stands still.
-pub fn Game.resize(edit self, layout: Layout) {
-  claim identical(self, Game { ..old self, world: @world })
-  claim identical(@world.sediment, old @world.sediment) and @world.seed == old @world.seed
-
-  @world.resize(layout)
-}
-
-fn Game.answer(edit self, act: Act, input: Input) -> Outcome {
+// This is none if there's nothing to say: for a hold, a scoop or a weigh-in that's refused.
+fn Game.answer(edit self, act: Act, input: Input) -> Outcome? {
   spec is_granted = act.is_for_weighing() and can_weigh(old @world, input.is_watching)
   spec has_ring =
     old @world.search.is_found() and old @world.sediment.gravel.count_in_pan(:ring) > 0
   spec must_warn = act == :weigh_in and input.entry_has_ring and not has_ring
-  claim (result is :weighed(_)) == (is_granted and not must_warn)
-  claim (result == :must_ask(:weigh_without_ring)) == (is_granted and must_warn)
-  claim (result is :must_ask(:throw_back(_)))
+  claim (result is some(:weighed(_))) == (is_granted and not must_warn)
+  claim (result is some(:must_ask(:weigh_without_ring))) == (is_granted and must_warn)
+  claim (result is some(:must_ask(:throw_back(_))))
     == (act is :new_gravel(_) and old @lot.work == :unweighed)
-  claim if result is :must_ask(:throw_back(ring)) { act == :new_gravel(ring) }
-  claim if result is :must_ask(_) { identical(self, old self) }
-  claim if act.is_for_gravel() and result == :played {
+  claim if result is some(:must_ask(:throw_back(ring))) { act == :new_gravel(ring) }
+  claim if result is some(:must_ask(_)) { identical(self, old self) }
+  claim if act.is_for_gravel() and result is not some(:must_ask(_)) {
     @lot == Lot {}
       and not @world.search.is_found()
       and @world.to_scoop > 0
@@ -235,27 +217,79 @@ fn Game.answer(edit self, act: Act, input: Input) -> Outcome {
   claim if act is :hold | :scoop { @lot.work == :unweighed }
   claim if act == :hold or act.is_for_weighing() { identical(@world, old @world) }
 
-  if act is :hold | :scoop { @lot.work = :unweighed }
   match act {
-    :hold => return :played
-    :scoop => @grant(:scoop, input.layout)
-    :new_gravel(ring) if @lot.work == :unweighed => return :must_ask(:throw_back(ring))
-    :new_gravel(ring) | :throw_back(ring) => @grant(:new_gravel, input.layout, ring: ring)
+    :hold => {
+      @lot.work = :unweighed
+      none
+    }
+    :scoop => {
+      @lot.work = :unweighed
+      @world.scoop()
+      @restart_prospector()
+      none
+    }
+    :new_gravel(ring) if @lot.work == :unweighed => :must_ask(:throw_back(ring))
+    :new_gravel(ring) | :throw_back(ring) => {
+      @bring_gravel(ring, input.layout)
+
+      // Gravel that the player has chosen is theirs to pan.
+      if ring is none { @restart_prospector() } else { @prospector = none }
+      :played
+    }
     :weigh_in | :weigh_anyway => {
-      if not can_weigh(@world, input.is_watching) { return :played }
+      if not can_weigh(@world, input.is_watching) { return none }
       weighing = @lot.weigh(@world)
       if act == :weigh_in and input.entry_has_ring and weighing.ring is none {
         return :must_ask(:weigh_without_ring)
       }
 
       @lot.work = :weighed
-      return :weighed(weighing)
+      :weighed(weighing)
     }
   }
+}
 
-  // A prospector who had finished goes back to work on the gravel that has just come.
-  @prospector = none
-  :played
+// A prospector who had finished goes back to work on the gravel that has just come.
+fn Game.restart_prospector(edit self) {
+  if @prospector is not none { @prospector = Prospector() }
+}
+
+// Starts a new lot, which hides `ring` if one has been chosen.
+fn Game.bring_gravel(edit self, ring: Keepsake?, layout: Layout) {
+  claim if ring is some(chosen) {
+    @world.keepsake == chosen
+  } else {
+    @world.keepsake != old @world.keepsake
+  }
+
+  claim @lot == Lot {} and World.scoop never called
+
+  seed = if ring is some(chosen) {
+    keepsake.next_seed_hiding(chosen, @world.seed)
+  } else {
+    @world.seed + 1
+  }
+
+  (@world, @lot) = (World(seed, layout), Lot {})
+}
+
+// ## Letting time pass
+
+fn Game.play_for(edit self, seconds: F32, input: Input) {
+  spec was = old @world
+
+  @unspent += seconds
+  while @unspent >= step_seconds {
+    invariant old @prospector is not none
+      or (@prospector is none and @world.seed == was.seed and @lot.is_helped == old @lot.is_helped)
+    invariant @world.seed >= was.seed
+    invariant (@world.seed == was.seed) == (World.new.calls.size == 0)
+    invariant if @world.seed == was.seed { has_same_grains(@world, was) }
+    invariant if old @lot.work == :unweighed { @world.seed == was.seed and @lot.work == :unweighed }
+
+    @step(input)
+    @unspent -= step_seconds
+  }
 }
 
 fn Game.step(edit self, input: Input) {
@@ -265,10 +299,7 @@ fn Game.step(edit self, input: Input) {
   }
 
   claim (@world.seed == old @world.seed) == (World.new.calls.size == 0)
-  claim if @world.seed == old @world.seed {
-    @world.sediment.gravel.placed == old @world.sediment.gravel.placed
-      and @world.sediment.gravel.history.continues(old @world.sediment.gravel.history)
-  }
+  claim if @world.seed == old @world.seed { has_same_grains(@world, old @world) }
 
   // Each lot has its own time, and is helped exactly if the prospector has spilled a grain.
   claim if @world.seed == old @world.seed {
@@ -305,33 +336,8 @@ fn Game.step(edit self, input: Input) {
   match request {
     // The prospector hands the pan back, rather than throw out the player's work.
     some(:new_gravel) if @lot.work == :unweighed => @prospector = none
-    some(wanted) => @grant(wanted, input.layout)
+    some(:new_gravel) => @bring_gravel(none, input.layout)
+    some(:scoop) => @world.scoop()
     none => {}
-  }
-}
-
-fn Game.grant(edit self, request: Request, layout: Layout, ring: Keepsake? = none) {
-  claim if request == :new_gravel {
-    if ring is some(chosen) {
-      @world.keepsake == chosen
-    } else {
-      @world.keepsake != old @world.keepsake
-    }
-  }
-
-  claim @lot == if request == :new_gravel { Lot {} } else { old @lot }
-  claim World.scoop.calls.size == if request == :scoop { 1 } else { 0 }
-
-  match request {
-    :scoop => @world.scoop()
-    :new_gravel => {
-      seed = if ring is some(chosen) {
-        keepsake.next_seed_hiding(chosen, @world.seed)
-      } else {
-        @world.seed + 1
-      }
-
-      (@world, @lot) = (World(seed, layout), Lot {})
-    }
   }
 }
