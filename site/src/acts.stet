@@ -73,7 +73,12 @@ pub spec fn latest_press(acts: [Act]) -> Act? {
 
 // Whether an outcome is the answer to a press. A weigh-in that's refused is as if it wasn't
 // pressed.
-pub spec fn is_outcome_of(outcome: Outcome, press: Act?, is_new_gravel: Bool, can_be_weighed: Bool) -> Bool {
+pub spec fn is_outcome_of(
+  outcome: Outcome,
+  press: Act?,
+  is_new_gravel: Bool,
+  can_be_weighed: Bool,
+) -> Bool {
   match press {
     some(:new_gravel(ring)) =>
       outcome == :must_ask(:throw_back(ring)) or (outcome == :played and is_new_gravel)

@@ -87,7 +87,7 @@ fn advance(edit game: Game, seconds: F32) {
       or (last input.collect returned given and given.requests.has(:weigh_anyway))
   }
 
-  match game.advance(input.collect(@layout, entries.has_ring(game.world.seed)), seconds) {
+  match input.pass_to(edit game, @layout, entries.has_ring(game.world.seed), seconds) {
     :played => {}
     :must_ask(question) => input.open_question(question)
     :weighed(weighing) => {
@@ -95,9 +95,6 @@ fn advance(edit game: Game, seconds: F32) {
       input.open_logbook(just_weighed: weighing)
     }
   }
-
-  // The prospector may have handed the pan back, or the player may have chosen a ring.
-  if game.prospector is none { input.take_pan() }
 }
 
 // The game waits while there's no GPU, and carries on when it's back.
@@ -141,8 +138,11 @@ task play {
     if edit painter is some(ready) { ready.draw(game.world, canvas, seconds) }
 
     @latest = Report(game.world, game.lot, input.is_watching)
-    @fingertip =
-      game.prospector.map(prospector => game.world.layout.window_point(prospector.pointer))
+    @fingertip = if input.is_watching {
+      game.world.layout.window_point(game.prospector.pointer)
+    } else {
+      none
+    }
   }
 }
 

@@ -8,21 +8,20 @@ import ./lot { Lot, can_weigh }
 import ./prospector { Prospector }
 import ./world { Request, World, step_seconds }
 
-// `prospector` is none while the player has the pan. `unspent` is time that's too short for a step.
-// It starts between two steps, so that a steady frame rate gives a steady number of them.
+// `unspent` is time that's too short for a step. It starts between two steps, so that a steady
+// frame rate gives a steady number of them.
 pub type Game {
   pub readonly world: World,
   pub readonly lot: Lot = Lot {},
-  pub readonly prospector: Prospector? = none,
+  pub readonly prospector: Prospector = Prospector(),
   unspent: F32 = step_seconds / 4,
 }
 
-// All that the page has to tell the game on one frame. `entry_has_ring` is whether the logbook has
+// What the page has to tell the game on one frame. `entry_has_ring` is whether the logbook has
 // an entry for this gravel, with its ring.
 pub data Input {
   hands: Hands = Hands {},
   requests: List<Act> = [],
-  is_watching: Bool = false,
   entry_has_ring: Bool = false,
   layout: Layout,
 }
@@ -34,7 +33,15 @@ pub fn Game.new(seed: Int, layout: Layout) -> Game {
 }
 
 // Plays one frame: first what the player has asked for, and then `seconds` of panning.
-pub fn Game.advance(edit self, input: Input, seconds: F32) -> ignorable Outcome {
+//
+// `is_watching` is whether the prospector has the pan. The game keeps no copy of it, and clears it
+// when the player chooses a ring or the prospector hands the pan back.
+pub fn Game.advance(
+  edit self,
+  input: Input,
+  edit is_watching: Bool,
+  seconds: F32,
+) -> ignorable Outcome {
   spec was = old @world
 
   // ## The gravel
@@ -42,10 +49,10 @@ pub fn Game.advance(edit self, input: Input, seconds: F32) -> ignorable Outcome 
   // New gravel comes only when it's asked for.
   claim before World.new(_, _) {
     input.requests.any(act => act.is_for_gravel())
-      or (input.is_watching and Prospector.step returned some(:new_gravel))
+      or (old is_watching and Prospector.step returned some(:new_gravel))
   }
 
-  claim if not input.is_watching and not Game.answer returned some(:must_ask(_)) {
+  claim if not old is_watching and not Game.answer returned some(:must_ask(_)) {
     @world.seed == seed_after(input.requests, was.seed)
   }
 
@@ -57,10 +64,7 @@ pub fn Game.advance(edit self, input: Input, seconds: F32) -> ignorable Outcome 
 
   // Gravel that's brought for a ring hides that ring, and is the player's to pan alone.
   claim if result == :played and last_choice(input.requests) is some(ring) {
-    @world.keepsake == ring
-      and @world.seed > was.seed
-      and @prospector is none
-      and not @lot.is_helped
+    @world.keepsake == ring and @world.seed > was.seed and not is_watching and not @lot.is_helped
   }
 
   // Whoever has the pan, the player's work stays until it's weighed or they say to throw it back.
@@ -75,20 +79,23 @@ pub fn Game.advance(edit self, input: Input, seconds: F32) -> ignorable Outcome 
     result,
     latest_press(input.requests),
     @world.seed > was.seed,
-    can_weigh(@world, input.is_watching),
+    can_weigh(@world, old is_watching),
   )
 
   // A scoop comes only when it's asked for, and each press of the button is one scoop.
   claim before World.scoop(_) {
-    input.requests.has(:scoop) or (input.is_watching and Prospector.step returned some(:scoop))
+    input.requests.has(:scoop) or (old is_watching and Prospector.step returned some(:scoop))
   }
 
-  claim if not input.is_watching { World.scoop.calls.size == input.requests.count_of(:scoop) }
+  claim if not old is_watching { World.scoop.calls.size == input.requests.count_of(:scoop) }
 
   // Neither a weighing nor a question moves a grain.
   claim if result != :played and @world.seed == was.seed {
     identical(@world.sediment, was.sediment)
   }
+
+  // Only the player gives the pan to the prospector.
+  claim old is_watching or not is_watching
 
   // ## Weighing in
 
@@ -97,7 +104,7 @@ pub fn Game.advance(edit self, input: Input, seconds: F32) -> ignorable Outcome 
     @lot.is_told_by(weighing, @world)
       and @world.seed == was.seed
       // It comes only when the player has the pan, and asks for it.
-      and not input.is_watching
+      and not old is_watching
       and latest_press(input.requests) is some(:weigh_in | :weigh_anyway)
       and if weighing.ring is some(ring) {
         // Asking for a ring doesn't win it. It had been found in this same gravel.
@@ -113,13 +120,15 @@ pub fn Game.advance(edit self, input: Input, seconds: F32) -> ignorable Outcome 
 
   // Help is never forgotten, and a player who pans alone gets none.
   claim if @world.seed == was.seed {
-    @lot.is_helped == old @lot.is_helped or (@lot.is_helped and input.is_watching)
+    @lot.is_helped == old @lot.is_helped or (@lot.is_helped and old is_watching)
   }
 
   @world.resize(input.layout)
-  @prospector = if input.is_watching { @prospector else Prospector() } else { none }
-  outcome = @answer_all(input)
-  if outcome == :played { @play_for(seconds, input) }
+  outcome = @answer_all(input, edit is_watching)
+  if outcome == :played { @play_for(seconds, input, edit is_watching) }
+
+  // The prospector starts afresh whenever they're given the pan.
+  if not is_watching { @prospector = Prospector() }
   outcome
 }
 
@@ -139,7 +148,7 @@ pub fn Game.resize(edit self, layout: Layout) {
 // ## Answering the player
 
 // A frame can show only one outcome, so each answer takes the place of the one before.
-fn Game.answer_all(edit self, input: Input) -> Outcome {
+fn Game.answer_all(edit self, input: Input, edit is_watching: Bool) -> Outcome {
   spec was = old @world
 
   var outcome = Outcome.played
@@ -155,8 +164,9 @@ fn Game.answer_all(edit self, input: Input) -> Outcome {
       identical(@world.sediment, was.sediment)
         and identical(@world.search, was.search)
         and @lot.is_helped == old @lot.is_helped
+        and is_watching == old is_watching
     } else {
-      @world.to_scoop > 0
+      @world.to_scoop > 0 and (old is_watching or not is_watching)
     }
 
     invariant if old @lot.work == :unweighed
@@ -176,17 +186,14 @@ fn Game.answer_all(edit self, input: Input) -> Outcome {
         outcome,
         latest_press(input.requests[..index]),
         @world.seed > was.seed,
-        can_weigh(@world, input.is_watching),
+        can_weigh(@world, old is_watching),
       )
     invariant if outcome == :played and last_choice(input.requests[..index]) is some(ring) {
-      @world.keepsake == ring
-        and @world.seed > was.seed
-        and @prospector is none
-        and not @lot.is_helped
+      @world.keepsake == ring and @world.seed > was.seed and not is_watching and not @lot.is_helped
     }
 
     if not act.gives_way(outcome, input.requests[index + 1..]) {
-      outcome = @answer(act, input) else outcome
+      outcome = @answer(act, input, edit is_watching) else outcome
     }
   }
 
@@ -194,8 +201,8 @@ fn Game.answer_all(edit self, input: Input) -> Outcome {
 }
 
 // This is none if there's nothing to say: for a hold, a scoop or a weigh-in that's refused.
-fn Game.answer(edit self, act: Act, input: Input) -> Outcome? {
-  spec is_granted = act.is_for_weighing() and can_weigh(old @world, input.is_watching)
+fn Game.answer(edit self, act: Act, input: Input, edit is_watching: Bool) -> Outcome? {
+  spec is_granted = act.is_for_weighing() and can_weigh(old @world, old is_watching)
   spec has_ring =
     old @world.search.is_found() and old @world.sediment.gravel.count_in_pan(:ring) > 0
   spec must_warn = act == :weigh_in and input.entry_has_ring and not has_ring
@@ -204,7 +211,10 @@ fn Game.answer(edit self, act: Act, input: Input) -> Outcome? {
   claim (result is some(:must_ask(:throw_back(_))))
     == (act is :new_gravel(_) and old @lot.work == :unweighed)
   claim if result is some(:must_ask(:throw_back(ring))) { act == :new_gravel(ring) }
-  claim if result is some(:must_ask(_)) { identical(self, old self) }
+  claim if result is some(:must_ask(_)) {
+    identical(self, old self) and is_watching == old is_watching
+  }
+
   claim if act.is_for_gravel() and result is not some(:must_ask(_)) {
     @lot == Lot {}
       and not @world.search.is_found()
@@ -225,19 +235,22 @@ fn Game.answer(edit self, act: Act, input: Input) -> Outcome? {
     :scoop => {
       @lot.work = :unweighed
       @world.scoop()
-      @restart_prospector()
+
+      // A prospector who had finished goes back to work on the gravel that has just come.
+      @prospector = Prospector()
       none
     }
     :new_gravel(ring) if @lot.work == :unweighed => :must_ask(:throw_back(ring))
     :new_gravel(ring) | :throw_back(ring) => {
       @bring_gravel(ring, input.layout)
+      @prospector = Prospector()
 
       // Gravel that the player has chosen is theirs to pan.
-      if ring is none { @restart_prospector() } else { @prospector = none }
+      if ring is not none { is_watching = false }
       :played
     }
     :weigh_in | :weigh_anyway => {
-      if not can_weigh(@world, input.is_watching) { return none }
+      if not can_weigh(@world, is_watching) { return none }
       weighing = @lot.weigh(@world)
       if act == :weigh_in and input.entry_has_ring and weighing.ring is none {
         return :must_ask(:weigh_without_ring)
@@ -247,11 +260,6 @@ fn Game.answer(edit self, act: Act, input: Input) -> Outcome? {
       :weighed(weighing)
     }
   }
-}
-
-// A prospector who had finished goes back to work on the gravel that has just come.
-fn Game.restart_prospector(edit self) {
-  if @prospector is not none { @prospector = Prospector() }
 }
 
 // Starts a new lot, which hides `ring` if one has been chosen.
@@ -275,24 +283,24 @@ fn Game.bring_gravel(edit self, ring: Keepsake?, layout: Layout) {
 
 // ## Letting time pass
 
-fn Game.play_for(edit self, seconds: F32, input: Input) {
+fn Game.play_for(edit self, seconds: F32, input: Input, edit is_watching: Bool) {
   spec was = old @world
 
   @unspent += seconds
   while @unspent >= step_seconds {
-    invariant old @prospector is not none
-      or (@prospector is none and @world.seed == was.seed and @lot.is_helped == old @lot.is_helped)
+    invariant old is_watching
+      or (not is_watching and @world.seed == was.seed and @lot.is_helped == old @lot.is_helped)
     invariant @world.seed >= was.seed
     invariant (@world.seed == was.seed) == (World.new.calls.size == 0)
     invariant if @world.seed == was.seed { has_same_grains(@world, was) }
     invariant if old @lot.work == :unweighed { @world.seed == was.seed and @lot.work == :unweighed }
 
-    @step(input)
+    @step(input, edit is_watching)
     @unspent -= step_seconds
   }
 }
 
-fn Game.step(edit self, input: Input) {
+fn Game.step(edit self, input: Input, edit is_watching: Bool) {
   claim @world.seed >= old @world.seed
   claim if old @lot.work == :unweighed {
     @world.seed == old @world.seed and @lot.work == :unweighed
@@ -305,7 +313,7 @@ fn Game.step(edit self, input: Input) {
   claim if @world.seed == old @world.seed {
     @lot.steps == old @lot.steps + 1
       and @lot.is_helped
-        == (old @lot.is_helped or (old @prospector is not none and Gravel.discard.calls.size > 0))
+        == (old @lot.is_helped or (old is_watching and Gravel.discard.calls.size > 0))
   } else {
     @lot == Lot {}
   }
@@ -313,18 +321,17 @@ fn Game.step(edit self, input: Input) {
   // Holding the pan is work, and watching isn't.
   claim if @world.seed == old @world.seed {
     @lot.work
-      == if old @prospector is none
-          and (input.hands.pointer is not none or input.hands.keys.size > 0) {
-            :unweighed
-          } else {
-            old @lot.work
-          }
+      == if not old is_watching and (input.hands.pointer is not none or input.hands.keys.size > 0) {
+        :unweighed
+      } else {
+        old @lot.work
+      }
   }
 
   var hands = input.hands, request: Request? = none
-  if edit @prospector is some(prospector) {
-    request = prospector.step(@world)
-    hands = Hands { pointer: prospector.pointer }
+  if is_watching {
+    request = @prospector.step(@world)
+    hands = Hands { pointer: @prospector.pointer }
   } else if hands.is_holding() {
     @lot.work = :unweighed
   }
@@ -332,10 +339,10 @@ fn Game.step(edit self, input: Input) {
   discards = @world.discards()
   @world.step(hands)
   @lot.steps += 1
-  if @prospector is not none and @world.discards() > discards { @lot.is_helped = true }
+  if is_watching and @world.discards() > discards { @lot.is_helped = true }
   match request {
     // The prospector hands the pan back, rather than throw out the player's work.
-    some(:new_gravel) if @lot.work == :unweighed => @prospector = none
+    some(:new_gravel) if @lot.work == :unweighed => is_watching = false
     some(:new_gravel) => @bring_gravel(none, input.layout)
     some(:scoop) => @world.scoop()
     none => {}

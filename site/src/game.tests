@@ -4,11 +4,36 @@ import ./logbook { Entry, Logbook }
 import ./weighing { Weighing }
 import ./world { panned_down_to }
 
+const idle = Input { layout: Layout(1.6) }
+
+// Plays a frame that the player has the pan for.
+fn Game.play(edit self, seconds: F32, input: Input = idle) -> ignorable Outcome {
+  var is_watching = false
+  @advance(input, edit is_watching, seconds)
+}
+
+// What came of a frame, and whether the prospector still has the pan.
+data Watched { outcome: Outcome, is_watching: Bool }
+
+// Plays a frame that the prospector has the pan for.
+fn Game.watch(edit self, seconds: F32, acts: [Act] = []) -> ignorable Watched {
+  var is_watching = true
+  outcome = @advance(Input { ..idle, requests: acts }, edit is_watching, seconds)
+  Watched { outcome, is_watching }
+}
+
+fn Game.ask(edit self, acts: [Act], entry_has_ring: Bool = false) -> ignorable Outcome {
+  @play(0, Input { ..idle, requests: acts, entry_has_ring })
+}
+
+fn Game.hold(edit self, key: Key, seconds: F32) {
+  @play(seconds, Input { ..idle, hands: Hands { keys: [key] } })
+}
+
 test "the same time gives the same gravel, at any frame rate" {
   var slow = Game(1, Layout(1.6)), fast = Game(1, Layout(1.6))
-  input = Input { is_watching: true, layout: Layout(1.6) }
-  for _ in 0..60 { slow.advance(input, 1.0 / 30.0) }
-  for _ in 0..288 { fast.advance(input, 1.0 / 144.0) }
+  for _ in 0..60 { slow.watch(1.0 / 30.0) }
+  for _ in 0..288 { fast.watch(1.0 / 144.0) }
   expect slow.world.pan.shaking > 0.5
   (first, second) = (slow.world.sediment.gravel, fast.world.sediment.gravel)
   expect first.stacks == second.stacks
@@ -19,7 +44,7 @@ test "the same time gives the same gravel, at any frame rate" {
 test "new gravel has other grains, and another ring" {
   var game = Game(1, Layout(1.6))
   first = World(1, Layout(1.6))
-  game.advance(Input { requests: [:new_gravel(none)], layout: Layout(1.6) }, 0)
+  game.ask([:new_gravel(none)])
   expect game.world.keepsake != first.keepsake
   expect game.world.sediment.gravel.placed != first.sediment.gravel.placed
 }
@@ -27,14 +52,13 @@ test "new gravel has other grains, and another ring" {
 test "a scoop sets a prospector who had finished back to work" {
   set_time_limit(300s)
   var game = Game(1, Layout(1.6))
-  watching = Input { is_watching: true, layout: Layout(1.6) }
   while game.world.time < 1 or game.world.pan.shaking > 0.001 {
     expect game.world.time < 400
-    game.advance(watching, 0.1)
+    game.watch(0.1)
   }
 
   expect game.world.sediment.gravel.load() < 1100
-  game.advance(Input { ..watching, requests: [:scoop] }, 15)
+  game.watch(15, [:scoop])
   expect game.world.seed == 1
 }
 
@@ -61,13 +85,17 @@ test "however it's handled, the pan stays in reach and each grain is in one plac
     pointer = gesture.pointer.map(((x, y)) => vec2(F32(x), F32(y)) / 20)
     input = Input {
       hands: Hands { pointer, keys: gesture.keys },
-      is_watching: gesture.is_watching,
       layout: Layout((F32(gesture.window.0) + 1) / (F32(gesture.window.1) + 1)),
     }
 
-    if gesture.request is some(request) { game.advance(Input { ..input, requests: [request] }, 0) }
+    var is_watching = gesture.is_watching
+    if gesture.request is some(request) {
+      game.advance(Input { ..input, requests: [request] }, edit is_watching, 0)
+    }
+
     for _ in 0..10 {
-      game.advance(input, F32(gesture.frame_ms) / 1000)
+      is_watching = gesture.is_watching
+      game.advance(input, edit is_watching, F32(gesture.frame_ms) / 1000)
       pan = game.world.pan
       expect pan.offset.length() < 0.35 and pan.tilt.length() < 1.001 and pan.slosh.length() < 1
       expect 0 <= pan.water <= 1 and 0 <= pan.shaking <= 1 and 0 <= pan.pouring <= 1
@@ -81,17 +109,6 @@ test "however it's handled, the pan stays in reach and each grain is in one plac
 }
 
 // ## Weighing in
-
-const playing = Input { layout: Layout(1.6) }
-const watching_idly = Input { is_watching: true, layout: Layout(1.6) }
-
-fn Game.ask(edit self, acts: [Act], input: Input = playing) -> ignorable Outcome {
-  @advance(Input { ..input, requests: acts }, 0)
-}
-
-fn Game.hold(edit self, key: Key, seconds: F32) {
-  @advance(Input { ..playing, hands: Hands { keys: [key] } }, seconds)
-}
 
 fn Game.pan_down(edit self) {
   while @world.sediment.gravel.load() >= 2000 {
@@ -109,9 +126,9 @@ fn Game.weigh_in(edit self) -> Weighing {
 test "after 127.9 seconds, a weigh-in says 2:07, moves no grain and takes no time" {
   set_time_limit(120s)
   var game = Game { world: panned_down_to(1999, 289, true) }
-  for _ in 0..1279 { game.advance(playing, 0.1) }
+  for _ in 0..1279 { game.play(0.1) }
   (stacks, heap) = (copy game.world.sediment.gravel.stacks, copy game.world.sediment.gravel.heap)
-  expect game.advance(Input { ..playing, requests: [:weigh_in] }, 0.1)
+  expect game.play(0.1, Input { ..idle, requests: [:weigh_in] })
     == :weighed(Weighing { gold: 289, grains: 1999, ring: :ruby, seconds: 127, is_helped: false })
   expect game.world.sediment.gravel.stacks == stacks and game.world.sediment.gravel.heap == heap
   expect game.lot.steps == 7674
@@ -119,7 +136,7 @@ test "after 127.9 seconds, a weigh-in says 2:07, moves no grain and takes no tim
 
 test "a weigh-in that was overtaken by a scoop or by the prospector does nothing" {
   var game = Game { world: panned_down_to(1999, 289, true) }
-  expect game.ask([:weigh_in], input: watching_idly) == :played
+  expect game.watch(0, [:weigh_in]).outcome == :played
   expect game.ask([:scoop, :weigh_in]) == :played
 }
 
@@ -139,7 +156,7 @@ test "of Weigh in and New gravel within one frame, the later is answered" {
 test "a pan that's taken before the prospector has poured isn't helped" {
   set_time_limit(120s)
   var game = Game(each(1, 2), Layout(1.6))
-  game.advance(watching_idly, 3)
+  game.watch(3)
   game.pan_down()
   expect not game.weigh_in().is_helped
 }
@@ -147,9 +164,9 @@ test "a pan that's taken before the prospector has poured isn't helped" {
 test "one that's taken later is, even with the heap scooped back, but the next gravel isn't" {
   set_time_limit(120s)
   var game = Game(1, Layout(1.6))
-  game.advance(watching_idly, 10)
-  game.advance(playing, 2)
-  game.advance(Input { ..playing, requests: [:scoop] }, 2)
+  game.watch(10)
+  game.play(2)
+  game.play(2, Input { ..idle, requests: [:scoop] })
   expect game.world.sediment.gravel.heap.is_empty()
   game.pan_down()
   expect game.weigh_in().is_helped
@@ -163,7 +180,7 @@ test "one that's taken later is, even with the heap scooped back, but the next g
 test "a grain that the prospector spills during a scoop is help, though the heap shrinks" {
   var game = Game(1, Layout(1.6))
   game.hold(:right, 5)
-  game.advance(Input { ..watching_idly, requests: [:scoop] }, step_seconds)
+  game.watch(step_seconds, [:scoop])
   expect game.world.to_scoop > 0 and game.lot.is_helped
 }
 
@@ -171,15 +188,15 @@ test "a grain that the prospector spills during a scoop is help, though the heap
 
 test "new gravel asks once the player has held the pan or scooped, until it's thrown back" {
   var game = Game(1, Layout(1.6))
-  game.advance(watching_idly, 10)
-  game.advance(playing, 1)
+  game.watch(10)
+  game.play(1)
   expect game.ask([:new_gravel(none)]) == :played and game.world.seed == 2
 
   match each(0..4) {
     0 => game.hold(:swirl, 0.1)
-    1 => _ = game.advance(Input { ..playing, hands: Hands { pointer: vec2(0, 0) } }, 0.1)
+    1 => _ = game.play(0.1, Input { ..idle, hands: Hands { pointer: vec2(0, 0) } })
     2 => _ = game.ask([:hold])
-    else => _ = game.ask([:scoop], input: watching_idly)
+    else => _ = game.watch(0, [:scoop])
   }
 
   for _ in 0..2 {
@@ -195,18 +212,21 @@ test "straight after a weigh-in it doesn't ask, but after one more swirl it does
   var game = Game { world: panned_down_to(1999, 289, true) }
   game.hold(:swirl, 1)
   _ = game.weigh_in()
-  game.advance(playing, 1)
+  game.play(1)
   if swirls_again { game.hold(:swirl, 0.1) }
   expect game.ask([:new_gravel(none)])
     == if swirls_again { :must_ask(:throw_back(none)) } else { :played }
 }
 
-// Watches until the prospector either moves on or hands the pan back.
-fn Game.watch_to_the_end(edit self) {
+type Ending = moved_on | handed_back
+
+fn Game.watch_to_the_end(edit self) -> Ending {
   seed = @world.seed
   loop {
-    expect @world.time < 400 and @advance(watching_idly, 0.1) == :played
-    if @world.seed != seed or @prospector is none { return }
+    frame = @watch(0.1)
+    expect @world.time < 400 and frame.outcome == :played
+    if not frame.is_watching { return :handed_back }
+    if @world.seed != seed { return :moved_on }
   }
 }
 
@@ -215,20 +235,18 @@ test "the prospector hands back a pan that the player has worked, until it has b
   var game = Game(1, Layout(1.6))
   game.hold(:swirl, 1)
   for _ in 0..2 {
-    game.watch_to_the_end()
-    expect game.world.seed == 1 and game.prospector is none and game.world.pan.shaking < 0.01
+    expect game.watch_to_the_end() == :handed_back
+    expect game.world.seed == 1 and game.world.pan.shaking < 0.01
   }
 
   expect game.weigh_in().is_helped
-  game.watch_to_the_end()
-  expect game.world.seed == 2 and game.prospector is not none
+  expect game.watch_to_the_end() == :moved_on and game.world.seed == 2
 }
 
 test "the prospector moves on from gravel that nobody has touched" {
   set_time_limit(300s)
   var game = Game(1, Layout(1.6))
-  game.watch_to_the_end()
-  expect game.world.seed == 2 and game.prospector is not none
+  expect game.watch_to_the_end() == :moved_on and game.world.seed == 2
 }
 
 // ## Panning for a missing ring
@@ -236,14 +254,14 @@ test "the prospector moves on from gravel that nobody has touched" {
 test "whichever ring has been watched for, each choice brings fresh gravel that hides its own" {
   set_time_limit(300s)
   var watched = Game(each(0..5), Layout(1.6))
-  watched.advance(watching_idly, 20)
+  watched.watch(20)
   expect watched.lot.is_helped
   for ring in Keepsake.all {
     var game = copy watched
-    expect game.ask([:new_gravel(ring)], input: watching_idly) == :played
-    expect game.world.keepsake == ring and game.prospector is none and game.lot == Lot {}
+    expect game.watch(0, [:new_gravel(ring)]) == Watched { outcome: :played, is_watching: false }
+    expect game.world.keepsake == ring and game.lot == Lot {}
     expect game.world.sediment.gravel.placed != watched.world.sediment.gravel.placed
-    game.advance(playing, 3)
+    game.play(3)
     expect game.world.to_scoop == 0 and game.world.sediment.gravel.heap.is_empty()
     expect not game.world.search.is_found()
   }
@@ -252,12 +270,12 @@ test "whichever ring has been watched for, each choice brings fresh gravel that 
 test "a chosen diamond that's weighed in 127.9 seconds after it came says 2:07, and isn't helped" {
   set_time_limit(300s)
   var game = Game(1, Layout(1.6))
-  game.advance(watching_idly, 20)
-  game.advance(Input { ..watching_idly, requests: [:new_gravel(:diamond)] }, 0.1)
-  game.advance(playing, 9.9)
+  game.watch(20)
+  game.watch(0.1, [:new_gravel(:diamond)])
+  game.play(9.9)
   game.pan_down()
   expect game.world.time < 127
-  while game.world.time < 127.89 { game.advance(playing, step_seconds) }
+  while game.world.time < 127.89 { game.play(step_seconds) }
   weighing = game.weigh_in()
   expect weighing.ring == some(:diamond)
     and weighing.time_text() == "2:07"
@@ -280,7 +298,7 @@ test "296 gold with the ruby, and then 291 with a chosen emerald, are two entrie
 
 test "new gravel moves on from a chosen ring, even within the same frame" {
   var game = Game(1, Layout(1.6))
-  game.ask([:new_gravel(:sapphire)], input: watching_idly)
+  game.watch(0, [:new_gravel(:sapphire)])
   game.ask([:new_gravel(none)])
   expect game.world.keepsake == :amethyst
   game.ask([:new_gravel(:sapphire), :new_gravel(none)])
@@ -290,10 +308,11 @@ test "new gravel moves on from a chosen ring, even within the same frame" {
 test "choosing a ring asks about unweighed work, and gives the player the pan only after a yes" {
   var game = Game(1, Layout(1.6))
   game.hold(:swirl, 0.1)
-  expect game.ask([:new_gravel(:diamond)], input: watching_idly) == :must_ask(:throw_back(:diamond))
-  expect game.world.seed == 1 and game.lot.work == :unweighed and game.prospector is not none
-  expect game.ask([:throw_back(:diamond)], input: watching_idly) == :played
-  expect game.world.keepsake == :diamond and game.lot == Lot {} and game.prospector is none
+  expect game.watch(0, [:new_gravel(:diamond)])
+    == Watched { outcome: :must_ask(:throw_back(:diamond)), is_watching: true }
+  expect game.world.seed == 1 and game.lot.work == :unweighed
+  expect game.watch(0, [:throw_back(:diamond)]) == Watched { outcome: :played, is_watching: false }
+  expect game.world.keepsake == :diamond and game.lot == Lot {}
 }
 
 // ## Several presses in one frame
@@ -326,17 +345,16 @@ test "whatever is pressed, only a yes gives a weighing that would cost an entry 
 ) {
   set_time_limit(300s)
   var game = Game { world: panned_down_to(900, 135, is_found, is_ring_in_heap: is_ring_in_heap) }
-  if game.ask(presses, input: Input { ..playing, entry_has_ring: true }) is :weighed(weighing) {
+  if game.ask(presses, entry_has_ring: true) is :weighed(weighing) {
     expect weighing.ring == some(:ruby) or presses.has(:weigh_anyway)
   }
 }
 
 test "135 gold with no ring replaces 295 with the ruby only after a yes, and is unweighed till then" {
   var game = Game { world: panned_down_to(900, 135, true, is_ring_in_heap: true) }
-  entered = Input { ..playing, entry_has_ring: true }
-  expect game.ask([:hold, :weigh_in], input: entered) == :must_ask(:weigh_without_ring)
-  expect game.ask([:new_gravel(none)], input: entered) == :must_ask(:throw_back(none))
-  expect game.ask([:weigh_anyway], input: entered)
+  expect game.ask([:hold, :weigh_in], entry_has_ring: true) == :must_ask(:weigh_without_ring)
+  expect game.ask([:new_gravel(none)], entry_has_ring: true) == :must_ask(:throw_back(none))
+  expect game.ask([:weigh_anyway], entry_has_ring: true)
     == :weighed(Weighing { gold: 135, grains: 900, ring: none, seconds: 0, is_helped: false })
   expect game.ask([:new_gravel(none)]) == :played
 }
@@ -345,6 +363,6 @@ test "a weigh-in doesn't ask if it has the ring, or if there's no entry with one
   (is_ring_in_heap, entry_has_ring) = each((false, true), (false, false), (true, false))
   var game = Game { world: panned_down_to(900, 233, true, is_ring_in_heap: is_ring_in_heap) }
   ring: Keepsake? = if is_ring_in_heap { none } else { :ruby }
-  expect game.ask([:weigh_in], input: Input { ..playing, entry_has_ring })
+  expect game.ask([:weigh_in], entry_has_ring: entry_has_ring)
     == :weighed(Weighing { gold: 233, grains: 900, ring, seconds: 0, is_helped: false })
 }

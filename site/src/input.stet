@@ -2,9 +2,9 @@
 import browser
 import shading { Vec2, vec2 }
 import widgets/dialog
-import ./acts { Act, Question }
+import ./acts { Act, Outcome, Question }
 import ./clicks
-import ./game { Input }
+import ./game { Game, Input }
 import ./hands { Hands }
 import ./keepsake { Keepsake }
 import ./layout { Layout }
@@ -14,7 +14,8 @@ import ./weighing { Weighing }
 var held = Pressed()
 var requests: List<Act> = []
 
-// The prospector has the pan until the player reaches for it.
+// Whether the prospector has the pan, as they do until the player reaches for it. Nothing else
+// keeps this: the game is lent it for each frame.
 pub var is_watching = true
 
 var question: Question? = none
@@ -40,12 +41,15 @@ task guard_against_double_clicks {
 
 pub live has_requests = not @requests.is_empty()
 
-// Hands over the requests that have been made since the last call.
-pub fn collect(layout: Layout, entry_has_ring: Bool) -> Input {
+// Plays a frame of the game, with the requests that have been made since the last.
+pub fn pass_to(edit game: Game, layout: Layout, entry_has_ring: Bool, seconds: F32) -> Outcome {
+  game.advance(collect(layout, entry_has_ring), edit @is_watching, seconds)
+}
+
+fn collect(layout: Layout, entry_has_ring: Bool) -> Input {
   Input {
     hands: Hands { pointer: @held.at().map(uv => layout.place_at(uv)), keys: @held.keys() },
     requests: replace(edit @requests, []),
-    is_watching: @is_watching,
     entry_has_ring,
     layout,
   }
@@ -54,8 +58,6 @@ pub fn collect(layout: Layout, entry_has_ring: Bool) -> Input {
 pub fn ask_for(request: Act) { @requests.push(request) }
 
 pub fn toggle_watching() { @is_watching = not @is_watching }
-
-pub fn take_pan() { @is_watching = false }
 
 pub fn open_logbook(just_weighed: Weighing? = none) {
   @held = Pressed()
@@ -108,7 +110,7 @@ task hear_answer {
 }
 
 fn take_hold() {
-  take_pan()
+  @is_watching = false
 
   // A key repeats, even while there are no frames to collect it.
   if @requests.last() != some(:hold) { ask_for(:hold) }
