@@ -1,8 +1,6 @@
-const noon = Moment.from_seconds(1_800_000_000)
+import ./weighing { unhelped }
 
-fn pan(gold: Int, grains: Int, ring: Keepsake? = none, seconds: Int = 100) -> Weighing {
-  Weighing { gold, grains, ring, seconds, is_helped: false }
-}
+const noon = Moment.from_seconds(1_800_000_000)
 
 fn write(edit entries: Map<Text, Entry>, lot: Str, weighing: Weighing, now: Moment = noon) {
   entry = entry_for(weighing, now, entries)
@@ -15,25 +13,25 @@ test "an empty logbook has no gold, no best pan and no rings" {
 
 test "weighing the same gravel again replaces its entry, even for the worse" {
   var entries = Map<Text, Entry>()
-  write(edit entries, "A", pan(297, 1900, ring: :ruby))
-  write(edit entries, "A", pan(240, 300))
+  write(edit entries, "A", unhelped(297, 1900, ring: :ruby))
+  write(edit entries, "A", unhelped(240, 300))
   book = Logbook(entries)
-  expect book.rows.map(row => row.entry.weighing) == [pan(240, 300)]
+  expect book.rows.map(row => row.entry.weighing) == [unhelped(240, 300)]
   expect book.total_gold == 240 and book.rings.is_empty()
 }
 
 test "the best pan is unhelped, and has the most gold, then the fewest grains, then is the older" {
   var entries = Map<Text, Entry>()
-  write(edit entries, "A", Weighing { ..pan(300, 1500, ring: :ruby), is_helped: true })
+  write(edit entries, "A", Weighing { ..unhelped(300, 1500, ring: :ruby), is_helped: true })
   expect Logbook(entries).best is none
-  write(edit entries, "B", pan(296, 1900))
-  write(edit entries, "C", pan(296, 1200, ring: :amethyst))
-  write(edit entries, "D", pan(296, 1200, seconds: 50))
+  write(edit entries, "B", unhelped(296, 1900))
+  write(edit entries, "C", unhelped(296, 1200, ring: :amethyst))
+  write(edit entries, "D", unhelped(296, 1200, seconds: 50))
   book = Logbook(entries)
   expect book.rows.map(row => row.lot) == ["D", "C", "B", "A"] and book.best?.lot == "C"
   expect book.total_gold == 1188 and book.rings == [:ruby, :amethyst]
 
-  write(edit entries, "C", pan(296, 1200))
+  write(edit entries, "C", unhelped(296, 1200))
   expect Logbook(entries).rows[0].lot == "C" and Logbook(entries).best?.lot == "D"
 }
 
@@ -46,21 +44,21 @@ test "however the clock jumps, the logbook is like a list with each weighing put
   var entries = Map<Text, Entry>(), model = List<(Text, Weighing)>()
   for visit in visits {
     lot = "{visit.lot}"
-    weighing = Weighing { ..pan(visit.gold, 10 + visit.grains), is_helped: visit.is_helped }
+    weighing = Weighing { ..unhelped(visit.gold, 10 + visit.grains), is_helped: visit.is_helped }
     write(edit entries, lot, weighing, now: noon + 1ms * visit.clock)
     model = [(lot, weighing)] + model.filter(other => other.0 != lot)
   }
 
   book = Logbook(entries)
   expect book.rows.map(row => (row.lot, row.entry.weighing)) == model
-  unhelped = model.reversed().filter(pair => not pair.1.is_helped)
-  expect book.best?.lot == unhelped.sorted_by(pair => (-pair.1.gold, pair.1.grains)).first()?.0
+  candidates = model.reversed().filter(pair => not pair.1.is_helped)
+  expect book.best?.lot == candidates.sorted_by(pair => (-pair.1.gold, pair.1.grains)).first()?.0
 }
 
 const saved = `{"weighing":{"gold":300,"grains":301,"ring":"ruby","seconds":127,"is_helped":false},"weighed_at":"2027-01-15T08:00:00.000Z"}`
 
 test "a saved entry reads back, unless it's damaged or no weighing could give it" {
-  entry = Entry { weighing: pan(300, 301, ring: :ruby, seconds: 127), weighed_at: noon }
+  entry = Entry { weighing: unhelped(300, 301, ring: :ruby, seconds: 127), weighed_at: noon }
   expect json.encode(entry) == saved and json.try_decode<Entry>(saved) == entry
 
   (was, now) = each(
@@ -83,7 +81,7 @@ test "an entry that's dated in the far future doesn't stop the next from being s
   late = saved.replace("2027-01-15T08:00:00.000Z", "9999-12-31T23:59:59.999Z")
   var entries = Map<Text, Entry>()
   entries["A"] = json.decode<Entry>(late)
-  write(edit entries, "B", pan(1, 1))
+  write(edit entries, "B", unhelped(1, 1))
   expect Logbook(entries).rows[0].lot == "B"
   expect json.try_decode<Entry>(json.encode(entries["B"])) == entries["B"]
 }

@@ -1,12 +1,9 @@
 import json
 import test_tabs { BrowserTab, becomes_true, css, open_blank_tab, role, wait }
 import ./logbook { Entry }
+import ./weighing { unhelped }
 
 with test_tabs
-
-fn pan(gold: Int, grains: Int, ring: Keepsake? = none, seconds: Int = 127) -> Weighing {
-  Weighing { gold, grains, ring, seconds, is_helped: false }
-}
 
 // Opens the logbook, in a browser that has these saved, oldest first.
 fn open_with(pans: [Weighing], has_touch: Bool = false, has_gpu: Bool = false) -> BrowserTab {
@@ -52,7 +49,7 @@ test "an empty logbook says how to begin, and has five empty places" {
   expect not tab.is_visible(role(:dialog)) and tab.is_focused("Logbook")
 }
 
-const helped = Weighing { ..pan(300, 1500, ring: :ruby, seconds: 3665), is_helped: true }
+const helped = Weighing { ..unhelped(300, 1500, ring: :ruby, seconds: 3665), is_helped: true }
 
 test "a helped pan has its ring and its gold counted, but isn't the best" {
   tab = open_with([helped])
@@ -63,9 +60,9 @@ test "a helped pan has its ring and its gold counted, but isn't the best" {
 test "four lots show newest first, with their total, the best and two rings" {
   tab = open_with([
     helped,
-    pan(296, 1900),
-    pan(296, 1200, ring: :amethyst),
-    pan(296, 1200, seconds: 65),
+    unhelped(296, 1900),
+    unhelped(296, 1200, ring: :amethyst),
+    unhelped(296, 1200, seconds: 65),
   ])
   expect tab.texts(lines) == [
     "Careful 296 1,200 1:05",
@@ -89,7 +86,7 @@ test "four lots show newest first, with their total, the best and two rings" {
 }
 
 test "a saved entry that can't be read, or has 301 gold, is left out, and the rest are kept" {
-  tab = open_with([pan(300, 1500, ring: :ruby), pan(240, 900), pan(1, 1)])
+  tab = open_with([unhelped(300, 1500, ring: :ruby), unhelped(240, 900), unhelped(1, 1)])
   saved = tab.stored_file("logbook/0") else panic("it was just stored")
   tab.store_file("logbook/0", saved.text().replace("300", "301").bytes)
   tab.store_file("logbook/2", [0xff, 0])
@@ -100,7 +97,7 @@ test "a saved entry that can't be read, or has 301 gold, is left out, and the re
 // These have long words and numbers, and each has its own count of grains.
 fn many_pans() -> List<Weighing> {
   List.filled_by(200, k => Weighing {
-    ..pan(300, 1800 + k, ring: Keepsake.all[k % 5], seconds: 36_000),
+    ..unhelped(300, 1800 + k, ring: Keepsake.all[k % 5], seconds: 36_000),
     is_helped: k != 100,
   })
 }
@@ -186,7 +183,7 @@ const five_buttons: List<Text> = [
 
 test "each empty place has a button that names its stone, and keeps its engraving secret" {
   set_time_limit(600s)
-  tab = open_with([helped, pan(296, 1200, ring: :amethyst)], has_gpu: true)
+  tab = open_with([helped, unhelped(296, 1200, ring: :amethyst)], has_gpu: true)
   expect tab.texts(ring_buttons)
     == ["Pan for the emerald", "Pan for the sapphire", "Pan for the diamond"]
   shown = Keepsake.all.filter(ring => tab.has_text(css(".logbook"), ring.inscription))
@@ -195,7 +192,7 @@ test "each empty place has a button that names its stone, and keeps its engravin
 
 test "a logbook with all five rings has no buttons for them" {
   set_time_limit(600s)
-  tab = open_with(Keepsake.all.map(ring => pan(296, 1200, ring: ring)), has_gpu: true)
+  tab = open_with(Keepsake.all.map(ring => unhelped(296, 1200, ring: ring)), has_gpu: true)
   expect tab.count(css(".tray .jewel")) == 5 and tab.count(ring_buttons) == 0
 }
 
@@ -239,7 +236,7 @@ test "Enter closes a logbook that has just opened and keeps the gravel, and Tab 
 
 test "a ring's button that gets the focus isn't left under the heading" {
   set_time_limit(600s)
-  tab = open_with(List.filled(20, pan(296, 1200)), has_gpu: true)
+  tab = open_with(List.filled(20, unhelped(296, 1200)), has_gpu: true)
   (heading, button) = (tab.bounding_box(css(".logbook header")), tab.bounding_box(five_buttons[0]))
   tab.scroll_by(css(".logbook"), 0, button.y - heading.y - 10)
   wait(200ms)

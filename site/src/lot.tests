@@ -1,5 +1,4 @@
-import ./hands { Hands }
-import ./world { panned_down_to }
+import ./world { panned_down_to, pour_out_ring }
 
 test "a pan can be weighed under 2,000 grains, by the player, between scoops" {
   expect not can_weigh(panned_down_to(2000, 289, true), false)
@@ -23,12 +22,8 @@ test "a ring that was never found isn't weighed in" {
   expect world.sediment.gravel.count_in_pan(:ring) == 1 and Lot {}.weigh(world).ring is none
 }
 
-test "nor is one that was found and then poured out" {
+test "a ring that was found and then poured out isn't weighed in" {
   var world = panned_down_to(400, 289, true)
-  while world.search.ring != :discarded {
-    expect world.time < 400
-    world.step(Hands { keys: if world.time % 9 < 7 { [:right] } else { [] } })
-  }
-
+  pour_out_ring(edit world)
   expect world.search.is_found() and Lot {}.weigh(world).ring is none
 }

@@ -1,46 +1,44 @@
 import ./hands { Hands }
 import ./layout { Layout }
+import ./world { pour_out_ring }
+
+// Returns what the prospector asks for. A scoop is granted, and new gravel is left to the caller.
+pub fn work_one_step(edit prospector: Prospector, edit world: World) -> Request? {
+  request = prospector.step(world)
+  match request {
+    some(:scoop) => world.scoop()
+    some(:new_gravel) => {}
+    none => world.step(Hands { pointer: prospector.pointer })
+  }
+
+  request
+}
 
 test "the prospector finds the ring, keeps most of the gold and then asks for new gravel" {
   set_time_limit(300s)
   var world = World(each(1, 2, 3), Layout(1.6)), prospector = Prospector()
-  loop {
-    expect world.time < 400
-    match prospector.step(world) {
-      some(:scoop) => world.scoop()
-      some(:new_gravel) => break
-      none => world.step(Hands { pointer: prospector.pointer })
-    }
-  }
+  while work_one_step(edit prospector, edit world) != some(:new_gravel) { expect world.time < 400 }
 
   expect world.search.is_found()
   expect world.sediment.gravel.load() < 1100
   expect world.sediment.gravel.count_in_pan(:gold) > 240
 }
 
-// Pours without swirling, so that the ring is found and then goes over the lip.
-fn carelessly_emptied() -> World {
-  var world = World(1, Layout(1.6))
-  while world.search.ring != :discarded or world.pan.is_tilted() {
-    expect world.time < 400
-    is_pouring = world.time % 9 < 7 and world.search.ring != :discarded
-    world.step(Hands { keys: if is_pouring { [:right] } else { [] } })
-  }
-
-  world
-}
-
 test "a prospector who's handed a thin pan scoops for its ring, if that's in the heap" {
   set_time_limit(300s)
-  var world = carelessly_emptied(), prospector = Prospector()
+  var world = World(1, Layout(1.6)), prospector = Prospector()
+  pour_out_ring(edit world)
+  while world.pan.is_tilted() {
+    expect world.time < 400
+    world.step(Hands {})
+  }
+
   expect world.search.is_found() and world.sediment.gravel.load() < 1100
   loop {
     expect world.time < 800
-    if prospector.step(world) is some(request) {
+    if work_one_step(edit prospector, edit world) is some(request) {
       expect request == :scoop
       break
     }
-
-    world.step(Hands { pointer: prospector.pointer })
   }
 }

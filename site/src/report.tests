@@ -1,37 +1,36 @@
 import ./deposit
-import ./hands { Hands, Key }
-import ./prospector { Prospector }
+import ./hands { Key }
+import ./prospector { Prospector, work_one_step }
 import ./layout { Layout }
-import ./world { panned_down_to }
+import ./world { panned_down_to, play }
 
-fn hold(edit world: World, seconds: Int, keys: [Key]) -> Advice {
-  for _ in 0..seconds * 60 { world.step(Hands { keys }) }
-
+fn advice_after(edit world: World, time: Duration, keys: [Key] = []) -> Advice {
+  play(edit world, time, keys)
   advice_for(world)
 }
 
 test "the advice follows a round of panning" {
   var world = World(1, Layout(1.6))
   expect advice_for(world) == :wait
-  expect hold(edit world, 4, []) == :swirl
-  expect hold(edit world, 4, [:swirl]) == :tilt
-  expect hold(edit world, 2, [:right]) == :pour
-  expect hold(edit world, 8, [:right]) == :refill
-  expect hold(edit world, 2, []) == :swirl
+  expect advice_after(edit world, 4s) == :swirl
+  expect advice_after(edit world, 4s, [:swirl]) == :tilt
+  expect advice_after(edit world, 2s, [:right]) == :pour
+  expect advice_after(edit world, 8s, [:right]) == :refill
+  expect advice_after(edit world, 2s) == :swirl
 }
 
 test "a ring that's carelessly poured out can be scooped back, with the gold that went with it" {
   set_time_limit(120s)
   var world = World(1, Layout(1.6))
   for _ in 0..30 {
-    _ = hold(edit world, 7, [:right])
-    if hold(edit world, 2, []) == :rescoop { break }
+    play(edit world, 7s, [:right])
+    if advice_after(edit world, 2s) == :rescoop { break }
   }
 
   lost = Report(world, Lot {}, false)
   expect lost.advice == :rescoop
   world.scoop()
-  _ = hold(edit world, 3, [])
+  play(edit world, 3s)
   expect world.search.ring != :discarded
   expect Report(world, Lot {}, false).in_pan == lost.in_pan + deposit.grain_count / 4
   expect Report(world, Lot {}, false).gold_in_heap < lost.gold_in_heap / 2
@@ -40,14 +39,8 @@ test "a ring that's carelessly poured out can be scooped back, with the gold tha
 test "the advice follows a whole deposit, and the ring is named from the moment that it's found" {
   set_time_limit(300s)
   var world = World(1, Layout(1.6)), prospector = Prospector(), heard = List<Advice>()
-  loop {
+  while work_one_step(edit prospector, edit world) != some(:new_gravel) {
     expect world.time < 400
-    match prospector.step(world) {
-      some(:scoop) => world.scoop()
-      some(:new_gravel) => break
-      none => world.step(Hands { pointer: prospector.pointer })
-    }
-
     report = Report(world, Lot {}, true)
     if heard.last() != report.advice { heard.push(report.advice) }
     expect (report.ring is not none) == heard.has(:admire)
@@ -64,8 +57,8 @@ fn carelessly_thinned() -> World {
   var world = World(1, Layout(1.6))
   while world.sediment.gravel.load() >= 2200 {
     expect world.time < 400
-    _ = hold(edit world, 7, [:right])
-    _ = hold(edit world, 2, [])
+    play(edit world, 7s, [:right])
+    play(edit world, 2s)
   }
 
   world
@@ -82,7 +75,7 @@ test "a thin pan that's still mostly quartz and slate is sent back to be swirled
 test "a scoop doesn't speak of a lost ring once the ring has been found" {
   set_time_limit(120s)
   var world = carelessly_thinned()
-  _ = hold(edit world, 8, [])
+  play(edit world, 8s)
   expect world.search.is_found() and world.search.ring != :discarded
   world.scoop()
   expect not advice_for(world).words.contains("lost ring")

@@ -1,3 +1,7 @@
+pub fn unhelped(gold: Int, grains: Int, ring: Keepsake? = none, seconds: Int = 127) -> Weighing {
+  Weighing { gold, grains, ring, seconds, is_helped: false }
+}
+
 const plain = Weighing { gold: 0, grains: 1999, ring: none, seconds: 0, is_helped: false }
 
 test "each grade starts at its own count of gold" {

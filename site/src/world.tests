@@ -1,4 +1,5 @@
 import ./grain { Grain, Mineral }
+import ./hands { Key }
 
 // A world whose pan holds just these counts. The ring is among them, under the rest.
 pub fn panned_down_to(
@@ -22,13 +23,22 @@ pub fn panned_down_to(
   World { seed, sediment, keepsake: keepsake.hidden_in(seed), search: found, layout: Layout(1.6) }
 }
 
-fn World.play(edit self, seconds: Int, hands: Hands = Hands {}) {
-  for _ in 0..seconds * 60 { @step(hands) }
+pub fn play(edit world: World, time: Duration, keys: [Key] = []) {
+  hands = Hands { keys }
+  for _ in 0..time.ms() * 60 / 1000 { world.step(hands) }
+}
+
+// Pours without ever swirling, until the ring has gone over the lip.
+pub fn pour_out_ring(edit world: World) {
+  while world.search.ring != :discarded {
+    expect world.time < 400
+    world.step(Hands { keys: if world.time % 9 < 7 { [:right] } else { [] } })
+  }
 }
 
 test "the opening scoop puts every grain in the pan" {
   var world = World(1, Layout(1.6))
-  world.play(3)
+  play(edit world, 3s)
   expect world.sediment.gravel.heap.is_empty()
 }
 
@@ -42,11 +52,11 @@ test "whatever the seed, the world opens with its ring buried in the pan" (seed:
 
 test "a scoop brings the discards back, and one from an empty heap does nothing" {
   var world = World(1, Layout(1.6))
-  world.play(6, Hands { keys: [:up] })
-  world.play(1)
+  play(edit world, 6s, [:up])
+  play(edit world, 1s)
   expect not world.sediment.gravel.heap.is_empty()
   world.scoop()
-  world.play(2)
+  play(edit world, 2s)
   expect world.sediment.gravel.heap.is_empty()
   world.scoop()
   expect world.to_scoop == 0
@@ -55,7 +65,7 @@ test "a scoop brings the discards back, and one from an empty heap does nothing"
 test "S still swirls the pan of a world that has been open for a week" {
   var world = World(1, Layout(1.6))
   world.time = 7 * 24 * 3600
-  world.play(3, Hands { keys: [:swirl] })
+  play(edit world, 3s, [:swirl])
   expect world.pan.shaking > 0.8 and world.pan.spin > 0.5
 }
 
@@ -64,8 +74,8 @@ test "the same keys on the same gravel leave the same counts" {
   set_time_limit(120s)
   var world = World(1, Layout(1.6)), counts = List<(Int, Int)>()
   for round in 0..12 {
-    world.play(4, Hands { keys: [:swirl] })
-    world.play(6, Hands { keys: if round < 9 { [:right] } else { [:up, :swirl] } })
+    play(edit world, 4s, [:swirl])
+    play(edit world, 6s, if round < 9 { [:right] } else { [:up, :swirl] })
     if round == 6 { world.scoop() }
     gravel = world.sediment.gravel
     counts.push((gravel.load(), gravel.count_in_pan(:gold)))

@@ -1,10 +1,9 @@
-import ../hands { Hands }
 import ../layout { Layout }
-import ../world { World }
+import ../world { World, play }
 
 test "after a swirl, the slice shows gold low down, and stays inside its panel" {
   var world = World(1, Layout(1.6))
-  for _ in 0..600 { world.step(Hands { keys: [:swirl] }) }
+  play(edit world, 10s, [:swirl])
   pebbles = Cutaway(Vec2.zero(), world.pan, Vec2.zero()).pebbles(world.sediment)
   expect pebbles.size > 200
   expect pebbles.all(pebble => (pebble.at / cutaway_size).max_abs_component() < 0.5)
@@ -17,7 +16,7 @@ test "after a swirl, the slice shows gold low down, and stays inside its panel" 
 
 test "the slice still shows a load that lies away from the lip" {
   var world = World(1, Layout(1.6))
-  for _ in 0..400 { world.step(Hands { keys: [:down] }) }
+  play(edit world, 6667ms, [:down])
   expect Cutaway(Vec2.zero(), Pan { lip: vec2(1, 0) }, world.sediment.load_center()).axis.y > 0.8
 }
 

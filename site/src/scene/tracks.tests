@@ -1,9 +1,11 @@
-import ../hands { Hands }
+import ../hands { Hands, Key }
 import ../layout { Layout }
+import ../world { play }
 
-fn play(edit world: World, edit tracks: Tracks, seconds: Int, hands: Hands = Hands {}) {
+// Plays at ten frames a second, with the tracks following each.
+fn follow_play(edit world: World, edit tracks: Tracks, seconds: Int, keys: [Key] = []) {
   for _ in 0..seconds * 10 {
-    for _ in 0..6 { world.step(hands) }
+    play(edit world, 100ms, keys)
     tracks.follow(world, Census(world.sediment.gravel), 0.1)
   }
 }
@@ -11,17 +13,17 @@ fn play(edit world: World, edit tracks: Tracks, seconds: Int, hands: Hands = Han
 test "scooped grains fly to the pan, and all of them land" {
   var world = World(1, Layout(1.6))
   var tracks = Tracks(world)
-  play(edit world, edit tracks, 1)
+  follow_play(edit world, edit tracks, 1)
   expect tracks.all.read().any(track => track.stage == :airborne)
-  play(edit world, edit tracks, 3)
+  follow_play(edit world, edit tracks, 3)
   expect tracks.all.read().all(track => track.stage == :in_pan)
 }
 
 test "whichever way it's poured, each grain ends up shown where the rules have it" {
   var world = World(1, Layout(each(0.5, 1.6)))
   var tracks = Tracks(world)
-  play(edit world, edit tracks, 6, Hands { keys: [each(:left, :right)] })
-  play(edit world, edit tracks, 8)
+  follow_play(edit world, edit tracks, 6, [each(:left, :right)])
+  follow_play(edit world, edit tracks, 8)
   (gravel, shown) = (world.sediment.gravel, tracks.all.read())
   expect gravel.heap.size > 300
   for grain in gravel.heap {
@@ -38,7 +40,7 @@ test "whichever way it's poured, each grain ends up shown where the rules have i
 test "grains that are poured away from the heap don't come back across the top of the pan" {
   var world = World(1, Layout(1.6))
   var tracks = Tracks(world)
-  play(edit world, edit tracks, 6, Hands { keys: [:left] })
+  follow_play(edit world, edit tracks, 6, [:left])
   expect world.sediment.gravel.heap.size > 300
   expect tracks.all.read().count(track => track.stage == :spilling and track.seen.x > -0.5) == 0
 }
