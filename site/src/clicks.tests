@@ -1,68 +1,34 @@
-import json
-import test_tabs { BrowserTab, css, open_blank_tab, role, wait }
-import ./keepsake { Keepsake }
-import ./logbook { Entry }
-import ./weighing { Weighing }
+import test_tabs { BrowserTab, css, role, wait }
+import ./page_helpers {
+  Device, click_in_place, click_twice, counts, hold_key, open_page, store_entry,
+  throw_back_question, whole_load,
+}
+import ./weighing { unhelped }
 
 with test_tabs
 
-const question = "Throw this pan back?"
-
-fn open_with(rings: [Keepsake]) -> BrowserTab {
-  tab = open_blank_tab()
-  tab.add_gpu()
-  tab.resize(440, 275)
-  tab.set_frame_rate(10)
-  tab.visit("/")
-  tab.set_gpu_drawing(false)
-  tab.resize(1200, 750)
-  for ring in rings {
-    weighing = Weighing { gold: 296, grains: 1200, ring, seconds: 127, is_helped: false }
-    entry = Entry { weighing, weighed_at: Moment.from_seconds(0) }
-    tab.store_file("logbook/{ring.name}", json.encode(entry).bytes)
-  }
-
-  wait(200ms)
-  tab
-}
-
-fn pour(tab: BrowserTab, time: Duration) {
-  tab.key_down("right")
-  wait(time)
-  tab.key_up("right")
-}
-
-// This clicks whatever is under the pointer by now.
-fn click_again(tab: BrowserTab) {
-  tab.pointer_down()
-  tab.pointer_up()
-}
-
-pub fn click_twice(tab: BrowserTab, button: Str) {
-  tab.hover(button)
-  click_again(tab)
-  wait(200ms)
-  click_again(tab)
-  wait(1s)
-}
+// In this window, a ring's button is where an answer will be, and Close is over the scene.
+const laptop = (1200, 750)
 
 test "a double click on a ring's button doesn't answer its question" {
   set_time_limit(600s)
-  tab = open_with([:ruby, :emerald])
-  pour(tab, 5s)
+  tab = open_page(size: laptop)
+  store_entry(tab, "first", unhelped(296, 1200, ring: :ruby))
+  store_entry(tab, "second", unhelped(296, 1200, ring: :emerald))
+  hold_key(tab, "right", 5s)
   tab.click("Logbook")
   wait(1s)
-  before = tab.texts(css("dd"))
+  before = counts(tab)
   click_twice(tab, "Pan for the amethyst")
-  expect tab.is_visible(question) and tab.texts(css("dd")) == before
+  expect tab.is_visible(throw_back_question) and counts(tab) == before
   tab.click("Throw it back")
   wait(3s)
-  expect tab.texts(css("dd")) == ["300", "0", "14,000", "0"]
+  expect counts(tab) == whole_load
 }
 
 test "a double click that closes the logbook doesn't take hold of the pan" {
   set_time_limit(600s)
-  tab = open_with([])
+  tab = open_page(size: laptop)
   tab.click("Logbook")
   wait(1s)
   click_twice(tab, each("Close", "Pan for the diamond"))
@@ -71,14 +37,13 @@ test "a double click that closes the logbook doesn't take hold of the pan" {
   expect tab.count(role(:dialog)) == 0
 }
 
-type Device = mouse | finger
-
-fn press_at(tab: BrowserTab, device: Device, x: F64, y: F64) {
+// Clicks or taps a point of the window, whatever lies there.
+fn click_at(tab: BrowserTab, device: Device, x: F64, y: F64) {
   top = css(if tab.count(role(:dialog)) > 0 { "dialog" } else { "main" })
   box = tab.bounding_box(top)
   if device == :mouse {
     tab.point_at(top, x - box.x, y - box.y)
-    click_again(tab)
+    click_in_place(tab)
   } else {
     tab.finger_down(top, x - box.x, y - box.y)
     tab.finger_up()
@@ -105,13 +70,13 @@ const round_trip: List<Text> = [
 test "whatever a click opens or closes, others within half a second and 30 pixels do nothing" {
   set_time_limit(600s)
   device = each(Device.all)
-  tab = open_with([])
+  tab = open_page(size: laptop)
   tab.press("s")
   tab.click("Just watch")
   for target in round_trip {
     wait(110ms)
     (before, (x, y)) = (state_of(tab), middle_of(tab, target))
-    press_at(tab, device, x, y)
+    click_at(tab, device, x, y)
     wait(100ms)
     after = state_of(tab)
     expect after != before
@@ -119,7 +84,7 @@ test "whatever a click opens or closes, others within half a second and 30 pixel
     // The last of these comes 490 ms after the first click.
     for (right, down) in [(0.0, 0.0), (-30.0, 0.0), (18.0, -24.0)] {
       wait(130ms)
-      press_at(tab, device, x + right, y + down)
+      click_at(tab, device, x + right, y + down)
       expect state_of(tab) == after
     }
   }
@@ -128,51 +93,47 @@ test "whatever a click opens or closes, others within half a second and 30 pixel
 test "a click that's later or farther off counts, and so does a key" {
   set_time_limit(600s)
   device = each(Device.all)
-  tab = open_with([])
+  tab = open_page(size: laptop)
   for (gap, down) in [(510ms, 0.0), (0ms, 31.0)] {
     tab.press_in("Logbook", "enter")
     wait(600ms)
     (x, y) = middle_of(tab, "Close")
-    press_at(tab, device, x, y)
+    click_at(tab, device, x, y)
     wait(gap)
-    press_at(tab, device, x, y + down)
+    click_at(tab, device, x, y + down)
     tab.press_in("Just watch", "enter")
   }
 
   (x, y) = middle_of(tab, "Logbook")
-  press_at(tab, device, x, y)
+  click_at(tab, device, x, y)
   tab.press("enter")
   expect tab.count(role(:dialog)) == 0
 
   // A click isn't blamed for what a key has just opened or closed.
   wait(600ms)
   (left, top) = middle_of(tab, "Take the pan")
-  press_at(tab, device, left, top)
+  click_at(tab, device, left, top)
   tab.press_in("Logbook", "enter")
-  press_at(tab, device, 600, 375)
+  click_at(tab, device, 600, 375)
   tab.press("escape")
-  press_at(tab, device, left, top)
+  click_at(tab, device, left, top)
   expect tab.is_visible("Take the pan")
-  press_at(tab, device, 600, 375)
+  click_at(tab, device, 600, 375)
   expect tab.is_visible("Just watch")
 }
 
 test "two quick clicks on Scoop the heap are two scoops" {
   set_time_limit(600s)
-  tab = open_with([])
-  while grains_in_heap(tab) < 7500 {
-    pour(tab, 6s)
+  tab = open_page(size: (640, 400))
+  while counts(tab).in_heap < 7500 {
+    hold_key(tab, "right", 6s)
     wait(2s)
   }
 
-  before = grains_in_heap(tab)
+  before = counts(tab).in_heap
   click_twice(tab, "Scoop the heap")
   wait(5s)
 
   // A few may slide out again.
-  expect before - grains_in_heap(tab) > 6900
-}
-
-fn grains_in_heap(tab: BrowserTab) -> Int {
-  tab.texts(css("dd"))[3].replace(",", "").to_int() else panic("not a count")
+  expect before - counts(tab).in_heap > 6900
 }

@@ -1,7 +1,7 @@
 // These play the page until its pan can be weighed.
 import json
 import test_tabs { BrowserTab, becomes_true, css, open_blank_tab, role, wait }
-import ./clicks { click_twice }
+import ./page_helpers { click_twice }
 
 with test_tabs
 

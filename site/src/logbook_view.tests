@@ -1,46 +1,24 @@
-import json
-import test_tabs { BrowserTab, becomes_true, css, open_blank_tab, role, wait }
-import ./logbook { Entry }
+import test_tabs { BrowserTab, becomes_true, css, role, wait }
+import ./page_helpers { Device, open_page, reload, store_entry }
 import ./weighing { unhelped }
 
 with test_tabs
 
 // Opens the logbook, in a browser that has these saved, oldest first.
-fn open_with(pans: [Weighing], has_touch: Bool = false, has_gpu: Bool = false) -> BrowserTab {
-  tab = open_blank_tab()
-  if has_touch { tab.add_touch_screen() }
-  if has_gpu {
-    tab.add_gpu()
-    tab.resize(640, 400)
-    tab.set_frame_rate(10)
-  }
+fn open_logbook_of(pans: [Weighing], device: Device = :mouse, has_gpu: Bool = false) -> BrowserTab {
+  tab = open_page(device, size: if has_gpu { (640, 400) } else { (1280, 800) }, has_gpu: has_gpu)
+  for index, weighing in pans { store_entry(tab, "{index}", weighing, at_second: index) }
 
-  tab.visit("/")
-  if has_gpu { tab.set_gpu_drawing(false) }
-  for index, weighing in pans {
-    entry = Entry { weighing, weighed_at: Moment.from_seconds(index) }
-    tab.store_file("logbook/{index}", json.encode(entry).bytes)
-  }
-
-  reopen(tab, has_gpu: has_gpu)
-  tab
-}
-
-fn reopen(tab: BrowserTab, has_gpu: Bool = false) {
-  tab.reload()
-  if has_gpu {
-    tab.set_gpu_drawing(false)
-    wait(200ms)
-  }
-
+  reload(tab, has_gpu: has_gpu)
   tab.click("Logbook")
   wait(100ms)
+  tab
 }
 
 const lines = css(".entries tbody tr:has(td)")
 
 test "an empty logbook says how to begin, and has five empty places" {
-  tab = open_with([])
+  tab = open_logbook_of([])
   expect tab.has_text(css(".invitation"), "under 2,000 grains")
   expect tab.texts(css(".tallies p")) == ["0", "None yet"] and tab.count(lines) == 0
   expect tab.count(css(".tray .vacant")) == 5 and tab.count(css(".tray .jewel")) == 0
@@ -52,13 +30,13 @@ test "an empty logbook says how to begin, and has five empty places" {
 const helped = Weighing { ..unhelped(300, 1500, ring: :ruby, seconds: 3665), is_helped: true }
 
 test "a helped pan has its ring and its gold counted, but isn't the best" {
-  tab = open_with([helped])
+  tab = open_logbook_of([helped])
   expect tab.texts(css(".tallies p")) == ["300", "None yet"] and tab.count(css(".invitation")) == 0
   expect tab.texts(css(".tray q")) == ["E. to M., June 1849"]
 }
 
 test "four lots show newest first, with their total, the best and two rings" {
-  tab = open_with([
+  tab = open_logbook_of([
     helped,
     unhelped(296, 1900),
     unhelped(296, 1200, ring: :amethyst),
@@ -86,11 +64,13 @@ test "four lots show newest first, with their total, the best and two rings" {
 }
 
 test "a saved entry that can't be read, or has 301 gold, is left out, and the rest are kept" {
-  tab = open_with([unhelped(300, 1500, ring: :ruby), unhelped(240, 900), unhelped(1, 1)])
+  tab = open_logbook_of([unhelped(300, 1500, ring: :ruby), unhelped(240, 900), unhelped(1, 1)])
   saved = tab.stored_file("logbook/0") else panic("it was just stored")
   tab.store_file("logbook/0", saved.text().replace("300", "301").bytes)
   tab.store_file("logbook/2", [0xff, 0])
-  reopen(tab)
+  reload(tab, has_gpu: false)
+  tab.click("Logbook")
+  wait(100ms)
   expect tab.texts(lines) == ["Careless Best 240 900 2:07"] and tab.count(css(".jewel")) == 0
 }
 
@@ -119,7 +99,7 @@ fn readable(tab: BrowserTab, target: Str) -> List<Text> {
 test "on the smallest phones, five rings and 200 entries can all be read by scrolling down" {
   set_time_limit(600s)
   (width, height) = each((320, 500), (640, 320))
-  tab = open_with(many_pans(), has_touch: true)
+  tab = open_logbook_of(many_pans(), device: :touch_screen)
   tab.resize(width, height)
   wait(100ms)
   book = tab.bounding_box(css(".logbook"))
@@ -152,7 +132,7 @@ test "on the smallest phones, five rings and 200 entries can all be read by scro
 
 test "the keyboard alone opens a long logbook, scrolls to its oldest entry and closes it" {
   set_time_limit(600s)
-  tab = open_with(many_pans())
+  tab = open_logbook_of(many_pans())
   tab.reload()
   tab.press("tab")
   tab.press("enter")
@@ -183,7 +163,7 @@ const five_buttons: List<Text> = [
 
 test "each empty place has a button that names its stone, and keeps its engraving secret" {
   set_time_limit(600s)
-  tab = open_with([helped, unhelped(296, 1200, ring: :amethyst)], has_gpu: true)
+  tab = open_logbook_of([helped, unhelped(296, 1200, ring: :amethyst)], has_gpu: true)
   expect tab.texts(ring_buttons)
     == ["Pan for the emerald", "Pan for the sapphire", "Pan for the diamond"]
   shown = Keepsake.all.filter(ring => tab.has_text(css(".logbook"), ring.inscription))
@@ -192,13 +172,13 @@ test "each empty place has a button that names its stone, and keeps its engravin
 
 test "a logbook with all five rings has no buttons for them" {
   set_time_limit(600s)
-  tab = open_with(Keepsake.all.map(ring => unhelped(296, 1200, ring: ring)), has_gpu: true)
+  tab = open_logbook_of(Keepsake.all.map(ring => unhelped(296, 1200, ring: ring)), has_gpu: true)
   expect tab.count(css(".tray .jewel")) == 5 and tab.count(ring_buttons) == 0
 }
 
 test "an empty logbook has five buttons, but only while there's a GPU" {
   set_time_limit(600s)
-  tab = open_with([], has_gpu: true)
+  tab = open_logbook_of([], has_gpu: true)
   expect tab.texts(ring_buttons) == five_buttons
   tab.lose_gpu(missing_for: 3s)
   wait(100ms)
@@ -210,7 +190,7 @@ test "an empty logbook has five buttons, but only while there's a GPU" {
 
 test "Enter closes a logbook that has just opened and keeps the gravel, and Tab reaches each ring" {
   set_time_limit(600s)
-  tab = open_with([], has_gpu: true)
+  tab = open_logbook_of([], has_gpu: true)
   tab.press("escape")
   wait(10s)
   tab.click("Logbook")
@@ -236,7 +216,7 @@ test "Enter closes a logbook that has just opened and keeps the gravel, and Tab 
 
 test "a ring's button that gets the focus isn't left under the heading" {
   set_time_limit(600s)
-  tab = open_with(List.filled(20, unhelped(296, 1200)), has_gpu: true)
+  tab = open_logbook_of(List.filled(20, unhelped(296, 1200)), has_gpu: true)
   (heading, button) = (tab.bounding_box(css(".logbook header")), tab.bounding_box(five_buttons[0]))
   tab.scroll_by(css(".logbook"), 0, button.y - heading.y - 10)
   wait(200ms)
@@ -248,7 +228,7 @@ test "a ring's button that gets the focus isn't left under the heading" {
 
 test "on the smallest phones, each ring's button is 44 pixels tall, shows whole and can be tapped" {
   set_time_limit(600s)
-  tab = open_with([], has_touch: true, has_gpu: true)
+  tab = open_logbook_of([], device: :touch_screen, has_gpu: true)
   for (width, height) in [(320, 500), (640, 320)] {
     tab.resize(width, height)
     for label in five_buttons {

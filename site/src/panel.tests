@@ -1,25 +1,10 @@
 import shading { Vec2, direction, vec2 }
-import test_tabs {
-  BoundingBox, BrowserTab, becomes_true, css, open_blank_tab, open_tab, role, wait,
-}
+import test_tabs { BoundingBox, BrowserTab, becomes_true, css, role, wait }
 import ./layout { Area, Layout, cutaway_size, heap_radius }
+import ./page_helpers { Device, counts, open_page }
 import ./report { Advice }
 
 with test_tabs
-
-type Device = touch_screen | mouse
-
-fn open_on(device: Device, width: Int, height: Int) -> BrowserTab {
-  tab = open_blank_tab()
-  tab.add_gpu()
-  if device == :touch_screen { tab.add_touch_screen() }
-  tab.resize(width, height)
-  tab.set_frame_rate(10)
-  tab.visit("/")
-  tab.set_gpu_drawing(false)
-  wait(300ms)
-  tab
-}
 
 // The window, and where the scene should be in it.
 data Screen { window: BoundingBox, layout: Layout }
@@ -68,16 +53,12 @@ fn expect_nothing_covered(tab: BrowserTab) {
   }
 }
 
-fn grains_in_heap(tab: BrowserTab) -> Int {
-  tab.texts(css("dd"))[3].replace(",", "").to_int() else panic("not a count")
-}
-
 test "in a short window, nothing is covered once the ring is found and the heap is large" {
   set_time_limit(600s)
-  device = each(Device.touch_screen, Device.mouse)
-  tab = open_on(device, 667, 331)
+  device = each(Device.all)
+  tab = open_page(device, size: (667, 331))
   wait(100s)
-  expect tab.has_text(css(".ring"), "engraved") and grains_in_heap(tab) > 10_000
+  expect tab.has_text(css(".ring"), "engraved") and counts(tab).in_heap > 10_000
   expect tab.is_visible(css(".keys")) == (device == :mouse)
   for (width, height) in [(667, 331), (844, 340), (683, 330)] {
     tab.resize(width, height)
@@ -88,7 +69,7 @@ test "in a short window, nothing is covered once the ring is found and the heap 
 
 test "on the smallest phone, the longest words clear the scene, and a drag past the rim pours" {
   set_time_limit(600s)
-  tab = open_on(:touch_screen, 320, 500)
+  tab = open_page(:touch_screen, size: (320, 500))
   for _ in 0..2 { tab.click("New gravel") }
   for _ in 0..300 {
     if tab.has_text(css(".ring"), "amethyst") and tab.is_visible(Advice.pour.words) { break }
@@ -120,8 +101,7 @@ test "on the smallest phone, the longest words clear the scene, and a drag past 
 }
 
 test "even in a window that's far too small, a browser without WebGPU is told so" {
-  tab = open_tab("/")
-  tab.resize(300, 200)
+  tab = open_page(size: (300, 200), has_gpu: false)
   expect is_inside(tab.bounding_box(role(:alert)), tab.bounding_box(css("canvas")))
 }
 
@@ -135,7 +115,7 @@ const windows = [
 // test/panels.mjs tries all the other words.
 test "in any window that's large enough, the panels leave the whole scene clear" {
   set_time_limit(600s)
-  tab = open_on(each(Device.touch_screen, Device.mouse), 640, 320)
+  tab = open_page(each(Device.all), size: (640, 320))
   for (width, height) in windows {
     tab.resize(width, height)
     wait(100ms)
@@ -151,8 +131,8 @@ table earlier_pan_widths(device: Device) -> [Int] {
 
 test "the pan loses at most a tenth of its width to the target and the two buttons" {
   set_time_limit(600s)
-  device = each(Device.touch_screen, Device.mouse)
-  tab = open_on(device, 640, 320)
+  device = each(Device.all)
+  tab = open_page(device, size: (640, 320))
   for index, (width, height) in windows {
     tab.resize(width, height)
     wait(100ms)
@@ -163,7 +143,7 @@ test "the pan loses at most a tenth of its width to the target and the two butto
 
 test "the question and its answers show whole in the smallest windows" {
   set_time_limit(600s)
-  tab = open_on(each(Device.touch_screen, Device.mouse), 640, 320)
+  tab = open_page(each(Device.all), size: (640, 320))
   tab.press("s")
   tab.click("New gravel")
   for (width, height) in [(640, 320), (320, 500)] {

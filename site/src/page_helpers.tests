@@ -1,0 +1,88 @@
+// What the page's tests share: opening it, playing it and reading it.
+import json
+import test_tabs { BrowserTab, css, open_blank_tab, wait }
+import ./logbook { Entry }
+import ./weighing { Weighing }
+
+// ## Opening the page
+
+pub type Device = mouse | touch_screen
+
+// The GPU is in software, so the window is small, frames are few and the scene isn't drawn, unless
+// a test needs more.
+pub fn open_page(
+  device: Device = :mouse,
+  size: (Int, Int)? = none,
+  has_gpu: Bool = true,
+  is_drawn: Bool = false,
+) -> BrowserTab {
+  tab = open_blank_tab()
+  if has_gpu { tab.add_gpu() }
+  if device == :touch_screen { tab.add_touch_screen() }
+  tab.resize(440, 275)
+  tab.set_frame_rate(10)
+  tab.visit("/")
+  if has_gpu { tab.set_gpu_drawing(is_drawn) }
+  if size is some((width, height)) { tab.resize(width, height) }
+  wait(200ms)
+  tab
+}
+
+pub fn reload(tab: BrowserTab, has_gpu: Bool = true) {
+  tab.reload()
+  if has_gpu { tab.set_gpu_drawing(false) }
+  wait(200ms)
+}
+
+// Saves an entry, as another tab would.
+pub fn store_entry(tab: BrowserTab, lot: Str, weighing: Weighing, at_second: Int = 0) {
+  entry = Entry { weighing, weighed_at: Moment.from_seconds(at_second) }
+  tab.store_file("logbook/{lot}", json.encode(entry).bytes)
+}
+
+// ## Playing
+
+pub fn hold_key(tab: BrowserTab, key: Str, time: Duration) {
+  tab.key_down(key)
+  wait(time)
+  tab.key_up(key)
+}
+
+// Clicks whatever is under the mouse by now.
+pub fn click_in_place(tab: BrowserTab) {
+  tab.pointer_down()
+  tab.pointer_up()
+}
+
+pub fn click_twice(tab: BrowserTab, button: Str) {
+  tab.hover(button)
+  click_in_place(tab)
+  wait(200ms)
+  click_in_place(tab)
+  wait(1s)
+}
+
+// ## Reading the page
+
+pub const throw_back_question = "Throw this pan back?"
+
+// The page's four counts.
+pub data Counts { gold_in_pan: Int, gold_in_heap: Int, in_pan: Int, in_heap: Int }
+
+pub const whole_load = Counts { gold_in_pan: 300, gold_in_heap: 0, in_pan: 14_000, in_heap: 0 }
+
+pub fn counts(tab: BrowserTab) -> Counts {
+  [gold_in_pan, gold_in_heap, in_pan, in_heap] = numbers(tab, css("dd")) else {
+    panic("the page has four counts")
+  }
+
+  Counts { gold_in_pan, gold_in_heap, in_pan, in_heap }
+}
+
+// Each match has to be a number, with its commas.
+pub fn numbers(tab: BrowserTab, target: Str) -> List<Int> {
+  texts = tab.texts(target)
+  found = texts.filter_map(text => text.replace(",", "").to_int())
+  expect found.map(number => number.with_commas()) == texts
+  found
+}
