@@ -2,6 +2,7 @@
 import json
 import test_tabs { BrowserTab, css, open_blank_tab, wait }
 import ./logbook { Entry }
+import ./report { Advice }
 import ./weighing { Weighing }
 
 // ## Opening the page
@@ -28,6 +29,16 @@ pub fn open_page(
   tab
 }
 
+// Opens the page, and waits for the opening scoop to land.
+pub fn open_settled() -> BrowserTab {
+  tab = open_page()
+  wait(2s)
+  tab
+}
+
+// Where a place that's given in pan radii is, in the window that `open_page` opens by default.
+pub fn pixel_of(x: F64, y: F64) -> (F64, F64) { (204 + x * 100, 131.5 + y * 100) }
+
 pub fn reload(tab: BrowserTab, has_gpu: Bool = true) {
   tab.reload()
   if has_gpu { tab.set_gpu_drawing(false) }
@@ -48,6 +59,20 @@ pub fn hold_key(tab: BrowserTab, key: Str, time: Duration) {
   tab.key_up(key)
 }
 
+pub fn pan_patiently(tab: BrowserTab, rounds: Int) {
+  for _ in 0..rounds {
+    hold_key(tab, "s", 4s)
+    hold_key(tab, "right", 6s)
+  }
+}
+
+// Puts the mouse down at a place that's given in pan radii.
+pub fn press_scene(tab: BrowserTab, x: F64, y: F64) {
+  (across, down) = pixel_of(x, y)
+  tab.point_at(css("canvas"), across, down)
+  tab.pointer_down()
+}
+
 // Clicks whatever is under the mouse by now.
 pub fn click_in_place(tab: BrowserTab) {
   tab.pointer_down()
@@ -65,6 +90,12 @@ pub fn click_twice(tab: BrowserTab, button: Str) {
 // ## Reading the page
 
 pub const throw_back_question = "Throw this pan back?"
+
+// Gives the pan time to follow the hands, and then goes by the advice.
+pub fn ends_up_tilted(tab: BrowserTab) -> Bool {
+  wait(1s)
+  tab.is_visible(Advice.pour.words) or tab.is_visible(Advice.refill.words)
+}
 
 // The page's four counts.
 pub data Counts { gold_in_pan: Int, gold_in_heap: Int, in_pan: Int, in_heap: Int }
