@@ -324,39 +324,6 @@ test "a mouse that was pouring when the logbook opened doesn't close it by letti
   expect not ends_up_tilted(tab)
 }
 
-const key_hint = "Hold S to swirl, arrows to tilt."
-
-test "a laptop's window that's zoomed to 150% says which keys to hold" {
-  set_time_limit(600s)
-  tab = open_settled()
-  tab.resize(910, 430)
-  expect tab.is_visible(key_hint)
-}
-
-test "in any computer's window, the words and buttons all show, and none covers another" {
-  set_time_limit(600s)
-  tab = open_settled()
-  windows = [
-    (1280, 800), (1001, 521), (1000, 700), (683, 330), (800, 800), (1080, 1900), (320, 500),
-  ]
-  for (width, height) in windows {
-    tab.resize(width, height)
-    wait(100ms)
-    expect tab.is_visible(key_hint)
-    boxes = tab.bounding_boxes(css(".summary, .advice, .caption, .keys, button"))
-    for index, box in boxes {
-      expect 0 <= box.x <= F64(width) - box.width and 0 <= box.y <= F64(height) - box.height
-      expect not boxes[..index].any(other => other.overlaps(box))
-    }
-  }
-}
-
-test "a phone isn't told about keys" {
-  set_time_limit(600s)
-  tab = open_page(:touch_screen, size: (390, 700))
-  expect tab.is_visible("New gravel") and not tab.is_visible(key_hint)
-}
-
 test "a browser without WebGPU is told so" {
   tab = open_page(has_gpu: false)
   expect tab.is_visible("This page needs WebGPU.")

@@ -106,39 +106,73 @@ test "even in a window that's far too small, a browser without WebGPU is told so
 }
 
 // These are the smallest windows, the most lopsided, and those on each side of a change of style.
+// After its width and height, each has the pan's least width with a touch screen and with a mouse.
 const windows = [
-  (640, 320), (3000, 320), (640, 420), (640, 421), (640, 639), (1000, 700), (1001, 560),
-  (1001, 561), (1001, 1000), (1280, 800), (320, 500), (375, 553), (500, 500), (320, 1900),
-  (1000, 1000), (1001, 1001), (1080, 1900),
+  (640, 320, 214, 203),
+  (3000, 320, 214, 203),
+  (640, 420, 260, 260),
+  (640, 421, 260, 260),
+  (640, 639, 260, 260),
+  (1000, 700, 439, 439),
+  (1001, 560, 408, 408),
+  (1001, 561, 389, 389),
+  (1001, 1000, 437, 437),
+  (1280, 800, 561, 561),
+  (320, 500, 141, 129),
+  (375, 553, 171, 161),
+  (500, 500, 198, 181),
+  (320, 1900, 258, 258),
+  (1000, 1000, 439, 439),
+  (1001, 1001, 439, 439),
+  (1080, 1900, 733, 733),
 ]
 
 // test/panels.mjs tries all the other words.
 test "in any window that's large enough, the panels leave the whole scene clear" {
   set_time_limit(600s)
   tab = open_page(each(Device.all), size: (640, 320))
-  for (width, height) in windows {
+  for (width, height, _, _) in windows {
     tab.resize(width, height)
     wait(100ms)
     expect_nothing_covered(tab)
   }
 }
 
-// The pan's width in each of those windows, before there was a logbook.
-table earlier_pan_widths(device: Device) -> [Int] {
-  :touch_screen => [237, 237, 288, 288, 288, 487, 453, 432, 485, 623, 156, 190, 219, 286, 487, 487, 814]
-  :mouse        => [225, 225, 288, 288, 288, 487, 453, 432, 485, 623, 143, 178, 201, 286, 487, 487, 814]
-}
-
-test "the pan loses at most a tenth of its width to the target and the two buttons" {
+test "the panels leave the pan its least width in each window" {
   set_time_limit(600s)
   device = each(Device.all)
   tab = open_page(device, size: (640, 320))
-  for index, (width, height) in windows {
+  for (width, height, by_touch, by_mouse) in windows {
     tab.resize(width, height)
     wait(100ms)
     pan = screen_of(tab).box_around(Vec2.zero(), vec2(2.14, 2.14))
-    expect pan.width >= F64(earlier_pan_widths(device)[index]) * 0.9
+    expect pan.width >= F64(if device == :mouse { by_mouse } else { by_touch })
   }
+}
+
+const key_hint = "Hold S to swirl, arrows to tilt."
+
+test "in any computer's window, there's room to say which keys to hold" {
+  set_time_limit(600s)
+  tab = open_page()
+
+  // The first is a laptop's window that's zoomed to 150%.
+  sizes = [
+    (910, 430), (1280, 800), (1001, 521), (1000, 700), (683, 330), (800, 800), (1080, 1900),
+    (320, 500),
+  ]
+  for (width, height) in sizes {
+    tab.resize(width, height)
+    wait(100ms)
+    expect tab.is_visible(key_hint)
+    expect_nothing_covered(tab)
+  }
+}
+
+test "a phone isn't told about keys" {
+  set_time_limit(600s)
+  tab = open_page(:touch_screen, size: (390, 700))
+  expect tab.is_visible("New gravel") and not tab.is_visible(key_hint)
 }
 
 test "the question and its answers show whole in the smallest windows" {
