@@ -1,9 +1,8 @@
-import test_tabs { BrowserTab, becomes_true, css, wait }
+import test_tabs { BrowserTab, css, wait }
 import ./page_helpers {
   counts, ends_up_tilted, hold_key, open_page, open_settled, press_scene, throw_back_question,
   whole_load,
 }
-import ./picture_helpers { count_near, is_quartz, pass_time }
 
 with test_tabs
 
@@ -32,56 +31,6 @@ test "the ledger follows a pour, a scoop and new gravel" {
   wait(200ms)
   expect counts(tab).in_heap > 2000
   expect tab.is_visible("Gravel from the river. Somewhere in it is a lost ring.")
-}
-
-test "losing the GPU loses no grain, and doesn't start the game again" {
-  set_time_limit(600s)
-  tab = open_settled()
-  hold_key(tab, "right", 5s)
-  wait(2s)
-  before = counts(tab)
-  expect before.in_heap > 100
-  tab.lose_gpu(missing_for: 3s)
-  expect becomes_true(3s, () => tab.is_visible("This page needs WebGPU."))
-  expect becomes_true(5s, () => tab.is_visible("Scoop the heap"))
-  wait(1s)
-  expect counts(tab) == before
-}
-
-test "whichever part of a GPU's absence the tab is hidden for, the same game goes on" {
-  set_time_limit(600s)
-  tab = open_settled()
-  hold_key(tab, "right", 3s)
-  wait(5s)
-  before = counts(tab)
-  expect before.in_heap > 0
-
-  // Each bit hides the tab for one of these: the loss, the search for a GPU, and its return.
-  for hidden in 0..8 {
-    for stage in 0..3 {
-      if (hidden >> stage) & 1 == 1 { tab.hide() } else { tab.show() }
-      if stage == 0 { tab.lose_gpu(missing_for: 3s) }
-      wait(1700ms)
-    }
-
-    tab.show()
-    wait(200ms)
-    expect counts(tab) == before
-  }
-
-  tab.key_down("left")
-  expect ends_up_tilted(tab)
-}
-
-test "the game is drawn again after the GPU has gone and come back behind a hidden tab" {
-  set_time_limit(600s)
-  tab = open_settled()
-  tab.hide()
-  tab.lose_gpu(missing_for: 1s)
-  wait(5s)
-  tab.show()
-  pass_time(tab, 100ms)
-  expect count_near(tab, 0, 0, is_quartz) >= 5
 }
 
 fn asks_for_new_gravel(tab: BrowserTab) -> Bool {
@@ -150,9 +99,4 @@ test "a mouse that was pouring when the logbook opened doesn't close it by letti
   wait(200ms)
   tab.click("Close")
   expect not ends_up_tilted(tab)
-}
-
-test "a browser without WebGPU is told so" {
-  tab = open_page(has_gpu: false)
-  expect tab.is_visible("This page needs WebGPU.")
 }

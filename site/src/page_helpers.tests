@@ -1,6 +1,6 @@
 // What the page's tests share: opening it, playing it and reading it.
 import json
-import test_tabs { BrowserTab, css, open_blank_tab, wait }
+import test_tabs { BrowserTab, becomes_true, css, open_blank_tab, wait }
 import ./logbook { Entry }
 import ./report { Advice }
 import ./weighing { Weighing }
@@ -66,6 +66,33 @@ pub fn pan_patiently(tab: BrowserTab, rounds: Int) {
   }
 }
 
+// Pours with no swirl, which is quickest, until the pans can be weighed. Returns how many seconds
+// that took.
+pub fn pan_down(tabs: [BrowserTab]) -> ignorable Int {
+  var seconds = 0
+  while tabs.any(tab => tab.is_disabled("Weigh in")) {
+    expect seconds < 300
+    for tab in tabs { tab.key_down("right") }
+    wait(6s)
+    for tab in tabs { tab.key_up("right") }
+    wait(2s)
+    seconds += 8
+  }
+
+  seconds
+}
+
+// This goes by the keyboard, so that it's never taken for the second half of a double click.
+pub fn press_button(tab: BrowserTab, button: Str) {
+  tab.press_in(button, "enter")
+  wait(200ms)
+}
+
+pub fn pan_for(tab: BrowserTab, stone: Str) {
+  press_button(tab, "Logbook")
+  press_button(tab, "Pan for the {stone}")
+}
+
 // Puts the mouse down at a place that's given in pan radii.
 pub fn press_scene(tab: BrowserTab, x: F64, y: F64) {
   (across, down) = pixel_of(x, y)
@@ -97,6 +124,13 @@ pub fn ends_up_tilted(tab: BrowserTab) -> Bool {
   tab.is_visible(Advice.pour.words) or tab.is_visible(Advice.refill.words)
 }
 
+// Watches until the prospector finds the next ring, and returns what the page says of it.
+pub fn next_find(tab: BrowserTab) -> Text {
+  expect becomes_true(300s, () => tab.is_visible("The ring is still lost."))
+  expect becomes_true(300s, () => tab.is_visible(css(".ring.found")))
+  tab.texts(css(".ring"))[0]
+}
+
 // The page's four counts.
 pub data Counts { gold_in_pan: Int, gold_in_heap: Int, in_pan: Int, in_heap: Int }
 
@@ -117,3 +151,15 @@ pub fn numbers(tab: BrowserTab, target: Str) -> List<Int> {
   expect found.map(number => number.with_commas()) == texts
   found
 }
+
+// ## Reading the open logbook, newest entry first
+
+pub fn entry_grades(tab: BrowserTab) -> List<Text> { tab.texts(css(".entries td:nth-child(1)")) }
+
+pub fn entry_gold(tab: BrowserTab) -> List<Int> { numbers(tab, css(".entries td:nth-child(2)")) }
+
+pub fn entry_grains(tab: BrowserTab) -> List<Int> { numbers(tab, css(".entries td:nth-child(3)")) }
+
+pub fn entry_times(tab: BrowserTab) -> List<Text> { tab.texts(css(".entries td:nth-child(4)")) }
+
+pub fn time_text(seconds: Int) -> Text { "{seconds / 60}:{(seconds % 60).zero_pad(2)}" }
