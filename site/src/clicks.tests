@@ -61,7 +61,7 @@ fn state_of(tab: BrowserTab) -> List<Text> {
 }
 
 // Each of these opens or closes something. A click on the title is one outside the logbook.
-// entries.tests has the buttons that need a pan that can be weighed.
+// questions.tests has the buttons that need a pan that can be weighed.
 const round_trip: List<Text> = [
   "Logbook", "Close", "Logbook", css("h1"), "Logbook", "Pan for the diamond", "Keep panning",
   "New gravel", "Throw it back",
