@@ -1,6 +1,6 @@
 import test_tabs { BrowserTab, css, role, wait }
 import ./page_helpers {
-  Device, click_in_place, click_twice, counts, hold_key, open_page, store_entry,
+  Device, click_in_place, click_twice, counts, hold_key, open_page, press_button, store_entry,
   throw_back_question, whole_load,
 }
 import ./weighing { unhelped }
@@ -34,6 +34,23 @@ test "a double click that closes the logbook doesn't take hold of the pan" {
   click_twice(tab, each("Close", "Pan for the diamond"))
   tab.click("New gravel")
   wait(200ms)
+  expect tab.count(role(:dialog)) == 0
+}
+
+test "a second press on Close doesn't take the pan, even if it goes on to a drag past the rim" {
+  set_time_limit(600s)
+  tab = open_page(size: laptop)
+  tab.click("Logbook")
+  wait(1s)
+  tab.hover("Close")
+  click_in_place(tab)
+  wait(200ms)
+  tab.pointer_down()
+  tab.point_at(css("canvas"), 1000, 375)
+  wait(2s)
+  tab.pointer_up()
+  expect tab.is_visible("Take the pan")
+  press_button(tab, "New gravel")
   expect tab.count(role(:dialog)) == 0
 }
 

@@ -1,7 +1,7 @@
 import test_tabs { BrowserTab, becomes_true, css, role, wait }
 import ./page_helpers {
-  counts, ends_up_tilted, hold_key, next_find, open_page, open_settled, pan_down, pan_for,
-  press_button, throw_back_question,
+  counts, ends_up_tilted, entry_grains, hold_key, next_find, open_page, open_settled, pan_down,
+  pan_for, press_button, throw_back_question, weigh_in_then_lose_ring,
 }
 import ./picture_helpers { count_near, is_quartz, pass_time }
 
@@ -79,6 +79,21 @@ test "while the GPU is away only Logbook can be pressed, and a yes still brings 
   press_button(tab, "Close")
   press_button(tab, "Just watch")
   expect next_find(tab).contains("a diamond ring")
+}
+
+test "Weigh it anyway works while the GPU is away, and the rings' buttons wait for it" {
+  set_time_limit(600s)
+  tab = open_page()
+  weigh_in_then_lose_ring(tab)
+  press_button(tab, "Weigh in")
+  now = counts(tab)
+  tab.lose_gpu(missing_for: 1s)
+  wait(100ms)
+  press_button(tab, "Weigh it anyway")
+  expect tab.is_visible("Rings: 0 of 5") and entry_grains(tab) == [now.in_pan]
+  expect tab.count(css(".tray button:enabled")) == 0
+  wait(5s)
+  expect tab.count(css(".tray button:enabled")) == 5
 }
 
 // The button may be disabled by now.

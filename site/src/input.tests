@@ -1,6 +1,7 @@
 import test_tabs { BrowserTab, css, wait }
 import ./page_helpers { counts, ends_up_tilted, open_page, open_settled, press_scene }
 import ./picture_helpers { count_near, is_spray, open_drawn, pass_time }
+import ./report { Advice }
 
 with test_tabs
 
@@ -180,4 +181,16 @@ test "asking for a context menu during a pour doesn't let go" {
   expect ends_up_tilted(tab)
   tab.pointer_up()
   expect not ends_up_tilted(tab)
+}
+
+test "a mouse that holds the pan outweighs an arrow, which takes over when the mouse lets go" {
+  set_time_limit(600s)
+  tab = open_settled()
+  press_scene(tab, 0, 0)
+  tab.key_down("right")
+  wait(4s)
+  expect counts(tab).in_heap == 0
+  tab.pointer_up()
+  wait(3s)
+  expect tab.is_visible(Advice.pour.words) and counts(tab).in_heap > 0
 }

@@ -35,6 +35,15 @@ test "a helped pan has its ring and its gold counted, but isn't the best" {
   expect tab.texts(css(".tray q")) == ["E. to M., June 1849"]
 }
 
+test "the logbook says why there's no best pan, until even the least is unhelped" {
+  why = "A helped pan is never the best."
+  tab = open_logbook_of([Weighing { ..helped, ring: none }])
+  expect tab.texts(css(".best p")) == ["None yet"] and tab.is_visible(why)
+  store_entry(tab, "1", unhelped(1, 1), at_second: 1)
+  wait(100ms)
+  expect tab.texts(css(".best p")) == ["1 gold in 1 grain"] and not tab.is_visible(why)
+}
+
 test "four lots show newest first, with their total, the best and two rings" {
   tab = open_logbook_of([
     helped,

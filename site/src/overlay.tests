@@ -3,6 +3,7 @@ import ./page_helpers {
   counts, ends_up_tilted, entry_times, hold_key, open_page, open_settled, pan_down, press_button,
   throw_back_question, time_text,
 }
+import ./report { Advice }
 
 with test_tabs
 
@@ -53,4 +54,18 @@ test "the question lets go of the pan, and the game stands still behind it" {
   tab.press("escape")
   tab.finger_move(css("canvas"), 340, 131.5)
   expect not ends_up_tilted(tab)
+}
+
+test "a key that's still down when the logbook closes takes hold again only when it repeats" {
+  set_time_limit(600s)
+  tab = open_settled()
+  tab.key_down("right")
+  expect ends_up_tilted(tab)
+  press_button(tab, "Logbook")
+  tab.press("escape")
+  wait(1s)
+  expect not ends_up_tilted(tab)
+  tab.key_repeat("right")
+  wait(1s)
+  expect tab.is_visible(Advice.pour.words)
 }

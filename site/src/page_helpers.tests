@@ -93,6 +93,27 @@ pub fn pan_for(tab: BrowserTab, stone: Str) {
   press_button(tab, "Pan for the {stone}")
 }
 
+// Weighs in with the ruby, and pans on until it's in the heap. Returns the gold that was weighed.
+pub fn weigh_in_then_lose_ring(tab: BrowserTab) -> ignorable Int {
+  pan_down([tab])
+  gold = counts(tab).gold_in_pan
+  press_button(tab, "Weigh in")
+  expect tab.is_visible("Rings: 1 of 5")
+  tab.press("escape")
+
+  // The heavy grains lie away from the lip, so swirling while pouring that way loses the ring.
+  for round in 0..20 {
+    if tab.has_text(css(".advice"), "The ring went over the lip") { break }
+    expect round < 19
+    tab.key_down("s")
+    hold_key(tab, "left", 7s)
+    tab.key_up("s")
+    wait(2s)
+  }
+
+  gold
+}
+
 // Puts the mouse down at a place that's given in pan radii.
 pub fn press_scene(tab: BrowserTab, x: F64, y: F64) {
   (across, down) = pixel_of(x, y)

@@ -1,7 +1,8 @@
 import test_tabs { BrowserTab, css, role, wait }
 import ./page_helpers {
-  click_twice, counts, entry_gold, entry_grades, hold_key, numbers, open_page, open_settled,
-  pan_down, press_button, press_scene, store_entry, throw_back_question, whole_load,
+  click_twice, counts, entry_gold, entry_grades, entry_grains, hold_key, numbers, open_page,
+  open_settled, pan_patiently, press_button, press_scene, store_entry, throw_back_question,
+  weigh_in_then_lose_ring, whole_load,
 }
 import ./weighing { unhelped }
 
@@ -51,27 +52,6 @@ test "new gravel asks only once the pan has been held, and keeps it unless told 
 
 const ring_question = "Weigh in without the ring?"
 
-// Weighs in with the ruby, and pans on until it's in the heap. Returns the gold that was weighed.
-fn weigh_in_then_lose_ring(tab: BrowserTab) -> ignorable Int {
-  pan_down([tab])
-  gold = counts(tab).gold_in_pan
-  press_button(tab, "Weigh in")
-  expect tab.is_visible("Rings: 1 of 5")
-  tab.press("escape")
-
-  // The heavy grains lie away from the lip, so swirling while pouring that way loses the ring.
-  for round in 0..20 {
-    if tab.has_text(css(".advice"), "The ring went over the lip") { break }
-    expect round < 19
-    tab.key_down("s")
-    hold_key(tab, "left", 7s)
-    tab.key_up("s")
-    wait(2s)
-  }
-
-  gold
-}
-
 test "a weigh-in asks about its ring even if another entry has it, and a no changes nothing" {
   set_time_limit(600s)
   tab = open_page()
@@ -109,4 +89,25 @@ test "Weigh it anyway replaces the entry, which then has no ring to ask about" {
   tab.press("escape")
   press_button(tab, "New gravel")
   expect tab.count(role(:dialog)) == 0 and tab.is_disabled("Weigh in")
+}
+
+test "once a lost ring has been scooped back and panned down, a weigh-in doesn't ask" {
+  set_time_limit(600s)
+  tab = open_page()
+  weigh_in_then_lose_ring(tab)
+  press_button(tab, "Weigh in")
+  press_button(tab, "Keep panning")
+  press_button(tab, "Scoop the heap")
+  wait(3s)
+  for round in 0..20 {
+    if tab.is_enabled("Weigh in") { break }
+    expect round < 19
+    pan_patiently(tab, 1)
+  }
+
+  wait(2s)
+  now = counts(tab)
+  press_button(tab, "Weigh in")
+  expect not tab.is_visible(ring_question) and tab.name_of(css(".entries .jewel")) == "ruby ring"
+  expect entry_gold(tab) == [now.gold_in_pan] and entry_grains(tab) == [now.in_pan]
 }

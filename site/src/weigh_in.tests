@@ -2,7 +2,7 @@
 import test_tabs { css, role, wait }
 import ./page_helpers {
   click_twice, counts, entry_gold, entry_grains, entry_times, hold_key, open_page, pan_down,
-  press_button, time_text,
+  pan_patiently, press_button, time_text,
 }
 
 with test_tabs
@@ -65,4 +65,17 @@ test "the prospector hands back a pan that the player has swirled, and writes no
   tab.press("escape")
   press_button(tab, "Weigh in")
   expect tab.has_text(css(".result"), "Helped") and tab.texts(css(".best p")) == ["None yet"]
+}
+
+test "an entry's time leaves out a minute in a hidden tab" {
+  set_time_limit(600s)
+  tab = open_page()
+  wait(3s)
+  pan_patiently(tab, 6)
+  tab.hide()
+  wait(60s)
+  tab.show()
+  pan_patiently(tab, 6)
+  press_button(tab, "Weigh in")
+  expect entry_times(tab) == ["2:03"]
 }
