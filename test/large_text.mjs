@@ -7,7 +7,8 @@ import { withPage } from "./support/chromium.mjs";
 // This runs in the page. The logbook may scroll down, but nothing may scroll across.
 function findFaults(selector) {
   const outer = document.querySelector(selector).getBoundingClientRect();
-  const parts = [...document.querySelectorAll(`${selector}, ${selector} :is(h2, h3, p, li, button)`)];
+  const inner = "h2, h3, p, li, button, section, .jewel, .entries, th, td";
+  const parts = [...document.querySelectorAll(`${selector}, ${selector} :is(${inner})`)];
   const faults = parts.filter(element => {
     const { left, right } = element.getBoundingClientRect();
     return left < outer.left || right > outer.right || element.scrollWidth > element.clientWidth;
@@ -29,27 +30,34 @@ const windows = [
   [1366, 650], [1280, 600], [1024, 700], [360, 640], [390, 844], [844, 390], [320, 500], [640, 320],
 ];
 
-await withPage({ selector: ".ledger", hasGpu: true }, async ({ send, evaluate, frames }) => {
-  const click = words =>
-    evaluate(`[...document.querySelectorAll("button")].find(button => button.textContent === "${words}").click()`);
-
+await withPage({ selector: ".ledger", hasGpu: true }, async page => {
+  const { evaluate, call, until, frames, setWindow, setFontSize, press, holdKey, hurry } = page;
   const faults = [];
   async function read(selector) {
     for (const standard of [20, 24]) for (const [width, height] of windows) {
-      await send("Page.setFontSizes", { fontSizes: { standard } });
-      await send("Emulation.setTouchEmulationEnabled", { enabled: width < 1000 });
-      await send("Emulation.setDeviceMetricsOverride", { width, height, deviceScaleFactor: 1, mobile: false });
+      await setFontSize(standard);
+      await setWindow(width, height, { hasTouch: width < 1000 });
       await frames();
-      const found = await evaluate(`(${findFaults})("${selector}")`);
+      const found = await call(findFaults, selector);
       faults.push(...found.map(fault => `${width}x${height}, size ${standard}: ${fault}`));
     }
   }
 
   await read(".caption");
-  for (const type of ["keyDown", "keyUp"]) await send("Input.dispatchKeyEvent", { type, key: "s", code: "KeyS" });
-  await click("Logbook");
+  await holdKey("s", "KeyS");
+  await press("Logbook");
   await read(".logbook");
-  await click("Pan for the ruby");
+  await press("Pan for the ruby");
   await read("dialog");
+
+  // The pan has the player's work in it, so the prospector hands it back, with its ring.
+  await press("Keep panning");
+  await frames();
+  await press("Just watch");
+  await hurry();
+  while (!await evaluate("Boolean(document.querySelector('.target.met'))")) await frames();
+  await press("Weigh in");
+  await until("document.querySelector('.result .jewel') && document.querySelector('.entries .jewel')");
+  await read(".logbook");
   assert(faults.length === 0, faults.join("\n"));
 });

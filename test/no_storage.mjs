@@ -12,9 +12,9 @@ function refuseStorage() {
   window.isRefused = true;
 }
 
-await withPage({ selector: ".controls" }, async ({ send, evaluate, until }) => {
+await withPage({ selector: ".controls" }, async ({ send, evaluate, until, press }) => {
   async function readLogbook() {
-    await evaluate("document.querySelector('.controls button:last-of-type').click()");
+    await press("Logbook");
     await until("document.querySelector('.invitation')");
     return evaluate("document.querySelector('.logbook').innerText");
   }

@@ -69,20 +69,19 @@ function textSizes() {
   return [...words].map(element => parseFloat(getComputedStyle(element).fontSize));
 }
 
-await withPage({ selector: ".ledger", hasGpu: true }, async ({ send, evaluate }) => {
+await withPage({ selector: ".ledger", hasGpu: true }, async ({ evaluate, call, setWindow, setFontSize }) => {
   // The panels come with the first frame. Any more would be slow, and would change the words.
   await evaluate("requestAnimationFrame = () => 0");
 
   const faults = [];
   for (const hasTouch of [true, false]) for (const { width, height } of windows) {
-    await send("Emulation.setTouchEmulationEnabled", { enabled: hasTouch });
-    await send("Emulation.setDeviceMetricsOverride", { width, height, deviceScaleFactor: 1, mobile: false });
+    await setWindow(width, height, { hasTouch });
     const hasRoomToGrow = width > height ? width >= 720 && height >= 360 : width >= 360 && height >= 563;
     let usual;
     for (const standard of fontSizes) {
-      await send("Page.setFontSizes", { fontSizes: { standard } });
-      const found = await evaluate(`(${findFaults})(...${JSON.stringify([advice, rings, hasTouch])})`);
-      const sizes = await evaluate(`(${textSizes})()`);
+      await setFontSize(standard);
+      const found = await call(findFaults, advice, rings, hasTouch);
+      const sizes = await call(textSizes);
       usual ??= sizes;
       const growth = Math.min(...sizes.map((size, index) => size / usual[index]));
       if (growth < (hasRoomToGrow && standard >= 20 ? 1.12 : 1)) found.push(`some words grow by only ${growth}`);

@@ -14,12 +14,12 @@ function boxesOf(selector) {
   });
 }
 
-await withPage({ selector: ".ledger", hasGpu: true }, async ({ send, evaluate, until, frames }) => {
+await withPage({ selector: ".ledger", hasGpu: true }, async page => {
+  const { send, evaluate, call, until, frames, setWindow, holdKey, hurry } = page;
   const [width, height] = [390, 844];
-  await send("Emulation.setTouchEmulationEnabled", { enabled: true, maxTouchPoints: 5 });
-  await send("Emulation.setDeviceMetricsOverride", { width, height, deviceScaleFactor: 1, mobile: true });
+  await setWindow(width, height, { hasTouch: true, isPhone: true });
 
-  const boxes = selector => evaluate(`(${boxesOf})("${selector}")`);
+  const boxes = selector => call(boxesOf, selector);
   const has = async (selector, words) => (await boxes(selector)).some(box => box.words === words);
   const scale = () => evaluate("visualViewport.scale");
 
@@ -81,18 +81,12 @@ await withPage({ selector: ".ledger", hasGpu: true }, async ({ send, evaluate, u
     assert(await scale() > before * 1.3, "it can still be zoomed");
   }
 
-  // Pours by the keys, with each frame counted as a tenth of a second.
   async function panDown() {
-    await evaluate(`{
-      const request = requestAnimationFrame;
-      let ahead = 0;
-      window.requestAnimationFrame = callback => request(now => callback(now + (ahead += 100)));
-    }`);
-    const key = type => send("Input.dispatchKeyEvent", { type, key: "ArrowRight", code: "ArrowRight" });
+    await hurry();
     while (!await has("button:enabled", "Weigh in")) {
-      await key("keyDown");
-      for (let pair = 0; pair < 30; pair++) await frames();
-      await key("keyUp");
+      await holdKey("ArrowRight", "ArrowRight", async () => {
+        for (let pair = 0; pair < 30; pair++) await frames();
+      });
       for (let pair = 0; pair < 10; pair++) await frames();
     }
   }

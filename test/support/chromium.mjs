@@ -19,6 +19,62 @@ function serveSite(request, response) {
 const softwareGpu = ["--enable-unsafe-webgpu", "--use-webgpu-adapter=swiftshader",
   "--enable-features=Vulkan", "--use-vulkan=swiftshader", "--use-angle=swiftshader"];
 
+// This runs in the page, and gives it time to show each press's buttons, but not for a frame.
+async function pressInPage(labels) {
+  for (const label of labels) {
+    [...document.querySelectorAll("button")].find(button => button.textContent === label).click();
+    for (let turn = 0; turn < 100; turn++) await null;
+  }
+}
+
+// What a script can do with the page, given a way to send Chromium a command.
+function driverFor(send) {
+  async function evaluate(expression) {
+    const reply = await send("Runtime.evaluate", { expression, returnByValue: true, awaitPromise: true });
+    assert(!reply.exceptionDetails, reply.result.description);
+    return reply.result.value;
+  }
+
+  // Runs a function in the page.
+  const call = (work, ...args) => evaluate(`(${work})(...${JSON.stringify(args)})`);
+
+  async function until(expression) {
+    for (let tries = 0; !await evaluate(`Boolean(${expression})`); tries++) {
+      assert(tries < 1200, `never true: ${expression}`);
+      await sleep(100);
+    }
+  }
+
+  const frames = () => evaluate(
+    "new Promise(done => requestAnimationFrame(() => requestAnimationFrame(() => setTimeout(done))))");
+
+  async function setWindow(width, height, { hasTouch, isPhone = false }) {
+    await send("Emulation.setTouchEmulationEnabled", { enabled: hasTouch, maxTouchPoints: 5 });
+    await send("Emulation.setDeviceMetricsOverride", { width, height, deviceScaleFactor: 1, mobile: isPhone });
+  }
+
+  const setFontSize = standard => send("Page.setFontSizes", { fontSizes: { standard } });
+
+  // Presses the buttons that have these words, all within one frame.
+  const press = (...labels) => call(pressInPage, labels);
+
+  // Holds a key for as long as `meanwhile` takes.
+  async function holdKey(key, code, meanwhile = () => {}) {
+    await send("Input.dispatchKeyEvent", { type: "keyDown", key, code });
+    await meanwhile();
+    await send("Input.dispatchKeyEvent", { type: "keyUp", key, code });
+  }
+
+  // From now on, each frame counts as a tenth of a second.
+  const hurry = () => call(() => {
+    const request = requestAnimationFrame;
+    let ahead = 0;
+    window.requestAnimationFrame = callback => request(now => callback(now + (ahead += 100)));
+  });
+
+  return { send, evaluate, call, until, frames, setWindow, setFontSize, press, holdKey, hurry };
+}
+
 // Calls `steps` once the page has an element that matches `selector`. A GPU draws nothing, since that
 // would be slow in software.
 export async function withPage({ selector, hasGpu = false }, steps) {
@@ -52,30 +108,15 @@ export async function withPage({ selector, hasGpu = false }, steps) {
     return reply.result;
   }
 
-  async function evaluate(expression) {
-    const reply = await send("Runtime.evaluate", { expression, returnByValue: true, awaitPromise: true });
-    assert(!reply.exceptionDetails, reply.result.description);
-    return reply.result.value;
-  }
-
-  async function until(expression) {
-    for (let tries = 0; !await evaluate(`Boolean(${expression})`); tries++) {
-      assert(tries < 1200, `never true: ${expression}`);
-      await sleep(100);
-    }
-  }
-
-  const frames = () => evaluate(
-    "new Promise(done => requestAnimationFrame(() => requestAnimationFrame(() => setTimeout(done))))");
-
   try {
+    const page = driverFor(send);
     const { targetId } = await send("Target.createTarget", { url: "about:blank" });
     ({ sessionId } = await send("Target.attachToTarget", { targetId, flatten: true }));
     await send("Page.enable");
     if (hasGpu) await send("Page.addScriptToEvaluateOnNewDocument", { source: "GPURenderPassEncoder.prototype.draw = () => {}" });
     await send("Page.navigate", { url: `http://127.0.0.1:${server.address().port}/` });
-    await until(`document.querySelector("${selector}")`);
-    await steps({ send, evaluate, until, frames });
+    await page.until(`document.querySelector("${selector}")`);
+    await steps(page);
   } finally {
     chromium.kill();
     await gone;
