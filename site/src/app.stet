@@ -10,13 +10,17 @@ import ./entries
 import ./game { Game }
 import ./gravel { Gravel }
 import ./input
+import ./keepsake { Keepsake }
 import ./layout { Area, Layout }
 import ./logbook_view { OpenLogbook }
+import ./overlay
 import ./panel { Controls, CutawayCaption, Fingertip, Ledger }
+import ./questions { Questions }
 import ./report { Report }
 import ./scene/painter { Painter }
 import ./sediment { Sediment }
 import ./world { World }
+import ./zoom
 
 // Only the game lays down gravel: at the start, and when new gravel is asked for.
 claim never uses Gravel.new except [Game.new, Game.advance]
@@ -89,10 +93,10 @@ fn advance(edit game: Game, seconds: F32) {
 
   match input.pass_to(edit game, @layout, entries.has_ring(game.world.seed), seconds) {
     :played => {}
-    :must_ask(question) => input.open_question(question)
+    :must_ask(question) => overlay.open_question(question)
     :weighed(weighing) => {
       entries.write(game.world.seed, weighing)
-      input.open_logbook(just_weighed: weighing)
+      overlay.open_logbook(just_weighed: weighing)
     }
   }
 }
@@ -118,7 +122,7 @@ task play {
 
     // A hidden tab gets no frames, so the gap is limited.
     gap = min(now - replace(edit last_frame, now), 100.0)
-    is_still = input.is_paused or @has_gpu != true
+    is_still = overlay.is_open or @has_gpu != true
     seconds: F32 = if is_still { 0 } else { F32(gap / 1000.0) }
     if @has_gpu == true { @layout = layout_of(canvas) }
 
@@ -146,6 +150,11 @@ task play {
   }
 }
 
+fn pan_for(ring: Keepsake) {
+  overlay.close()
+  input.ask_for(:new_gravel(ring))
+}
+
 view Page() {
   // This is none while there's no game to play.
   live playable = if @has_gpu == false { none } else { @latest }
@@ -157,7 +166,7 @@ view Page() {
     on.pointerdown={clicks.time_press(event)}
   >
     <canvas
-      class.zoomed={input.is_zoomed}
+      class.zoomed={zoom.is_zoomed}
       role="img"
       aria-label="A pan of gravel over a shallow river, with a discard heap on a sandbar."
       on.mount={@screen = element}
@@ -179,15 +188,15 @@ view Page() {
       if @fingertip is some(at) { <Fingertip at={at}/> }
     }
     <Controls report={@playable} is_ready={@has_gpu == true}/>
-    if input.is_logbook_open {
+    if overlay.shown is some(:logbook(just_weighed)) {
       <OpenLogbook
-        just_weighed={input.just_weighed}
+        just_weighed={just_weighed}
         has_game={@playable is not none}
         is_ready={@has_gpu == true}
-        on.pan_for={input.pan_for(value)}
-        on.close={input.close_logbook()}
+        on.pan_for={pan_for(value)}
+        on.close={overlay.close()}
       />
     }
-    <dialog.ConfirmDialog/>
+    <Questions/>
   </main>
 }

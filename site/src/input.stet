@@ -1,15 +1,14 @@
-// What the player is pressing, and has asked for.
+// What the player is pressing and has asked for, which is passed to the game on each frame.
 import browser
 import shading { Vec2, vec2 }
-import widgets/dialog
-import ./acts { Act, Outcome, Question }
+import ./acts { Act, Outcome }
 import ./clicks
 import ./game { Game, Input }
 import ./hands { Hands }
-import ./keepsake { Keepsake }
 import ./layout { Layout }
+import ./overlay
 import ./pressed { Pressed }
-import ./weighing { Weighing }
+import ./zoom
 
 var held = Pressed()
 var requests: List<Act> = []
@@ -17,27 +16,6 @@ var requests: List<Act> = []
 // Whether the prospector has the pan, as they do until the player reaches for it. Nothing else
 // keeps this: the game is lent it for each frame.
 pub var is_watching = true
-
-var question: Question? = none
-
-pub var is_logbook_open = false
-
-// The weighing that the logbook was opened to show, if any.
-pub var just_weighed: Weighing? = none
-
-// Whether a pinch has left only part of the page showing. Fingers are then left to the browser, so
-// that they can slide the page and zoom out.
-pub var is_zoomed = false
-
-// While something covers the scene, the game stands still, and nothing can take hold of the pan.
-pub live is_paused = @is_logbook_open or @question is not none
-
-// Whatever opens or closes, the click that did it can't be followed by the rest of a double click.
-task guard_against_double_clicks {
-  restart on @is_logbook_open, @question
-
-  clicks.guard_latest()
-}
 
 pub live has_requests = not @requests.is_empty()
 
@@ -59,56 +37,6 @@ pub fn ask_for(request: Act) { @requests.push(request) }
 
 pub fn toggle_watching() { @is_watching = not @is_watching }
 
-pub fn open_logbook(just_weighed: Weighing? = none) {
-  @held = Pressed()
-  @is_logbook_open = true
-  @just_weighed = just_weighed
-}
-
-pub fn close_logbook() { @is_logbook_open = false }
-
-pub fn pan_for(ring: Keepsake) {
-  close_logbook()
-  ask_for(:new_gravel(ring))
-}
-
-pub fn open_question(asked: Question) {
-  // Logbook was pressed later, within the same frame.
-  if @is_logbook_open { return }
-  @held = Pressed()
-  @question = asked
-}
-
-// This isn't an action, since a proof about the game's frames couldn't follow the call.
-task hear_answer {
-  run while @question is some(asked)
-
-  match asked {
-    :throw_back(ring) => {
-      is_sure = await dialog.confirm(
-        "Throw this pan back?",
-        detail: "Your latest work on it hasn’t been weighed in.",
-        accept: "Throw it back",
-        decline: "Keep panning",
-        is_destructive: true,
-      )
-      if is_sure { ask_for(:throw_back(ring)) }
-    }
-    :weigh_without_ring => {
-      is_sure = await dialog.confirm(
-        "Weigh in without the ring?",
-        detail: "This pan’s entry has the ring, and the new one won’t.",
-        accept: "Weigh it anyway",
-        decline: "Keep panning",
-        is_destructive: true,
-      )
-      if is_sure { ask_for(:weigh_anyway) }
-    }
-  }
-
-  @question = none
-}
-
 fn take_hold() {
   @is_watching = false
 
@@ -117,8 +45,8 @@ fn take_hold() {
 }
 
 pub fn press(event: PointerEvent) {
-  if @is_paused or event.button != 0 or clicks.is_echo(event) { return }
-  if @is_zoomed and (event.touch or event.pen) { return }
+  if overlay.is_open or event.button != 0 or clicks.is_echo(event) { return }
+  if zoom.is_zoomed and (event.touch or event.pen) { return }
   take_hold()
   @held.press(event.id, place_of(event))
 }
@@ -140,28 +68,24 @@ fn place_of(event: PointerEvent) -> Vec2 {
 }
 
 pub fn press_key(event: KeyEvent) {
-  if @is_paused or not @held.key_down(event) { return }
+  if overlay.is_open or not @held.key_down(event) { return }
   event.prevent_default()
   take_hold()
 }
 
 pub fn release_key(event: KeyEvent) { @held.key_up(event) }
 
+task let_go_when_covered {
+  run while overlay.is_open
+
+  @held = Pressed()
+}
+
 // A key or a button that's let go in another window may never be reported.
 task let_go_on_blur {
   loop {
     await Window.wait_for(["blur"])
     @held = Pressed()
-  }
-}
-
-// A reload keeps the zoom, so the page may start with one.
-task follow_zoom {
-  viewport = window.visual_viewport else return
-  loop {
-    // The scale wouldn't do, since a phone may show the whole page at under 1.
-    @is_zoomed = viewport.width < F64(document.document_element.client_width) - 1
-    _ = await viewport.next_resize()
   }
 }
 

@@ -3,6 +3,7 @@ import icons { Icon }
 import shading { Vec2 }
 import ./input
 import ./layout { Layout, cutaway_size }
+import ./overlay
 import ./report { Report }
 import ./weighing { target_load }
 
@@ -46,7 +47,7 @@ pub view Fingertip(at: Vec2) {
 pub view Controls(report: Report?, is_ready: Bool) {
   <div class="controls">
     if report is some(now) { <PanButtons report={now} is_ready={is_ready}/> }
-    <button on.click={input.open_logbook()}><Icon name={icons.book_open}/>"Logbook"</button>
+    <button on.click={overlay.open_logbook()}><Icon name={icons.book_open}/>"Logbook"</button>
     if report is not none {
       <p class="keys">"Hold " <kbd>"S"</kbd> " to swirl, arrows to tilt."</p>
     }
