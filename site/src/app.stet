@@ -1,6 +1,5 @@
 // The page: it passes input to the game, and shows the world on each frame.
 import browser
-import gpu
 import graphics
 import page
 import shading { Vec2, vec2 }
@@ -8,6 +7,7 @@ import widgets/dialog
 import ./clicks
 import ./entries
 import ./game { Game }
+import ./gpu_status
 import ./gravel { Gravel }
 import ./input
 import ./keepsake { Keepsake }
@@ -44,26 +44,49 @@ claim before input.ask_for(act) {
 claim never uses entries.write except [advance]
 
 var screen: HTMLCanvasElement? = none
-var has_gpu: Bool? = none
-var gpus_lost = 0
 var layout = Layout(1)
+
+// This is none until the game has first been drawn.
 var latest: Report? = none
 
 // Where in the window the prospector is pressing.
 var fingertip: Vec2? = none
 
-// A browser may take its GPU away, as after a long sleep, and then have none for a while.
-task find_gpu {
+// The game waits while there's no GPU, and carries on when it's back.
+task play {
+  run while @screen is some(canvas)
+
+  // So losing the GPU loses no grain.
+  claim Game.new.calls.size <= 1
+
+  var game = Game(Random.below(1_000_000), layout_of(canvas))
+  var last_frame = await Window.next_frame(), easel = Easel {}
+  spec var seed = game.world.seed
+  spec var history = game.world.sediment.gravel.history
   loop {
-    @has_gpu = await gpu.start()
-    if @has_gpu == true {
-      await gpu.lost()
-      @has_gpu = none
-      @gpus_lost += 1
+    // Whatever a frame calls, it moves grains only by the four moves.
+    invariant game.world.seed != seed or game.world.sediment.gravel.history.continues(history)
+
+    spec seed = game.world.seed
+    spec history = game.world.sediment.gravel.history
+    elapsed = await seconds_to_next_frame(edit last_frame)
+    if gpu_status.status != :ready {
+      stand_still(edit game)
+      continue
     }
 
-    await sleep(2s)
+    @layout = layout_of(canvas)
+    is_still = overlay.is_open
+    if is_still { stand_still(edit game) } else { advance(edit game, elapsed) }
+    easel.draw(game.world, canvas, if is_still { 0 } else { elapsed })
+    update_panels(game)
   }
+}
+
+// A hidden tab gets no frames, so the gap is limited.
+fn seconds_to_next_frame(edit last_frame: F64) -> F32 {
+  now = await Window.next_frame()
+  F32(min(now - replace(edit last_frame, now), 100.0) / 1000.0)
 }
 
 // style.css sets room aside for the panels, and the scene has what's left.
@@ -101,53 +124,25 @@ fn advance(edit game: Game, seconds: F32) {
   }
 }
 
-// The game waits while there's no GPU, and carries on when it's back.
-task play {
-  run while @screen is some(canvas)
+// No time passes, but no press is left waiting for a later one to overtake.
+fn stand_still(edit game: Game) {
+  if input.has_requests { advance(edit game, 0) } else { game.resize(@layout) }
+}
 
-  // So losing the GPU loses no grain.
-  claim Game.new.calls.size <= 1
+// A painter is lost with its GPU, so this makes one for each GPU that comes.
+type Easel { painter: Painter? = none, losses_seen: Int = 0 }
 
-  var game = Game(Random.below(1_000_000), layout_of(canvas)), painter: Painter? = none
-  var last_frame = await Window.next_frame(), losses_seen = @gpus_lost
-  spec var seed = game.world.seed
-  spec var history = game.world.sediment.gravel.history
-  loop {
-    // Whatever a frame calls, it moves grains only by the four moves.
-    invariant game.world.seed != seed or game.world.sediment.gravel.history.continues(history)
+fn Easel.draw(edit self, world: World, canvas: HTMLCanvasElement, seconds: F32) {
+  if @losses_seen != gpu_status.losses { (@painter, @losses_seen) = (none, gpu_status.losses) }
+  graphics.resize_to_display(canvas)
+  if @painter is none { @painter = Painter(world) }
+  if edit @painter is some(painter) { painter.draw(world, canvas, seconds) }
+}
 
-    spec seed = game.world.seed
-    spec history = game.world.sediment.gravel.history
-    now = await Window.next_frame()
-
-    // A hidden tab gets no frames, so the gap is limited.
-    gap = min(now - replace(edit last_frame, now), 100.0)
-    is_still = overlay.is_open or @has_gpu != true
-    seconds: F32 = if is_still { 0 } else { F32(gap / 1000.0) }
-    if @has_gpu == true { @layout = layout_of(canvas) }
-
-    // Even while the game stands still, no press is left waiting for a later one to overtake.
-    if is_still and not input.has_requests {
-      game.resize(@layout)
-    } else {
-      advance(edit game, seconds)
-    }
-
-    // A painter is lost with its GPU, and another GPU may have come since the last frame.
-    if replace(edit losses_seen, @gpus_lost) != @gpus_lost { painter = none }
-    if @has_gpu != true { continue }
-
-    graphics.resize_to_display(canvas)
-    if painter is none { painter = Painter(game.world) }
-    if edit painter is some(ready) { ready.draw(game.world, canvas, seconds) }
-
-    @latest = Report(game.world, game.lot, input.is_watching)
-    @fingertip = if input.is_watching {
-      game.world.layout.window_point(game.prospector.pointer)
-    } else {
-      none
-    }
-  }
+fn update_panels(game: Game) {
+  @latest = Report(game.world, game.lot, input.is_watching)
+  pointer = game.world.layout.window_point(game.prospector.pointer)
+  @fingertip = if input.is_watching { pointer } else { none }
 }
 
 fn pan_for(ring: Keepsake) {
@@ -156,8 +151,7 @@ fn pan_for(ring: Keepsake) {
 }
 
 view Page() {
-  // This is none while there's no game to play.
-  live playable = if @has_gpu == false { none } else { @latest }
+  live buttons = gpu_status.buttons_for(gpu_status.status, @latest is not none)
 
   <main
     class="dark"
@@ -180,19 +174,18 @@ view Page() {
       <h1>"Panning for the Ring"</h1>
       if @latest is some(report) { <Ledger report={report}/> }
     </section>
-    if @has_gpu == false {
+    if gpu_status.status == :missing {
       <p class="advice" role="alert">"This page needs WebGPU."</p>
     } else if @latest is some(report) {
       <p class="advice" role="status">{report.advice.words}</p>
       <CutawayCaption layout={@layout}/>
       if @fingertip is some(at) { <Fingertip at={at}/> }
     }
-    <Controls report={@playable} is_ready={@has_gpu == true}/>
+    <Controls report={@latest} buttons={@buttons}/>
     if overlay.shown is some(:logbook(just_weighed)) {
       <OpenLogbook
         just_weighed={just_weighed}
-        has_game={@playable is not none}
-        is_ready={@has_gpu == true}
+        buttons={@buttons}
         on.pan_for={pan_for(value)}
         on.close={overlay.close()}
       />

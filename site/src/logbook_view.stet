@@ -4,14 +4,14 @@ import icons { Icon }
 import extra/data_table
 import widgets/dialog
 import ./entries
+import ./gpu_status { GameButtons }
 import ./keepsake { Keepsake }
 import ./logbook { Row }
 import ./weighing { Weighing, target_load }
 
 pub view OpenLogbook(
   just_weighed: Weighing?,
-  has_game: Bool,
-  is_ready: Bool,
+  buttons: GameButtons,
   on.pan_for: Keepsake,
   on.close,
 ) {
@@ -49,8 +49,7 @@ pub view OpenLogbook(
     // Until the entries have been read, a place may only seem empty.
     <RingTray
       rings={@book.rings}
-      can_pan={has_game and not entries.is_loading}
-      is_ready={is_ready}
+      buttons={if entries.is_loading { :hidden } else { buttons }}
       on.pan_for={on.pan_for(value)}
     />
     if not @book.rows.is_empty() { <EntryTable rows={@book.rows} best={@book.best?.lot}/> }
@@ -76,7 +75,7 @@ view Result(weighing: Weighing) {
   </section>
 }
 
-view RingTray(rings: List<Keepsake>, can_pan: Bool, is_ready: Bool, on.pan_for: Keepsake) {
+view RingTray(rings: List<Keepsake>, buttons: GameButtons, on.pan_for: Keepsake) {
   <section class="tray">
     <h3>"Rings: {rings.size} of {Keepsake.all.size}"</h3>
     <ul>
@@ -87,8 +86,8 @@ view RingTray(rings: List<Keepsake>, can_pan: Bool, is_ready: Bool, on.pan_for: 
           <li class="vacant">
             <svg viewBox="0 0 40 48" aria-hidden="true"><circle cx="20" cy="31" r="13.5"/></svg>
             "Still lost"
-            if can_pan {
-              <button disabled={not is_ready} on.click={on.pan_for(ring)}>
+            if buttons != :hidden {
+              <button disabled={buttons != :enabled} on.click={on.pan_for(ring)}>
                 "Pan for the {ring.name}"
               </button>
             }

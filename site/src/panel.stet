@@ -1,6 +1,7 @@
 // The words, numbers and buttons that lie over the scene.
 import icons { Icon }
 import shading { Vec2 }
+import ./gpu_status { GameButtons }
 import ./input
 import ./layout { Layout, cutaway_size }
 import ./overlay
@@ -42,22 +43,23 @@ pub view Fingertip(at: Vec2) {
   <div class="fingertip" style.left="{at.x * 100}%" style.top="{at.y * 100}%"></div>
 }
 
-// `report` is none while there's no game to play, when there's still the logbook to read.
-// `is_ready` is false while the game waits for a GPU.
-pub view Controls(report: Report?, is_ready: Bool) {
+// Even with no game to play, there's the logbook to read.
+pub view Controls(report: Report?, buttons: GameButtons) {
   <div class="controls">
-    if report is some(now) { <PanButtons report={now} is_ready={is_ready}/> }
+    if buttons != :hidden and report is some(now) { <PanButtons report={now} buttons={buttons}/> }
     <button on.click={overlay.open_logbook()}><Icon name={icons.book_open}/>"Logbook"</button>
-    if report is not none {
+    if buttons != :hidden {
       <p class="keys">"Hold " <kbd>"S"</kbd> " to swirl, arrows to tilt."</p>
     }
   </div>
 }
 
-view PanButtons(report: Report, is_ready: Bool) {
+view PanButtons(report: Report, buttons: GameButtons) {
+  is_disabled = buttons != :enabled
+
   <button
     class.primary={input.is_watching}
-    disabled={not is_ready}
+    disabled={is_disabled}
     on.click={input.toggle_watching()}
   >
     if input.is_watching {
@@ -66,15 +68,15 @@ view PanButtons(report: Report, is_ready: Bool) {
       <Icon name={icons.eye}/>"Just watch"
     }
   </button>
-  <button disabled={not is_ready or report.in_heap == 0} on.click={input.ask_for(:scoop)}>
+  <button disabled={is_disabled or report.in_heap == 0} on.click={input.ask_for(:scoop)}>
     <Icon name={icons.shovel}/>"Scoop the heap"
   </button>
-  <button disabled={not is_ready} on.click={input.ask_for(:new_gravel(none))}>
+  <button disabled={is_disabled} on.click={input.ask_for(:new_gravel(none))}>
     <Icon name={icons.waves}/>"New gravel"
   </button>
   <button
     class.primary={report.can_weigh}
-    disabled={not is_ready or not report.can_weigh}
+    disabled={is_disabled or not report.can_weigh}
     on.click={input.ask_for(:weigh_in)}
   >
     <Icon name={icons.scale}/>"Weigh in"
