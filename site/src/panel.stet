@@ -58,6 +58,7 @@ view PanButtons(report: Report, buttons: GameButtons) {
   is_disabled = buttons != :enabled
 
   <button
+    class="handover"
     class.primary={input.is_watching}
     disabled={is_disabled}
     on.click={input.toggle_watching()}
@@ -68,10 +69,14 @@ view PanButtons(report: Report, buttons: GameButtons) {
       <Icon name={icons.eye}/>"Just watch"
     }
   </button>
-  <button disabled={is_disabled or report.in_heap == 0} on.click={input.ask_for(:scoop)}>
+  <button
+    class="gravel"
+    disabled={is_disabled or report.in_heap == 0}
+    on.click={input.ask_for(:scoop)}
+  >
     <Icon name={icons.shovel}/>"Scoop the heap"
   </button>
-  <button disabled={is_disabled} on.click={input.ask_for(:new_gravel(none))}>
+  <button class="gravel" disabled={is_disabled} on.click={input.ask_for(:new_gravel(none))}>
     <Icon name={icons.waves}/>"New gravel"
   </button>
   <button
