@@ -83,7 +83,7 @@ pub spec fn is_outcome_of(
     some(:new_gravel(ring)) =>
       outcome == :must_ask(:throw_back(ring)) or (outcome == :played and is_new_gravel)
     some(:throw_back(_)) => outcome == :played and is_new_gravel
-    some(_) => outcome is not :must_ask(:throw_back(_)) or not can_be_weighed
+    some(_) => outcome is :weighed(_) | :must_ask(:weigh_without_ring) or not can_be_weighed
     none => outcome == :played
   }
 }

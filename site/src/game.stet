@@ -74,13 +74,19 @@ pub fn Game.advance(
 
   // ## The presses
 
-  // However many presses have waited, an earlier one is never answered in place of the latest.
+  // However many presses have waited, an earlier one is never answered in place of the latest. If
+  // time has passed since the presses, the pan may have become fit to weigh only then.
   claim is_outcome_of(
     result,
     latest_press(input.requests),
     @world.seed > was.seed,
-    can_weigh(@world, old is_watching),
+    result != :played and can_weigh(@world, old is_watching),
   )
+
+  // A touch or a scoop counts as work, unless the frame has weighed the pan.
+  claim if input.requests.last() is some(:hold | :scoop) {
+    @lot.work == :unweighed or result is :weighed(_)
+  }
 
   // A scoop comes only when it's asked for, and each press of the button is one scoop.
   claim before World.scoop(_) {
@@ -151,6 +157,14 @@ pub fn Game.resize(edit self, layout: Layout) {
 fn Game.answer_all(edit self, input: Input, edit is_watching: Bool) -> Outcome {
   spec was = old @world
 
+  // The latest press never gives way.
+  claim is_outcome_of(
+    result,
+    latest_press(input.requests),
+    @world.seed > was.seed,
+    can_weigh(@world, old is_watching),
+  )
+
   var outcome = Outcome.played
   for index, act in input.requests {
     invariant World.scoop.calls.size == input.requests[..index].count_of(:scoop)
@@ -172,6 +186,10 @@ fn Game.answer_all(edit self, input: Input, edit is_watching: Bool) -> Outcome {
     invariant if old @lot.work == :unweighed
         and not input.requests.any(other => other is :throw_back(_)) {
       @world.seed == was.seed and (@lot.work == :unweighed or outcome is :weighed(_))
+    }
+
+    invariant if input.requests[..index].last() is some(:hold | :scoop) {
+      @lot.work == :unweighed or outcome is :weighed(_)
     }
 
     // Only the latest press weighs, and once that has been reached, the outcome is its answer.
