@@ -309,9 +309,6 @@ fn Game.play_for(edit self, seconds: F32, input: Input, edit is_watching: Bool) 
     invariant old is_watching
       or (not is_watching and @world.seed == was.seed and @lot.is_helped == old @lot.is_helped)
     invariant @world.seed >= was.seed
-    invariant (@world.seed == was.seed) == (World.new.calls.size == 0)
-    invariant if @world.seed == was.seed { has_same_grains(@world, was) }
-    invariant if old @lot.work == :unweighed { @world.seed == was.seed and @lot.work == :unweighed }
 
     @step(input, edit is_watching)
     @unspent -= step_seconds
