@@ -16,7 +16,7 @@ The page opens with a prospector at work, whose fingertip shows the gestures.
 4. Go on swirling and pouring in turn. Crescents of garnet, black sand and gold appear as the load thins, and the ring usually turns up.
 5. After about twelve rounds, the pan is light enough to weigh. Press **Weigh in**.
 
-The logbook opens at your first entry, which says something like "297 gold in 1,967 grains, after 1:53". Each lot of gravel is different, so your numbers will be too.
+The logbook opens at your first entry, which says something like "294 gold in 1,659 grains, after 2:01". Each lot of gravel is different, so your numbers will be too.
 
 ## How it's played
 
