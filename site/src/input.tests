@@ -74,6 +74,8 @@ test "Command lets go of a held key" {
 
 // ## Fingers
 
+// These go by pixels. The pan's middle is at (204, 131.5), and its radius is 100.
+
 test "of two fingers, the later one moves the pan, and an interrupted touch lets go" {
   set_time_limit(600s)
   tab = open_settled()
