@@ -86,9 +86,13 @@ export async function withPage({ selector, hasGpu = false }, steps) {
     process.env.CHROME ?? process.env.CHROME_PATH ?? "chromium",
     ["--headless", "--no-sandbox", "--remote-debugging-pipe", `--user-data-dir=${profile}`,
       ...hasGpu ? softwareGpu : []],
-    { stdio: ["ignore", "ignore", "ignore", "pipe", "pipe"], timeout: 500_000 },
+    { stdio: ["ignore", "ignore", "pipe", "pipe", "pipe"], timeout: 500_000 },
   );
   const gone = once(chromium, "exit");
+
+  // Chromium's helpers outlive it, and may still write to the profile. They share its standard
+  // error, which closes when the last has ended.
+  const helpersGone = once(chromium.stderr.resume(), "close");
 
   // Messages to and from Chromium are JSON, and each ends with a zero byte.
   const replies = [];
@@ -119,7 +123,7 @@ export async function withPage({ selector, hasGpu = false }, steps) {
     await steps(page);
   } finally {
     chromium.kill();
-    await gone;
+    await Promise.all([gone, helpersGone]);
     server.close();
     rmSync(profile, { recursive: true, force: true, maxRetries: 10 });
   }
